@@ -1,0 +1,84 @@
+// One category's members in order around the circle, and how a survey takes some of them.
+
+import ./circle { Arc, Position, Share }
+
+// How much a survey takes from a category: everyone in an arc of this length, or this many members.
+pub type Target = rate(Share) | size(Size)
+
+// A member, and where it sits on the circle.
+pub data Seat { id: Text, position: Position }
+
+pub type Ring { pub readonly seats: List<Seat> }
+
+// A place in a ring, with `rank` seats before it. A position alone wouldn't do, since a fixed-size
+// sample can end between two members who have the same one.
+pub data Mark { position: Position, rank: Size }
+
+// What a survey takes from a ring: the `count` seats that follow `start`.
+pub data Span { start: Mark, end: Mark, length: Share, count: Size }
+
+pub fn Span.arc(self) -> Arc { Arc { start: @start.position, length: @length } }
+
+// Ties go by id, so that a sample doesn't depend on the order in which members arrived.
+pub fn Ring.new(take seats: List<Seat>) -> Ring {
+  seats.sort_with((a, b) => a.position < b.position or (a.position == b.position and a.id < b.id))
+  Ring { seats }
+}
+
+// The place just before any members at this position.
+pub fn Ring.mark_at(self, position: Position) -> Mark {
+  Mark { position, rank: @seats.partition_point(seat => seat.position < position) }
+}
+
+pub fn Ring.span(self, start: Mark, target: Target) -> Span {
+  match target {
+    :rate(rate) => @span_of_rate(start, rate)
+    :size(size) => @span_of_size(start, size)
+  }
+}
+
+fn Ring.span_of_rate(self, start: Mark, rate: Share) -> Span {
+  if rate == 0 { return empty_span(start) }
+  if rate == 1 { return @full_span(start) }
+
+  end = @mark_at(circle.forward(start.position, rate))
+  passes_zero = end.position < start.position
+  count = if passes_zero { @seats.size - start.rank + end.rank } else { end.rank - start.rank }
+  Span { start, end, length: rate, count }
+}
+
+// The arc stops just after its last member, or is the whole circle if it takes everyone.
+fn Ring.span_of_size(self, start: Mark, size: Size) -> Span {
+  if size == 0 { return empty_span(start) }
+  if size >= @seats.size { return @full_span(start) }
+
+  last = @index_after(start, size - 1)
+  position = @seats[last].position
+  splits_tie = last + 1 < @seats.size and @seats[last + 1].position == position
+  end = if splits_tie {
+    Mark { position, rank: last + 1 }
+  } else {
+    @mark_at(circle.forward(position, circle.tick))
+  }
+
+  // If the start splits a tie, the span can go all the way around to that same position.
+  laps = last < start.rank and position == start.position
+  length: Share = if laps { 1 } else { circle.distance(start.position, position) + circle.tick }
+  Span { start, end, length, count: size }
+}
+
+fn empty_span(start: Mark) -> Span { Span { start, end: start, length: 0, count: 0 } }
+
+fn Ring.full_span(self, start: Mark) -> Span {
+  Span { start, end: start, length: 1, count: @seats.size }
+}
+
+// The members of a span, in order along its arc.
+pub fn Ring.seats_in(self, span: Span) -> List<Seat> {
+  List.filled_by(span.count, steps => @seats[@index_after(span.start, steps)])
+}
+
+fn Ring.index_after(self, mark: Mark, steps: Size) -> Size {
+  index = mark.rank + steps
+  if index < @seats.size { index } else { index - @seats.size }
+}
