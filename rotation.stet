@@ -3,7 +3,29 @@
 pub module
 
 import ./src/circle
+import ./src/office
+import ./src/refusal
+import ./src/register
+import ./src/ring
+import ./src/round
+import ./src/survey
 
+// The members and the surveys. Start with `Office.new()`.
+pub type Office = office.Office
+pub type Refusal = refusal.Refusal
+pub type Member = register.Member
+
+// What to ask of a survey.
+pub type Design = survey.Design
+pub type Target = ring.Target
+
+// What a draw returns.
+pub type Round = round.Round
+pub type Sample = round.Sample
+pub type Stratum = round.Stratum
+pub type Seat = ring.Seat
+
+// The circle.
 pub type Fraction = circle.Fraction
 pub type Share = circle.Share
 pub type Position = circle.Position

@@ -1,11 +1,17 @@
 // Why a call was refused. Each case holds the id or the name that's at fault.
-pub type Refusal = member_exists(Text) | unknown_member(Text)
+pub type Refusal =
+  | member_exists(Text)
+  | unknown_member(Text)
+  | survey_exists(Text)
+  | unknown_survey(Text)
 
 pub Refusal is Shown {
   fn text(self) -> Text {
     match self {
       :member_exists(id) => "member {id} already has a position"
       :unknown_member(id) => "there's no member {id}"
+      :survey_exists(name) => "there's already a survey {name}"
+      :unknown_survey(name) => "there's no survey {name}"
     }
   }
 }
