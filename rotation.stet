@@ -18,6 +18,7 @@ pub type Member = register.Member
 // What to ask of a survey.
 pub type Design = survey.Design
 pub type Target = ring.Target
+pub type Rotation = survey.Rotation
 
 // What a draw returns.
 pub type Round = round.Round

@@ -28,6 +28,10 @@ pub fn distance(from: Position, to: Position) -> Share {
   if from <= to { to - from } else { to + 1 - from }
 }
 
+pub fn part_of(whole: Share, share: Share) -> Share {
+  whole.mul(share, :half_even) else panic("a part is no more than the whole")
+}
+
 // An arc runs forward from its start, which it includes, to its end, which it doesn't.
 pub data Arc { start: Position, length: Share }
 

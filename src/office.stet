@@ -35,13 +35,19 @@ pub fn Office.members(self) -> read Map<Text, Member> { @register.members }
 // Adds a survey, whose first arc in each category begins at `start`.
 pub fn Office.add_survey(edit self, name: Str, start: Position, take design: Design) fails Refusal {
   if @surveys.has(name) { fail :survey_exists(name) }
-  @surveys[name] = Survey { design, start }
+  @surveys[name] = Survey.new(start, design)
 }
 
 // Changes what a survey asks for. Its arcs carry on from where they are.
 pub fn Office.redesign_survey(edit self, name: Str, take design: Design) fails Refusal {
   edit survey = @surveys.get(name) else fail :unknown_survey(name)
   survey.design = design
+}
+
+// Makes a survey's next arc in each category begin at `start`.
+pub fn Office.move_survey(edit self, name: Str, start: Position) fails Refusal {
+  edit survey = @surveys.get(name) else fail :unknown_survey(name)
+  survey = Survey.new(start, survey.design)
 }
 
 pub fn Office.end_survey(edit self, name: Str) fails Refusal {
@@ -57,9 +63,13 @@ pub fn Office.draw(edit self) -> Round {
   for (category, ring) in @rings() {
     for name, survey in @surveys {
       target = survey.design.target_in(category)
-      span = ring.span(ring.mark_at(survey.start), target)
+      span = ring.span(ring.mark_at(survey.next_start(category, ring.seats.size)), target)
       samples[name].strata.push(round.stratum_of(category, ring, target, span))
     }
+  }
+
+  for name, edit survey in @surveys {
+    survey.finish_round(samples[name].strata.map(stratum => (stratum.category, stratum.arc.start)))
   }
 
   @rounds_drawn += 1

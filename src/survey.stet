@@ -1,15 +1,69 @@
-// What a survey asks for, and where its arcs are.
+// What a survey asks for, and how its arcs move from round to round.
 
-import ./circle { Position }
+import ./circle { Fraction, Position, Share }
 import ./ring { Target }
 
 pub data Design {
   per_category: Target,
   exceptions: Map<Text, Target> = Map(),  // The categories that have a target of their own.
+  rotation: Rotation,
 }
+
+// How far a survey's arcs move forward between rounds.
+// - `shift` is a part of the circle. It keeps the arcs of all categories starting together, so a
+//   member that changes category tends to stay in the sample. With 0, they stand still.
+// - `replace` is a part of each arc, so about that share of each category's sample is new.
+pub type Rotation = shift(Share) | replace(Share)
 
 pub fn Design.target_in(self, category: Str) -> Target {
   @exceptions.get(category) else @per_category
 }
 
-pub data Survey { design: Design, start: Position }
+// How far the arc moves in a category with this many members. It doesn't depend on their positions,
+// since steering by those would bias the samples.
+fn Design.step_in(self, category: Str, population: Size) -> Share {
+  match @rotation {
+    :shift(distance) => distance
+    :replace(share) => circle.part_of(expected_length(@target_in(category), population), share)
+  }
+}
+
+fn expected_length(target: Target, population: Size) -> Share {
+  match target {
+    :rate(rate) => rate
+    :size(0) => 0
+    :size(size) if size >= population => 1
+    :size(size) => Fraction.from_ratio(size, population, :half_even) else panic("it's below 1")
+  }
+}
+
+pub type Survey {
+  pub design: Design,
+  has_been_drawn: Bool = false,
+
+  // Where the last arc began in each category that has been drawn, and where it would have begun in
+  // any other.
+  category_starts: Map<Text, Position> = Map(),
+  start: Position,
+}
+
+pub fn Survey.new(start: Position, take design: Design) -> Survey { Survey { design, start } }
+
+// Where the next arc begins in this category.
+pub fn Survey.next_start(self, category: Str, population: Size) -> Position {
+  if not @has_been_drawn { return @start }
+  last = @category_starts.get(category) else @start
+  circle.forward(last, @design.step_in(category, population))
+}
+
+// Remembers where a round's arcs began, by category.
+pub fn Survey.finish_round(edit self, starts: [(Text, Position)]) {
+  // Categories that are empty for now have to keep up with the others.
+  if @has_been_drawn and @design.rotation is :shift(distance) {
+    @start = circle.forward(@start, distance)
+    for _, edit start in @category_starts { start = circle.forward(start, distance) }
+  }
+
+  for (category, start) in starts { @category_starts[category] = start }
+  @has_been_drawn = true
+}

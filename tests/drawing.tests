@@ -1,10 +1,10 @@
 import rotation { Design, Office }
-import ./helpers { chosen, ten_shops }
+import ./helpers { chosen, still, ten_shops }
 
 test "each survey takes from its own arc" {
   var office = ten_shops()
-  office.add_survey("sales", 0.9, Design { per_category: :rate(0.3) })
-  office.add_survey("wages", 0.2, Design { per_category: :size(4) })
+  office.add_survey("sales", 0.9, still(:rate(0.3)))
+  office.add_survey("wages", 0.2, still(:size(4)))
   round = office.draw()
   expect round.number == 1 and office.draw().number == 2
   expect chosen(round, "sales") == "901" and chosen(round, "wages") == "2345"
@@ -12,7 +12,7 @@ test "each survey takes from its own arc" {
 
 test "a fixed size stays exact through arrivals and closures" {
   var office = ten_shops()
-  office.add_survey("sales", 0, Design { per_category: :size(3) })
+  office.add_survey("sales", 0, still(:size(3)))
   office.close_member("1")
   expect chosen(office.draw(), "sales") == "023"
   office.add_member("n", 0.01, "shops")
@@ -27,6 +27,7 @@ test "each category has its own target, and a shortfall is reported" {
   office.add_survey("sales", 0, Design {
     per_category: :rate(0.2),
     exceptions: Map.of_pairs([("mills", :size(3)), ("banks", :size(2))]),
+    rotation: :shift(0),
   })
 
   round = office.draw()
@@ -39,8 +40,8 @@ test "each category has its own target, and a shortfall is reported" {
 
 test "a survey can be redesigned and ended" {
   var office = ten_shops()
-  office.add_survey("sales", 0.5, Design { per_category: :size(1) })
-  office.redesign_survey("sales", Design { per_category: :rate(0.3) })
+  office.add_survey("sales", 0.5, still(:size(1)))
+  office.redesign_survey("sales", still(:rate(0.3)))
   expect chosen(office.draw(), "sales") == "567"
   office.end_survey("sales")
   expect office.draw().samples.is_empty()
@@ -48,9 +49,10 @@ test "a survey can be redesigned and ended" {
 
 test "a survey's name has to be new to add it, and known to change it" {
   var office = Office.new()
-  design = Design { per_category: :size(1) }
+  design = still(:size(1))
   office.add_survey("sales", 0, design)
   expect office.add_survey("sales", 0.5, design) fails :survey_exists("sales")
   expect office.redesign_survey("wages", design) fails :unknown_survey("wages")
+  expect office.move_survey("wages", 0) fails :unknown_survey("wages")
   expect office.end_survey("wages") fails :unknown_survey("wages")
 }

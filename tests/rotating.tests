@@ -1,0 +1,62 @@
+import rotation { Design, Office, Target }
+import ./helpers { chosen, still, ten_shops }
+
+fn next_rounds(edit office: Office, count: Size) -> List<Text> {
+  var samples = List<Text>()
+  for _ in 0..count { samples.push(chosen(office.draw(), "sales")) }
+  samples
+}
+
+test "a shift moves the arc around the circle" {
+  var office = ten_shops()
+  office.add_survey("sales", 0.5, Design { per_category: :rate(0.3), rotation: :shift(0.2) })
+  expect next_rounds(edit office, 4) == ["567", "789", "901", "123"]
+}
+
+test "replace renews a share of the sample" {
+  var office = ten_shops()
+  target = each(Target.rate(0.4), Target.size(4))
+  office.add_survey("sales", 0, Design { per_category: target, rotation: :replace(0.25) })
+  expect next_rounds(edit office, 3) == ["0123", "1234", "2345"]
+}
+
+test "a sample of one still rotates, by less than a member each round" {
+  var office = ten_shops()
+  office.add_survey("sales", 0.01, Design { per_category: :size(1), rotation: :replace(0.5) })
+  expect next_rounds(edit office, 5) == ["0", "1", "1", "2", "2"]
+}
+
+test "replace moves each category at its own pace" {
+  var office = ten_shops()
+  office.add_survey("sales", 0, Design {
+    per_category: :rate(0.4),
+    exceptions: Map.of_pairs([("mills", :rate(0.1))]),
+    rotation: :replace(0.5),
+  })
+
+  _ = office.draw()
+  expect office.draw().samples["sales"].strata.map(stratum => stratum.arc.start) == [0.05, 0.2]
+}
+
+test "under a shift, a new or long-empty category starts where the others do" {
+  var office = ten_shops()
+  office.add_member("m", 0.5, "mills")
+  office.add_survey("sales", 0, Design { per_category: :rate(0.3), rotation: :shift(0.1) })
+  _ = office.draw()
+  office.close_member("m")
+  _ = next_rounds(edit office, 2)
+
+  office.reopen_member("m")
+  office.add_member("b", 0.5, "banks")
+  expect office.draw().samples["sales"].strata.map(stratum => stratum.arc.start) == [0.3, 0.3, 0.3]
+}
+
+test "a new rotation applies from the next draw, and a move starts over" {
+  var office = ten_shops()
+  office.add_survey("sales", 0, still(:size(2)))
+  expect next_rounds(edit office, 2) == ["01", "01"]
+  office.redesign_survey("sales", Design { per_category: :size(2), rotation: :shift(0.1) })
+  expect next_rounds(edit office, 1) == ["12"]
+  office.move_survey("sales", 0.7)
+  expect next_rounds(edit office, 2) == ["78", "89"]
+}
