@@ -14,6 +14,7 @@ import ./src/survey
 pub type Office = office.Office
 pub type Refusal = refusal.Refusal
 pub type Member = register.Member
+pub type Spell = register.Spell
 
 // What to ask of a survey.
 pub type Design = survey.Design
@@ -25,6 +26,8 @@ pub type Round = round.Round
 pub type Sample = round.Sample
 pub type Stratum = round.Stratum
 pub type Seat = ring.Seat
+pub type Change = round.Change
+pub type Cause = register.Cause
 
 // The circle.
 pub type Fraction = circle.Fraction

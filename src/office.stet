@@ -29,7 +29,7 @@ pub fn Office.change_category(edit self, id: Str, category: Str) fails Refusal {
   @register.set_category(id, category)
 }
 
-// Every member, open or closed, by id and in order of arrival.
+// Every member and its history, by id and in order of arrival. Closed ones are included.
 pub fn Office.members(self) -> read Map<Text, Member> { @register.members }
 
 // Adds a survey, whose first arc in each category begins at `start`.
@@ -57,23 +57,41 @@ pub fn Office.end_survey(edit self, name: Str) fails Refusal {
 
 // Draws the next round of every survey.
 pub fn Office.draw(edit self) -> Round {
+  before = @register.chosen_in(@rounds_drawn)
   var samples = Map<Text, Sample>()
-  for name, _ in @surveys { samples[name] = Sample { strata: [] } }
+  for (name, strata) in @next_strata().into_list() {
+    samples[name] = round.sample_of(strata, before.get(name) else Set(), @register)
+  }
+
+  drawn = Round { number: @rounds_drawn + 1, samples }
+  @record(drawn)
+  drawn
+}
+
+// What each survey takes from each category, by the survey's name.
+fn Office.next_strata(self) -> Map<Text, List<Stratum>> {
+  var strata = Map<Text, List<Stratum>>()
+  for name, _ in @surveys { strata[name] = [] }
 
   for (category, ring) in @rings() {
     for name, survey in @surveys {
       target = survey.design.target_in(category)
       span = ring.span(ring.mark_at(survey.next_start(category, ring.seats.size)), target)
-      samples[name].strata.push(round.stratum_of(category, ring, target, span))
+      strata[name].push(round.stratum_of(category, ring, target, span))
     }
   }
 
-  for name, edit survey in @surveys {
-    survey.finish_round(samples[name].strata.map(stratum => (stratum.category, stratum.arc.start)))
+  strata
+}
+
+fn Office.record(edit self, drawn: Round) {
+  for name, sample in drawn.samples {
+    @surveys[name].finish_round(sample.strata.map(stratum => (stratum.category, stratum.arc.start)))
+    for id in sample.members() { @register.record(id, name, drawn.number) }
   }
 
-  @rounds_drawn += 1
-  Round { number: @rounds_drawn, samples }
+  @register.finish_round()
+  @rounds_drawn = drawn.number
 }
 
 // The categories in order, each with its ring. One that a design names is here even if it's empty,

@@ -8,6 +8,27 @@ pub type Member {
   pub readonly position: Position,
   pub readonly category: Text,
   pub readonly is_open: Bool = true,
+  pub readonly history: List<Spell> = [],  // In the order that they began.
+  category_last_round: Text? = none,       // It's none if the member wasn't open then.
+}
+
+// Consecutive rounds in which one survey chose a member from one category. Both ends are included.
+pub data Spell { survey: Text, category: Text, first_round: Size, last_round: Size }
+  where 1 <= first_round <= last_round
+
+// The member's burden so far. Two surveys in the same round count as two.
+pub fn Member.times_chosen(self) -> Int {
+  @history.sum(spell => spell.last_round - spell.first_round + 1)
+}
+
+// Why a member entered or left a sample. A reopened member counts as having arrived. The last case
+// is for a member that's as it was, when the arc has moved or changed its length.
+pub type Cause = arrived | closed | changed_category | arc_changed
+
+pub fn Member.cause_of_change(self) -> Cause {
+  if not @is_open { return :closed }
+  category = @category_last_round else return :arrived
+  if category == @category { :arc_changed } else { :changed_category }
 }
 
 // A closed member stays here, so that its id can't come back with another position.
@@ -42,4 +63,46 @@ pub fn Register.rings(self) -> Map<Text, Ring> {
   var rings = Map<Text, Ring>()
   for (category, seats) in seats_by_category.into_list() { rings[category] = Ring.new(seats) }
   rings
+}
+
+// The ids that each survey chose in a round, by the survey's name.
+pub fn Register.chosen_in(self, round: Size) -> Map<Text, Set<Text>> {
+  var chosen = Map<Text, Set<Text>>()
+  for id, member in @members {
+    for spell in member.history {
+      if spell.first_round <= round <= spell.last_round {
+        edit ids = chosen.get_or_insert(spell.survey, Set())
+        ids.add(id)
+      }
+    }
+  }
+
+  chosen
+}
+
+// Adds a round to the history of a member that a survey chose.
+pub fn Register.record(edit self, id: Str, survey: Str, round: Size) {
+  require round >= 1
+
+  edit member = @members.get(id) else panic("only members are chosen")
+  if edit member.history.last_where(spell => spell.survey == survey) is some(latest)
+      and latest.last_round == round - 1
+      and latest.category == member.category {
+    latest.last_round = round
+    return
+  }
+
+  member.history.push(Spell {
+    survey,
+    category: member.category,
+    first_round: round,
+    last_round: round,
+  })
+}
+
+// Remembers how each member stands, so that the next round can say what has changed.
+pub fn Register.finish_round(edit self) {
+  for _, edit member in @members {
+    member.category_last_round = if member.is_open { member.category } else { none }
+  }
 }
