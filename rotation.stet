@@ -6,6 +6,7 @@ import ./src/circle
 import ./src/office
 import ./src/refusal
 import ./src/register
+import ./src/requests
 import ./src/ring
 import ./src/round
 import ./src/survey
@@ -20,6 +21,7 @@ pub type Spell = register.Spell
 pub type Design = survey.Design
 pub type Target = ring.Target
 pub type Rotation = survey.Rotation
+pub type Request = requests.Request
 
 // What a draw returns.
 pub type Round = round.Round

@@ -1,14 +1,21 @@
 // Ties the members and the surveys together, and draws each round.
 
 import ./circle { Position }
+import ./layout { Wish }
 import ./refusal { Refusal }
 import ./register { Member, Register }
+import ./requests { Request }
 import ./ring { Ring }
 import ./round { Round, Sample, Stratum }
 import ./survey { Design, Survey }
 
 // Changes take effect at the next draw. A call that's refused changes nothing.
-pub type Office { register: Register, surveys: Map<Text, Survey>, pub readonly rounds_drawn: Size }
+pub type Office {
+  register: Register,
+  surveys: Map<Text, Survey>,
+  pub readonly requests: List<Request> = [],  // In the order that they're applied.
+  pub readonly rounds_drawn: Size,
+}
 
 pub fn Office.new() -> Office {
   Office { register: Register.new(), surveys: Map(), rounds_drawn: 0 }
@@ -52,7 +59,13 @@ pub fn Office.move_survey(edit self, name: Str, start: Position) fails Refusal {
 
 pub fn Office.end_survey(edit self, name: Str) fails Refusal {
   if not @surveys.has(name) { fail :unknown_survey(name) }
+  if @requests.any(request => request.surveys().has(name)) { fail :survey_in_request(name) }
   @surveys.retain((other, _) => other != name)
+}
+
+// Replaces all the requests. A survey that no longer follows another carries on from where it is.
+pub fn Office.coordinate(edit self, wanted: [Request]) fails Refusal {
+  @requests = requests.in_working_order(wanted, @surveys.keys())
 }
 
 // Draws the next round of every survey.
@@ -74,10 +87,14 @@ fn Office.next_strata(self) -> Map<Text, List<Stratum>> {
   for name, _ in @surveys { strata[name] = [] }
 
   for (category, ring) in @rings() {
+    var wishes = Map<Text, Wish>()
     for name, survey in @surveys {
-      target = survey.design.target_in(category)
-      span = ring.span(ring.mark_at(survey.next_start(category, ring.seats.size)), target)
-      strata[name].push(round.stratum_of(category, ring, target, span))
+      start = survey.next_start(category, ring.seats.size)
+      wishes[name] = Wish { start, target: survey.design.target_in(category) }
+    }
+
+    for name, span in layout.lay_out(ring, wishes, @requests) {
+      strata[name].push(round.stratum_of(category, ring, wishes[name].target, span))
     }
   }
 

@@ -1,0 +1,44 @@
+// Decides where each survey's arc lies in one category.
+
+import ./circle { Position }
+import ./requests { Request }
+import ./ring { Mark, Ring, Span, Target }
+
+// What a survey would take if there were no requests.
+pub data Wish { start: Position, target: Target }
+
+// The wishes and the result are by survey, and the requests have to be in working order.
+//
+// A survey that takes nothing from the category leads nobody there. Its arc might never move, and
+// would hold its followers on the same members for good.
+pub fn lay_out(ring: Ring, wishes: Map<Text, Wish>, requests: [Request]) -> Map<Text, Span> {
+  var spans = Map<Text, Span>()
+  for name, wish in wishes {
+    spans[name] = ring.span(ring.mark_at(wish.start), wish.target)
+  }
+
+  for request in requests {
+    match request {
+      :apart(names) => {
+        line = names.filter(name => spans[name].length > 0)
+        leader = line.first() else continue
+        targets = line.map(name => wishes[name].target)
+        for at, span in end_to_end(ring, spans[leader].start, targets) { spans[line[at]] = span }
+      }
+    }
+  }
+
+  spans
+}
+
+// With no gaps, nobody is taken twice until everybody has been taken once.
+fn end_to_end(ring: Ring, start: Mark, targets: [Target]) -> List<Span> {
+  var spans = List<Span>(), next = start
+  for target in targets {
+    span = ring.span(next, target)
+    next = span.end
+    spans.push(span)
+  }
+
+  spans
+}

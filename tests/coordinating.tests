@@ -1,0 +1,68 @@
+import rotation { Design, Office, Target }
+import ./helpers { chosen, still, ten_shops }
+
+// Three surveys that would all start at 0. Only a moves by itself, by one shop each round.
+fn three_surveys(a: Target, b: Target, c: Target) -> Office {
+  var office = ten_shops()
+  office.add_survey("a", 0, Design { per_category: a, rotation: :shift(0.1) })
+  office.add_survey("b", 0, still(b))
+  office.add_survey("c", 0, still(c))
+  office
+}
+
+fn next_round(edit office: Office) -> Text {
+  round = office.draw()
+  "{chosen(round, "a")} {chosen(round, "b")} {chosen(round, "c")}"
+}
+
+test "surveys that are kept apart lie end to end, and move with the first" {
+  var office = three_surveys(:rate(0.3), :size(3), :rate(0.4))
+  office.coordinate([:apart(["a", "b", "c"])])
+  expect next_round(edit office) == "012 345 6789"
+  expect next_round(edit office) == "123 456 7890"
+}
+
+test "fixed sizes stay apart when a closure lengthens an arc" {
+  var office = three_surveys(:size(3), :size(3), :size(3))
+  office.coordinate([:apart(["a", "b", "c"])])
+  office.close_member("1")
+  expect next_round(edit office) == "023 456 789"
+}
+
+test "requests can be listed in any order" {
+  var office = three_surveys(:size(2), :size(2), :size(2))
+  office.coordinate([:apart(["b", "c"]), :apart(["a", "b"])])
+  expect next_round(edit office) == "01 23 45"
+}
+
+test "where the leader takes nothing, the next survey leads from its own arc" {
+  var office = three_surveys(each(Target.size(0), Target.rate(0)), :size(2), :size(2))
+  office.move_survey("b", 0.5)
+  office.coordinate([:apart(["a", "b", "c"])])
+  expect next_round(edit office) == " 56 78"
+}
+
+test "a survey carries on from where it is when its request is dropped" {
+  var office = three_surveys(:size(2), :size(2), :size(1))
+  office.coordinate([:apart(["a", "b"])])
+  expect next_round(edit office) == "01 23 0"
+  office.coordinate([])
+  expect next_round(edit office) == "12 23 0"
+}
+
+test "requests that can't be followed are refused, and the old ones stay" {
+  var office = three_surveys(:size(2), :size(2), :size(2))
+  office.coordinate([:apart(["a", "b"])])
+  expect office.coordinate([:apart(["a", "x"])]) fails :unknown_survey("x")
+  expect office.coordinate([:apart(["a", "c"]), :apart(["b", "c"])]) fails :follows_twice("c")
+  expect office.coordinate([:apart(["a", "b"]), :apart(["b", "a"])]) fails :circular_requests("a")
+  expect office.coordinate([:apart(["a", "a"])]) fails :circular_requests("a")
+  expect office.end_survey("b") fails :survey_in_request("b")
+  expect next_round(edit office) == "01 23 01"
+}
+
+test "a request that names fewer than two surveys changes nothing" {
+  var office = three_surveys(:size(1), :size(1), :size(1))
+  office.coordinate([:apart([]), :apart(["b"])])
+  expect next_round(edit office) == "0 0 0"
+}
