@@ -32,6 +32,12 @@ pub fn part_of(whole: Share, share: Share) -> Share {
   whole.mul(share, :half_even) else panic("a part is no more than the whole")
 }
 
+// Rounds to the nearest whole number, with a half going up.
+pub fn part_of_count(count: Size, share: Share) -> Size {
+  count.mul_div(share.units, Fraction(1).units, :half_up)
+    else panic("a part is no more than the whole")
+}
+
 // An arc runs forward from its start, which it includes, to its end, which it doesn't.
 pub data Arc { start: Position, length: Share }
 

@@ -25,6 +25,11 @@ pub fn lay_out(ring: Ring, wishes: Map<Text, Wish>, requests: [Request]) -> Map<
         targets = line.map(name => wishes[name].target)
         for at, span in end_to_end(ring, spans[leader].start, targets) { spans[line[at]] = span }
       }
+      :overlap(leader, follower, share) => {
+        if spans[leader].length == 0 { continue }
+        target = wishes[follower].target
+        spans[follower] = ring.span(ring.mark_behind(spans[leader].start, target, share), target)
+      }
     }
   }
 

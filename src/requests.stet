@@ -3,15 +3,19 @@
 // In each request, one survey leads and keeps its arc. The others are placed by it, and so they
 // move with it, whatever their own start and rotation are.
 
+import ./circle { Share }
 import ./refusal { Refusal }
 
-// `apart` lays the surveys end to end, in this order, so that they share nobody if they fit.
-pub type Request = apart(List<Text>)
+// - `apart` lays the surveys end to end, in this order, so that they share nobody if they fit.
+// - `overlap` draws this share of the follower's sample from the leader's, as far as their sizes
+//   allow. With 1, the smaller sample is inside the larger.
+pub type Request = apart(List<Text>) | overlap(leader: Text, follower: Text, share: Share)
 
 // The surveys that it names, with the leader first.
 pub fn Request.surveys(self) -> List<Text> {
   match self {
     :apart(names) => names
+    :overlap(leader, follower, _) => [leader, follower]
   }
 }
 

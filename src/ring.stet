@@ -30,6 +30,23 @@ pub fn Ring.mark_at(self, position: Position) -> Mark {
   Mark { position, rank: @seats.partition_point(seat => seat.position < position) }
 }
 
+// Where a span for this target has to start, for `share` of it to lie after the mark.
+pub fn Ring.mark_behind(self, mark: Mark, target: Target, share: Share) -> Mark {
+  match target {
+    :rate(rate) => {
+      behind = rate - circle.part_of(rate, share)
+      if behind == 0 { mark } else { @mark_at(circle.forward(mark.position, 1 - behind)) }
+    }
+    :size(size) => {
+      count = min(size, @seats.size)
+      behind = count - circle.part_of_count(count, share)
+      if behind == 0 { return mark }
+      rank = @index_after(mark, @seats.size - behind)
+      Mark { position: @seats[rank].position, rank }
+    }
+  }
+}
+
 pub fn Ring.span(self, start: Mark, target: Target) -> Span {
   match target {
     :rate(rate) => @span_of_rate(start, rate)

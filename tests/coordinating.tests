@@ -1,4 +1,4 @@
-import rotation { Design, Office, Target }
+import rotation { Design, Office, Share, Target }
 import ./helpers { chosen, still, ten_shops }
 
 // Three surveys that would all start at 0. Only a moves by itself, by one shop each round.
@@ -65,4 +65,34 @@ test "a request that names fewer than two surveys changes nothing" {
   var office = three_surveys(:size(1), :size(1), :size(1))
   office.coordinate([:apart([]), :apart(["b"])])
   expect next_round(edit office) == "0 0 0"
+}
+
+test "an overlap takes that share of the follower's sample from the leader's" {
+  leader = each(Target.rate(0.5), Target.size(5))
+  follower = each(Target.rate(0.4), Target.size(4))
+  (share, expected) = each<(Share, Text)>((0, "6789"), (0.25, "7890"), (0.5, "8901"), (1, "0123"))
+  var office = three_surveys(leader, follower, :size(0))
+  office.coordinate([:overlap(leader: "a", follower: "b", share)])
+  expect next_round(edit office) == "01234 {expected} "
+}
+
+test "a full overlap puts the smaller sample inside the larger, round after round" {
+  var office = three_surveys(:size(2), :rate(0.4), :size(1))
+  office.move_survey("b", 0.5)
+  office.coordinate([:overlap("a", "b", 1), :overlap("a", "c", 1)])
+  expect next_round(edit office) == "01 0123 0"
+  expect next_round(edit office) == "12 1234 1"
+}
+
+test "a survey can overlap one that's kept apart from a third" {
+  var office = three_surveys(:size(3), :size(4), :size(2))
+  office.coordinate([:overlap("b", "c", 1), :apart(["a", "b"])])
+  expect next_round(edit office) == "012 3456 34"
+}
+
+test "an overlap with a leader that takes nothing leaves the follower on its own arc" {
+  var office = three_surveys(:size(0), :size(2), :size(0))
+  office.move_survey("b", 0.5)
+  office.coordinate([:overlap("a", "b", 1)])
+  expect next_round(edit office) == " 56 "
 }
