@@ -4,11 +4,13 @@ pub module
 
 import ./src/circle
 import ./src/office
+import ./src/overlap
 import ./src/refusal
 import ./src/register
 import ./src/requests
 import ./src/ring
 import ./src/round
+import ./src/stratum
 import ./src/survey
 
 // The members and the surveys. Start with `Office.new()`.
@@ -26,10 +28,11 @@ pub type Request = requests.Request
 // What a draw returns.
 pub type Round = round.Round
 pub type Sample = round.Sample
-pub type Stratum = round.Stratum
+pub type Stratum = stratum.Stratum
 pub type Seat = ring.Seat
 pub type Change = round.Change
 pub type Cause = register.Cause
+pub type Overlap = overlap.Overlap
 
 // The circle.
 pub type Fraction = circle.Fraction

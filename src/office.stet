@@ -6,7 +6,8 @@ import ./refusal { Refusal }
 import ./register { Member, Register }
 import ./requests { Request }
 import ./ring { Ring }
-import ./round { Round, Sample, Stratum }
+import ./round { Round, Sample }
+import ./stratum { Stratum }
 import ./survey { Design, Survey }
 
 // Changes take effect at the next draw. A call that's refused changes nothing.
@@ -76,7 +77,7 @@ pub fn Office.draw(edit self) -> Round {
     samples[name] = round.sample_of(strata, before.get(name) else Set(), @register)
   }
 
-  drawn = Round { number: @rounds_drawn + 1, samples }
+  drawn = round.round_of(@rounds_drawn + 1, samples, @requests)
   @record(drawn)
   drawn
 }
@@ -94,7 +95,7 @@ fn Office.next_strata(self) -> Map<Text, List<Stratum>> {
     }
 
     for name, span in layout.lay_out(ring, wishes, @requests) {
-      strata[name].push(round.stratum_of(category, ring, wishes[name].target, span))
+      strata[name].push(stratum.stratum_of(category, ring, wishes[name].target, span))
     }
   }
 
@@ -103,7 +104,7 @@ fn Office.next_strata(self) -> Map<Text, List<Stratum>> {
 
 fn Office.record(edit self, drawn: Round) {
   for name, sample in drawn.samples {
-    @surveys[name].finish_round(sample.strata.map(stratum => (stratum.category, stratum.arc.start)))
+    @surveys[name].finish_round(sample.strata.map(each => (each.category, each.arc.start)))
     for id in sample.members() { @register.record(id, name, drawn.number) }
   }
 

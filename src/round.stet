@@ -1,12 +1,41 @@
 // What a draw returns.
 
-import ./circle { Arc }
+import ./overlap { Overlap }
+import ./refusal { Refusal }
 import ./register { Cause, Register }
-import ./ring { Ring, Seat, Span, Target }
+import ./requests { Request }
+import ./stratum { Stratum }
 
-pub data Round {
-  number: Size,                // The first round is 1.
-  samples: Map<Text, Sample>,  // By the survey's name.
+pub type Round {
+  pub readonly number: Size,                // The first round is 1.
+  pub readonly samples: Map<Text, Sample>,  // By the survey's name.
+
+  // Each request and category in which the surveys ask for too much to be kept apart.
+  pub readonly unavoidable_overlaps: List<Overlap>,
+}
+
+// Every sample has to have a stratum for the same categories.
+pub fn round_of(number: Size, take samples: Map<Text, Sample>, requests: [Request]) -> Round {
+  overlaps = requests.flat_map(request => overlaps_in(samples, request.surveys()))
+  Round { number, samples, unavoidable_overlaps: overlaps.filter(each => each.is_unavoidable()) }
+}
+
+// How these surveys overlap in each category, whether or not a request ties them.
+pub fn Round.overlaps(self, surveys: [Str]) -> List<Overlap> fails Refusal {
+  var names = List<Text>()
+  for name in surveys {
+    if not @samples.has(name) { fail :unknown_survey(name) }
+    names.push_unique(name)
+  }
+
+  overlaps_in(@samples, names)
+}
+
+fn overlaps_in(samples: Map<Text, Sample>, surveys: [Text]) -> List<Overlap> {
+  first = surveys.first() else return []
+  List.filled_by(samples[first].strata.size, at => {
+    overlap.overlap_of(surveys, surveys.map(name => samples[name].strata[at]))
+  })
 }
 
 // One survey's sample in one round.
@@ -39,31 +68,4 @@ pub fn Sample.members(self) -> List<Text> { ids_in(@strata) }
 
 fn ids_in(strata: [Stratum]) -> List<Text> {
   strata.flat_map(stratum => stratum.seats.map(seat => seat.id))
-}
-
-// The part of a sample that comes from one category.
-pub type Stratum {
-  pub readonly category: Text,
-  pub readonly population: Size,  // How many open members the category has.
-  pub readonly target: Target,
-  pub readonly arc: Arc,
-  pub readonly seats: List<Seat>,  // Those who were chosen, in order along the arc.
-}
-
-pub fn stratum_of(category: Str, ring: Ring, target: Target, span: Span) -> Stratum {
-  Stratum {
-    category,
-    population: ring.seats.size,
-    target,
-    arc: span.arc(),
-    seats: ring.seats_in(span),
-  }
-}
-
-// How many members a fixed-size sample is short of, because the category has too few.
-pub fn Stratum.shortfall(self) -> Int {
-  match @target {
-    :rate(_) => 0
-    :size(size) => size - @seats.size
-  }
 }

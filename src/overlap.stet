@@ -1,0 +1,52 @@
+// How much some surveys overlap in a category, and how much of that no placing of arcs could avoid.
+
+import ./circle { Fraction }
+import ./stratum { Stratum }
+
+pub data Overlap {
+  surveys: List<Text>,
+  category: Text,
+
+  // By how much the surveys' rates add up to more than 1, or else 0. Fixed sizes don't count here.
+  excess_rate: Fraction,
+
+  // By how much the samples' sizes add up to more than the population, or else 0. Samples of those
+  // sizes can't be drawn with fewer repeats.
+  unavoidable_repeats: Int,
+
+  // How many times a member was chosen again. One that's in three of the samples counts as two.
+  repeats: Int,
+
+  // The ids of those who are in more than one of the samples, in order.
+  shared: List<Text>,
+}
+
+// Whether the surveys ask for too much to be kept apart.
+pub fn Overlap.is_unavoidable(self) -> Bool { @excess_rate > 0 or @unavoidable_repeats > 0 }
+
+// There's a stratum for each survey, and they're all from one category in one round.
+pub fn overlap_of(surveys: [Text], strata: [Stratum]) -> Overlap {
+  require strata.size > 0
+
+  var times_chosen = Map<Text, Int>()
+  for stratum in strata {
+    for seat in stratum.seats { times_chosen.increment(seat.id) }
+  }
+
+  total = strata.sum(stratum => stratum.seats.size)
+  Overlap {
+    surveys,
+    category: strata[0].category,
+    excess_rate: max(strata.sum(rate_of) - 1, 0),
+    unavoidable_repeats: max(total - strata[0].population, 0),
+    repeats: total - times_chosen.size,
+    shared: times_chosen.filter((_, times) => times > 1).keys().sorted(),
+  }
+}
+
+fn rate_of(stratum: Stratum) -> Fraction {
+  match stratum.target {
+    :rate(rate) => rate
+    :size(_) => 0
+  }
+}

@@ -1,0 +1,75 @@
+import rotation { Design, Office, Overlap, Target }
+import ./helpers { still, ten_shops }
+
+// The surveys are called a, b, c and so on.
+fn kept_apart(targets: [Target]) -> Office {
+  var office = ten_shops(), names = List<Text>()
+  for at, target in targets {
+    name = "{Char(u8('a' + at))}"
+    office.add_survey(name, 0, still(target))
+    names.push(name)
+  }
+
+  office.coordinate([:apart(names)])
+  office
+}
+
+test "rates that add up to exactly 1 fit" {
+  var office = kept_apart(List.filled(10, Target.rate(0.1)))
+  expect office.draw().unavoidable_overlaps == []
+  expect office.members().all((_, member) => member.times_chosen() == 1)
+}
+
+test "three rates that only fit in pairs are reported" {
+  var office = kept_apart([:rate(0.4), :rate(0.4), :rate(0.4)])
+  expect office.draw().unavoidable_overlaps == [
+    Overlap {
+      surveys: ["a", "b", "c"],
+      category: "shops",
+      excess_rate: 0.2,
+      unavoidable_repeats: 2,
+      repeats: 2,
+      shared: ["0", "1"],
+    },
+  ]
+}
+
+test "rates that don't fit are reported even if nobody sits in the overlap" {
+  var office = kept_apart([:rate(0.5), :rate(0.51)])
+  [found] = office.draw().unavoidable_overlaps else panic("there's one category")
+  expect found.excess_rate == 0.01 and found.unavoidable_repeats == 0 and found.shared == []
+}
+
+test "sizes stay exact when they don't fit, and the repeats are spread out" {
+  var office = kept_apart([:size(9), :size(9), :size(5)])
+  round = office.draw()
+  expect round.samples.map((_, sample) => sample.members().size) == [9, 9, 5]
+  [found] = round.unavoidable_overlaps else panic("there's one category")
+  expect found.excess_rate == 0 and found.unavoidable_repeats == 13 and found.repeats == 13
+  expect office.members().all((_, member) => 2 <= member.times_chosen() <= 3)
+}
+
+test "only the crowded category is reported" {
+  var office = kept_apart([:size(2), :size(1)])
+  for id in ["3", "4"] { office.change_category(id, "mills") }
+  expect office.draw().unavoidable_overlaps.map(found => (found.category, found.shared))
+    == [("mills", ["3"])]
+}
+
+test "an overlap that has to be more than was asked is reported" {
+  var office = kept_apart([:rate(0.7), :rate(0.6)])
+  office.coordinate([:overlap("a", "b", 0)])
+  [found] = office.draw().unavoidable_overlaps else panic("there's one category")
+  expect found.excess_rate == 0.3 and found.shared == ["4", "5", "6"]
+}
+
+test "any surveys can be compared, and an overlap that could be avoided is told apart" {
+  var office = kept_apart([:rate(0.3), :size(2)])
+  office.coordinate([])
+  round = office.draw()
+  expect round.unavoidable_overlaps == []
+  [found] = round.overlaps(["a", "b", "a"]) else panic("there's one category")
+  expect found.shared == ["0", "1"] and found.repeats == 2 and not found.is_unavoidable()
+  expect round.overlaps(["a", "x"]) fails :unknown_survey("x")
+  expect round.overlaps([]) == []
+}
