@@ -1,5 +1,6 @@
 // Ties the members and the surveys together, and draws each round.
 
+import json { Json }
 import ./circle { Position }
 import ./layout { Wish }
 import ./refusal { Refusal }
@@ -14,12 +15,15 @@ import ./survey { Design, Survey }
 pub type Office {
   register: Register,
   surveys: Map<Text, Survey>,
-  pub readonly requests: List<Request> = [],  // In the order that they're applied.
+  pub readonly requests: List<Request>,  // In the order that they're applied.
   pub readonly rounds_drawn: Size,
 }
 
+// This isn't public, so that every office that's read goes through from_json's checks.
+Office is Json
+
 pub fn Office.new() -> Office {
-  Office { register: Register.new(), surveys: Map(), rounds_drawn: 0 }
+  Office { register: Register.new(), surveys: Map(), requests: [], rounds_drawn: 0 }
 }
 
 // Adds a member. Its position should be uniformly random, and is its own for good.
@@ -125,4 +129,20 @@ fn Office.rings(self) -> List<(Text, Ring)> {
   var in_order = rings.into_list()
   in_order.sort_by(((category, _)) => category[..])
   in_order
+}
+
+// Everything that's needed to carry on later, from `Office.from_json`.
+pub fn Office.to_json(self) -> Text { json.encode(self) }
+
+// Reads what `to_json` wrote.
+pub fn Office.from_json(saved: [u8]) -> Office fails Refusal {
+  var office = json.decode_saved<Office>(saved) catch e { fail :unreadable("{e}") }
+  office.coordinate(office.requests) catch e { fail :unreadable("{e}") }
+  for id, member in office.register.members {
+    if member.history.any(spell => spell.last_round > office.rounds_drawn) {
+      fail :unreadable("member {id} has a spell in a round that hasn't been drawn")
+    }
+  }
+
+  office
 }

@@ -1,4 +1,4 @@
-// Why a call was refused. Each case holds the id or the name that's at fault.
+// Why a call was refused. A case holds the id or the name that's at fault, or else the reason.
 pub type Refusal =
   | member_exists(Text)
   | unknown_member(Text)
@@ -7,6 +7,7 @@ pub type Refusal =
   | survey_in_request(Text)
   | follows_twice(Text)
   | circular_requests(Text)
+  | unreadable(reason: Text)
 
 pub Refusal is Shown {
   fn text(self) -> Text {
@@ -18,6 +19,7 @@ pub Refusal is Shown {
       :survey_in_request(name) => "survey {name} can't end while a request names it"
       :follows_twice(name) => "survey {name} is asked to follow twice"
       :circular_requests(name) => "the requests that place survey {name} go around in a circle"
+      :unreadable(reason) => "the saved office can't be read: {reason}"
     }
   }
 }

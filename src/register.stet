@@ -1,5 +1,6 @@
 // Everyone who has ever been in the population. Only this module can change a member.
 
+import json { Json }
 import ./circle { Position }
 import ./refusal { Refusal }
 import ./ring { Ring, Seat }
@@ -7,9 +8,9 @@ import ./ring { Ring, Seat }
 pub type Member {
   pub readonly position: Position,
   pub readonly category: Text,
-  pub readonly is_open: Bool = true,
-  pub readonly history: List<Spell> = [],  // In the order that they began.
-  category_last_round: Text? = none,       // It's none if the member wasn't open then.
+  pub readonly is_open: Bool,
+  pub readonly history: List<Spell>,  // In the order that they began.
+  category_last_round: Text?,         // It's none if the member wasn't open then.
 }
 
 // Consecutive rounds in which one survey chose a member from one category. Both ends are included.
@@ -34,11 +35,20 @@ pub fn Member.cause_of_change(self) -> Cause {
 // A closed member stays here, so that its id can't come back with another position.
 pub type Register { pub readonly members: Map<Text, Member> }
 
+pub Register is Json
+pub Member is Json
+
 pub fn Register.new() -> Register { Register { members: Map() } }
 
 pub fn Register.add(edit self, id: Str, position: Position, category: Str) {
   if @members.has(id) { fail Refusal.member_exists(id) }
-  @members[id] = Member { position, category }
+  @members[id] = Member {
+    position,
+    category,
+    is_open: true,
+    history: [],
+    category_last_round: none,
+  }
 }
 
 pub fn Register.set_open(edit self, id: Str, is_open: Bool) {

@@ -1,5 +1,6 @@
 // What a survey asks for, and how its arcs move from round to round.
 
+import json { Json }
 import ./circle { Fraction, Position, Share }
 import ./ring { Target }
 
@@ -39,15 +40,19 @@ fn expected_length(target: Target, population: Size) -> Share {
 
 pub type Survey {
   pub design: Design,
-  has_been_drawn: Bool = false,
+  has_been_drawn: Bool,
 
   // Where the last arc began in each category that has been drawn, and where it would have begun in
   // any other.
-  category_starts: Map<Text, Position> = Map(),
+  category_starts: Map<Text, Position>,
   start: Position,
 }
 
-pub fn Survey.new(start: Position, take design: Design) -> Survey { Survey { design, start } }
+pub Survey is Json
+
+pub fn Survey.new(start: Position, take design: Design) -> Survey {
+  Survey { design, has_been_drawn: false, category_starts: Map(), start }
+}
 
 // Where the next arc begins in this category.
 pub fn Survey.next_start(self, category: Str, population: Size) -> Position {

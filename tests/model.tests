@@ -248,6 +248,7 @@ test "every rule holds in every round of a random history" {
       change(edit office, edit model, edit rng) catch _ { expect office == before }
     }
 
+    expect Office.from_json(office.to_json()) == office
     draw_and_check(edit office, edit model)
   }
 }
