@@ -1,0 +1,48 @@
+// Runs six surveys over a register of a national size, and prints how long each part takes.
+
+import random
+import rotation { Design, Office, Target }
+
+const member_count = 1_000_000
+const category_count = 200
+const surveys: List<Text> = ["a", "b", "c", "d", "e", "f"]
+
+fn national_office() -> Office {
+  var office = Office.new(), rng = random.new(1)
+  for number in 0..member_count {
+    position = rotation.position_from_float(rng.float()) else panic("a random float is below 1")
+    office.add_member("business-{number}", position, "industry-{rng.below(category_count)}")
+  }
+
+  for at, name in surveys {
+    per_category: Target = if at % 2 == 0 { :rate(0.05) } else { :size(250) }
+    office.add_survey(name, 0, Design { per_category, rotation: :replace(0.25) })
+  }
+
+  office.coordinate([:apart(surveys)])
+  office
+}
+
+fn draw_and_check(edit office: Office) {
+  round = office.draw()
+  if round.samples["b"].members().size != 250 * category_count { panic("a size isn't exact") }
+  if (round.samples["a"].members().size - 50_000).abs() > 1000 { panic("a rate is far off") }
+  if round.number > 1 and (round.samples["a"].entered.size - 12_500).abs() > 500 {
+    panic("the turnover is far from a quarter")
+  }
+
+  overlaps = round.overlaps(surveys.map(name => name[..]))
+  if overlaps.any(overlap => overlap.repeats > 0) { panic("the surveys weren't kept apart") }
+}
+
+fn main() {
+  started = Clock.monotonic()
+  var office = national_office()
+  built = Clock.monotonic()
+  for _ in 0..8 { draw_and_check(edit office) }
+  drawn = Clock.monotonic()
+  if Office.from_json(office.to_json()) != office { panic("the office didn't read back") }
+
+  Console.print("building: {built - started}, 8 rounds: {drawn - built}")
+  Console.print("saving and reading: {Clock.monotonic() - drawn}")
+}
