@@ -11,13 +11,18 @@ import ./round { Round, Sample }
 import ./stratum { Stratum }
 import ./survey { Design, Survey }
 
-// Changes take effect at the next draw. A call that's refused changes nothing.
+// Changes take effect at the next draw.
 pub type Office {
   register: Register,
   surveys: Map<Text, Survey>,
   pub readonly requests: List<Request>,  // In the order that they're applied.
   pub readonly rounds_drawn: Size,
 }
+  // A member's position never changes.
+  claim every method { @register.keeps_positions_of(old @register) }
+
+  // A call that's refused changes nothing.
+  claim every method { if fails { identical(self, old self) } }
 
 // This isn't public, so that every office that's read goes through from_json's checks.
 Office is Json
@@ -28,6 +33,9 @@ pub fn Office.new() -> Office {
 
 // Adds a member. Its position should be uniformly random, and is its own for good.
 pub fn Office.add_member(edit self, id: Str, position: Position, category: Str) fails Refusal {
+  claim fails == (old self).members().has(id)
+  claim if succeeds { @members()[id].position == position }
+
   @register.add(id, position, category)
 }
 

@@ -34,6 +34,14 @@ pub fn Member.cause_of_change(self) -> Cause {
 
 // A closed member stays here, so that its id can't come back with another position.
 pub type Register { pub readonly members: Map<Text, Member> }
+  claim every method { @keeps_positions_of(old self) }
+
+// Every earlier member is still here, at the same position.
+pub spec fn Register.keeps_positions_of(self, before: Register) -> Bool {
+  every id, member in before.members {
+    @members.get(id) is some(now) and now.position == member.position
+  }
+}
 
 pub Register is Json
 pub Member is Json
@@ -41,6 +49,9 @@ pub Member is Json
 pub fn Register.new() -> Register { Register { members: Map() } }
 
 pub fn Register.add(edit self, id: Str, position: Position, category: Str) {
+  claim fails == (old @members).has(id)
+  claim if succeeds { @members[id].position == position } else { identical(self, old self) }
+
   if @members.has(id) { fail Refusal.member_exists(id) }
   @members[id] = Member {
     position,
