@@ -41,10 +41,21 @@ pub fn part_of_count(count: Size, share: Share) -> Size {
 // An arc runs forward from its start, which it includes, to its end, which it doesn't.
 pub data Arc { start: Position, length: Share }
 
-pub fn Arc.contains(self, position: Position) -> Bool { distance(@start, position) < @length }
+pub fn Arc.contains(self, position: Position) -> Bool {
+  claim result == (@start <= position < @start + @length or position + 1 < @start + @length)
+
+  distance(@start, position) < @length
+}
 
 // Whether no position is in both arcs.
 pub fn Arc.is_disjoint_from(self, other: Arc) -> Bool {
+  claim if result {
+    every position: Position { not (@contains(position) and other.contains(position)) }
+  } else {
+    (@contains(@start) and other.contains(@start))
+      or (@contains(other.start) and other.contains(other.start))
+  }
+
   if @length == 0 or other.length == 0 { return true }
   not @contains(other.start) and not other.contains(@start)
 }

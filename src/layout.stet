@@ -12,6 +12,10 @@ pub data Wish { start: Position, target: Target }
 // A survey that takes nothing from the category leads nobody there. Its arc might never move, and
 // would hold its followers on the same members for good.
 pub fn lay_out(ring: Ring, wishes: Map<Text, Wish>, requests: [Request]) -> Map<Text, Span> {
+  claim every name, span in result {
+    ring.has_span(span) and wishes.get(name) is some(wish) and ring.meets(span, wish.target)
+  }
+
   var spans = Map<Text, Span>()
   for name, wish in wishes {
     spans[name] = ring.span(ring.mark_at(wish.start), wish.target)
@@ -38,8 +42,14 @@ pub fn lay_out(ring: Ring, wishes: Map<Text, Wish>, requests: [Request]) -> Map<
 
 // With no gaps, nobody is taken twice until everybody has been taken once.
 fn end_to_end(ring: Ring, start: Mark, targets: [Target]) -> List<Span> {
+  proved require ring.has_mark(start)
+  claim result.size == targets.size
+  claim every at, span in result { ring.has_span(span) and ring.meets(span, targets[at]) }
+
   var spans = List<Span>(), next = start
   for target in targets {
+    invariant ring.has_mark(next)
+
     span = ring.span(next, target)
     next = span.end
     spans.push(span)

@@ -22,7 +22,9 @@ pub type Office {
   claim every method { @register.keeps_positions_of(old @register) }
 
   // A call that's refused changes nothing.
-  claim every method { if fails { identical(self, old self) } }
+  claim every method {
+    if fails { identical(self, old self) }
+  }
 
 // This isn't public, so that every office that's read goes through from_json's checks.
 Office is Json

@@ -43,6 +43,16 @@ pub spec fn Register.keeps_positions_of(self, before: Register) -> Bool {
   }
 }
 
+// Each seat is an open member of this category, at its own position.
+pub spec fn Register.has_open(self, seats: [Seat], category: Str) -> Bool {
+  every seat in seats {
+    @members.get(seat.id) is some(member)
+      and member.is_open
+      and member.category == category
+      and member.position == seat.position
+  }
+}
+
 pub Register is Json
 pub Member is Json
 
@@ -74,16 +84,32 @@ pub fn Register.set_category(edit self, id: Str, category: Str) {
 
 // A ring for each category that has open members.
 pub fn Register.rings(self) -> Map<Text, Ring> {
+  claim every category, ring in result { @has_open(ring.seats, category) }
+
+  var rings = Map<Text, Ring>()
+  for category, seats in @seats_by_category() { rings[category] = Ring.new(seats) }
+  rings
+}
+
+fn Register.seats_by_category(self) -> Map<Text, List<Seat>> {
+  claim every category, seats in result {
+    seats.all_distinct(seat => seat.id) and @has_open(seats, category)
+  }
+
   var seats_by_category = Map<Text, List<Seat>>()
   for id, member in @members {
+    invariant every category, seats in seats_by_category {
+      seats.all_distinct(seat => seat.id)
+        and @has_open(seats, category)
+        and every seat in seats { not _rest.has(seat.id) }
+    }
+
     if not member.is_open { continue }
     edit seats = seats_by_category.get_or_insert(member.category, [])
     seats.push(Seat { id, position: member.position })
   }
 
-  var rings = Map<Text, Ring>()
-  for (category, seats) in seats_by_category.into_list() { rings[category] = Ring.new(seats) }
-  rings
+  seats_by_category
 }
 
 // The ids that each survey chose in a round, by the survey's name.

@@ -9,6 +9,10 @@ pub type Target = rate(Share) | size(Size)
 pub data Seat { id: Text, position: Position }
 
 pub type Ring { pub readonly seats: List<Seat> }
+  claim every j in 0..@seats.size {
+    every i in 0..j { @seats[i].position <= @seats[j].position }
+  }
+  claim @seats.all_distinct(seat => seat.id)
 
 // A place in a ring, with `rank` seats before it. A position alone wouldn't do, since a fixed-size
 // sample can end between two members who have the same one.
@@ -21,17 +25,26 @@ pub fn Span.arc(self) -> Arc { Arc { start: @start.position, length: @length } }
 
 // Ties go by id, so that a sample doesn't depend on the order in which members arrived.
 pub fn Ring.new(take seats: List<Seat>) -> Ring {
+  proved require seats.all_distinct(seat => seat.id)
+  claim is_permutation(result.seats, old seats)
+
   seats.sort_with((a, b) => a.position < b.position or (a.position == b.position and a.id < b.id))
   Ring { seats }
 }
 
 // The place just before any members at this position.
 pub fn Ring.mark_at(self, position: Position) -> Mark {
+  claim @has_mark(result) and result.position == position
+  claim every i in 0..result.rank { @seats[i].position < position }
+
   Mark { position, rank: @seats.partition_point(seat => seat.position < position) }
 }
 
 // Where a span for this target has to start, for `share` of it to lie after the mark.
 pub fn Ring.mark_behind(self, mark: Mark, target: Target, share: Share) -> Mark {
+  proved require @has_mark(mark)
+  claim @has_mark(result)
+
   match target {
     :rate(rate) => {
       behind = rate - circle.part_of(rate, share)
@@ -48,6 +61,9 @@ pub fn Ring.mark_behind(self, mark: Mark, target: Target, share: Share) -> Mark 
 }
 
 pub fn Ring.span(self, start: Mark, target: Target) -> Span {
+  proved require @has_mark(start)
+  claim result.start == start and @has_span(result) and @meets(result, target)
+
   match target {
     :rate(rate) => @span_of_rate(start, rate)
     :size(size) => @span_of_size(start, size)
@@ -55,6 +71,9 @@ pub fn Ring.span(self, start: Mark, target: Target) -> Span {
 }
 
 fn Ring.span_of_rate(self, start: Mark, rate: Share) -> Span {
+  proved require @has_mark(start)
+  claim result.start == start and @has_span(result) and result.length == rate
+
   if rate == 0 { return empty_span(start) }
   if rate == 1 { return @full_span(start) }
 
@@ -66,6 +85,9 @@ fn Ring.span_of_rate(self, start: Mark, rate: Share) -> Span {
 
 // The arc stops just after its last member, or is the whole circle if it takes everyone.
 fn Ring.span_of_size(self, start: Mark, size: Size) -> Span {
+  proved require @has_mark(start)
+  claim result.start == start and @has_span(result) and result.count == min(size, @seats.size)
+
   if size == 0 { return empty_span(start) }
   if size >= @seats.size { return @full_span(start) }
 
@@ -92,10 +114,47 @@ fn Ring.full_span(self, start: Mark) -> Span {
 
 // The members of a span, in order along its arc.
 pub fn Ring.seats_in(self, span: Span) -> List<Seat> {
+  proved require @has_span(span)
+  claim result.size == span.count and result.all_distinct(seat => seat.id)
+  claim every seat in result { @seats.has(seat) and span.arc().contains(seat.position) }
+
   List.filled_by(span.count, steps => @seats[@index_after(span.start, steps)])
 }
 
 fn Ring.index_after(self, mark: Mark, steps: Size) -> Size {
   index = mark.rank + steps
   if index < @seats.size { index } else { index - @seats.size }
+}
+
+// The terms that the claims use.
+
+pub spec fn Ring.has_mark(self, mark: Mark) -> Bool {
+  mark.rank <= @seats.size and every i, seat in @seats {
+    if i < mark.rank { seat.position <= mark.position } else { seat.position >= mark.position }
+  }
+}
+
+// The span ends `count` seats after it starts, and all of those are in its arc.
+pub spec fn Ring.has_span(self, span: Span) -> Bool {
+  @has_mark(span.start)
+    and @has_mark(span.end)
+    and span.count <= @seats.size
+    and (span.end.rank == span.start.rank + span.count
+      or span.end.rank == span.start.rank + span.count - @seats.size)
+    and every i, seat in @seats {
+      if @takes(span, i) { span.arc().contains(seat.position) }
+    }
+}
+
+// Whether the seat at this index is in the span.
+pub spec fn Ring.takes(self, span: Span, index: Int) -> Bool {
+  span.start.rank <= index < span.start.rank + span.count
+    or index + @seats.size < span.start.rank + span.count
+}
+
+pub spec fn Ring.meets(self, span: Span, target: Target) -> Bool {
+  match target {
+    :rate(rate) => span.length == rate
+    :size(size) => span.count == min(size, @seats.size)
+  }
 }

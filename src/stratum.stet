@@ -10,8 +10,22 @@ pub type Stratum {
   pub readonly arc: Arc,
   pub readonly seats: List<Seat>,  // Those who were chosen, in order along the arc.
 }
+  claim every seat in @seats { @arc.contains(seat.position) }
+  claim @seats.all_distinct(seat => seat.id)
+  claim if @target is :size(size) { @seats.size == min(size, @population) }
+  claim if @target is :rate(rate) { @arc.length == rate }
+
+// Surveys with disjoint arcs have nobody in common, since a member has only one position.
+pub proof fn disjoint_arcs_share_nobody(a: Stratum, b: Stratum) {
+  require a.arc.is_disjoint_from(b.arc)
+  claim every one in a.seats {
+    every other in b.seats { one.position != other.position }
+  }
+}
 
 pub fn stratum_of(category: Str, ring: Ring, target: Target, span: Span) -> Stratum {
+  proved require ring.has_span(span) and ring.meets(span, target)
+
   Stratum {
     category,
     population: ring.seats.size,
