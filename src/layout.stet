@@ -46,9 +46,21 @@ fn end_to_end(ring: Ring, start: Mark, targets: [Target]) -> List<Span> {
   claim result.size == targets.size
   claim every at, span in result { ring.has_span(span) and ring.meets(span, targets[at]) }
 
+  // Spans that fit in the ring between them have no seat in common.
+  claim if result.sum(span => span.count) <= ring.seats.size { are_apart(ring, result) }
+
   var spans = List<Span>(), next = start
   for target in targets {
+    spec taken = spans.sum(span => span.count)
+
     invariant ring.has_mark(next)
+    invariant if taken <= ring.seats.size {
+      are_apart(ring, spans) and ring.is_after(next, start, taken) and every span in spans {
+        every index in 0..ring.seats.size {
+          if ring.takes(span, index) { ring.is_among(index, start, taken) }
+        }
+      }
+    }
 
     span = ring.span(next, target)
     next = span.end
@@ -56,4 +68,14 @@ fn end_to_end(ring: Ring, start: Mark, targets: [Target]) -> List<Span> {
   }
 
   spans
+}
+
+spec fn are_apart(ring: Ring, spans: [Span]) -> Bool {
+  every j in 0..spans.size {
+    every i in 0..j {
+      every index in 0..ring.seats.size {
+        not (ring.takes(spans[i], index) and ring.takes(spans[j], index))
+      }
+    }
+  }
 }

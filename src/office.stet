@@ -85,6 +85,8 @@ pub fn Office.coordinate(edit self, wanted: [Request]) fails Refusal {
 
 // Draws the next round of every survey.
 pub fn Office.draw(edit self) -> Round {
+  claim every _, sample in result.samples { (old self).has_open(sample.strata) }
+
   before = @register.chosen_in(@rounds_drawn)
   var samples = Map<Text, Sample>()
   for (name, strata) in @next_strata().into_list() {
@@ -98,6 +100,8 @@ pub fn Office.draw(edit self) -> Round {
 
 // What each survey takes from each category, by the survey's name.
 fn Office.next_strata(self) -> Map<Text, List<Stratum>> {
+  claim every _, list in result { @has_open(list) }
+
   var strata = Map<Text, List<Stratum>>()
   for name, _ in @surveys { strata[name] = [] }
 
@@ -116,6 +120,11 @@ fn Office.next_strata(self) -> Map<Text, List<Stratum>> {
   strata
 }
 
+// Everyone in these strata is an open member of that category, at its own position.
+spec fn Office.has_open(self, strata: [Stratum]) -> Bool {
+  every each in strata { @register.has_open(each.seats, each.category) }
+}
+
 fn Office.record(edit self, drawn: Round) {
   for name, sample in drawn.samples {
     @surveys[name].finish_round(sample.strata.map(each => (each.category, each.arc.start)))
@@ -129,6 +138,8 @@ fn Office.record(edit self, drawn: Round) {
 // The categories in order, each with its ring. One that a design names is here even if it's empty,
 // so that its shortfall is reported.
 fn Office.rings(self) -> List<(Text, Ring)> {
+  claim every entry in result { @register.has_open(entry.1.seats, entry.0) }
+
   var rings = @register.rings()
   for _, survey in @surveys {
     for category, _ in survey.design.exceptions {

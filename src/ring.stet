@@ -74,6 +74,13 @@ fn Ring.span_of_rate(self, start: Mark, rate: Share) -> Span {
   proved require @has_mark(start)
   claim result.start == start and @has_span(result) and result.length == rate
 
+  // Nobody in the arc is passed over, unless the start splits a tie.
+  claim every i, seat in @seats {
+    if result.arc().contains(seat.position) and not @takes(result, i) {
+      i < start.rank and seat.position == start.position
+    }
+  }
+
   if rate == 0 { return empty_span(start) }
   if rate == 1 { return @full_span(start) }
 
@@ -116,6 +123,10 @@ fn Ring.full_span(self, start: Mark) -> Span {
 pub fn Ring.seats_in(self, span: Span) -> List<Seat> {
   proved require @has_span(span)
   claim result.size == span.count and result.all_distinct(seat => seat.id)
+  claim every seat in result {
+    any i in 0..@seats.size { @takes(span, i) and @seats[i] == seat }
+  }
+
   claim every seat in result { @seats.has(seat) and span.arc().contains(seat.position) }
 
   List.filled_by(span.count, steps => @seats[@index_after(span.start, steps)])
@@ -139,17 +150,24 @@ pub spec fn Ring.has_span(self, span: Span) -> Bool {
   @has_mark(span.start)
     and @has_mark(span.end)
     and span.count <= @seats.size
-    and (span.end.rank == span.start.rank + span.count
-      or span.end.rank == span.start.rank + span.count - @seats.size)
+    and @is_after(span.end, span.start, span.count)
     and every i, seat in @seats {
       if @takes(span, i) { span.arc().contains(seat.position) }
     }
 }
 
-// Whether the seat at this index is in the span.
+pub spec fn Ring.is_after(self, mark: Mark, start: Mark, count: Int) -> Bool {
+  passed = start.rank + count - mark.rank
+  passed == 0 or passed == @seats.size or passed == 2 * @seats.size
+}
+
+// Whether the seat at this index is one of the `count` that follow `start`.
+pub spec fn Ring.is_among(self, index: Int, start: Mark, count: Int) -> Bool {
+  start.rank <= index < start.rank + count or index + @seats.size < start.rank + count
+}
+
 pub spec fn Ring.takes(self, span: Span, index: Int) -> Bool {
-  span.start.rank <= index < span.start.rank + span.count
-    or index + @seats.size < span.start.rank + span.count
+  @is_among(index, span.start, span.count)
 }
 
 pub spec fn Ring.meets(self, span: Span, target: Target) -> Bool {

@@ -25,6 +25,8 @@ pub proof fn disjoint_arcs_share_nobody(a: Stratum, b: Stratum) {
 
 pub fn stratum_of(category: Str, ring: Ring, target: Target, span: Span) -> Stratum {
   proved require ring.has_span(span) and ring.meets(span, target)
+  claim result.category == category and result.target == target
+  claim every seat in result.seats { ring.seats.has(seat) }
 
   Stratum {
     category,
