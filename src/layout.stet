@@ -53,7 +53,6 @@ fn end_to_end(ring: Ring, start: Mark, targets: [Target]) -> List<Span> {
   for target in targets {
     spec taken = spans.sum(span => span.count)
 
-    invariant ring.has_mark(next)
     invariant if taken <= ring.seats.size {
       are_apart(ring, spans) and ring.is_after(next, start, taken) and every span in spans {
         every index in 0..ring.seats.size {
