@@ -60,6 +60,11 @@ pub fn Office.add_survey(edit self, name: Str, start: Position, take design: Des
   @surveys[name] = Survey.new(start, design)
 }
 
+// Each survey's design, by name and in the order that they were added.
+pub fn Office.designs(self) -> Map<Text, Design> {
+  Map.of_pairs(@surveys.map((name, survey) => (name, survey.design)))
+}
+
 // Changes what a survey asks for. Its arcs carry on from where they are.
 pub fn Office.redesign_survey(edit self, name: Str, take design: Design) fails Refusal {
   edit survey = @surveys.get(name) else fail :unknown_survey(name)

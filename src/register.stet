@@ -26,7 +26,8 @@ pub fn Member.times_chosen(self) -> Int {
 // is for a member that's as it was, when the arc has moved or changed its length.
 pub type Cause = arrived | closed | changed_category | arc_changed
 
-pub fn Member.cause_of_change(self) -> Cause {
+// This only makes sense during a draw, before the round is recorded.
+internal fn Member.cause_of_change(self) -> Cause {
   if not @is_open { return :closed }
   category = @category_last_round else return :arrived
   if category == @category { :arc_changed } else { :changed_category }

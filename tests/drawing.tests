@@ -43,6 +43,7 @@ test "a survey can be redesigned and ended" {
   office.add_survey("sales", 0.5, still(:size(1)))
   office.redesign_survey("sales", still(:rate(0.3)))
   expect chosen(office.draw(), "sales") == "567"
+  expect office.designs() == Map.of_pairs([("sales", still(:rate(0.3)))])
   office.end_survey("sales")
   expect office.draw().samples.is_empty()
 }

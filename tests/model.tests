@@ -218,6 +218,7 @@ fn draw_and_check(edit office: Office, edit model: Model) {
   round = office.draw()
   model.rounds += 1
   expect round.number == model.rounds and round.samples.keys() == surveys
+  expect office.designs() == model.designs
   for survey, sample in round.samples {
     expect sample.strata.sum(stratum => stratum.population)
       == model.businesses.count((_, business) => business.is_open)
