@@ -13,3 +13,19 @@
 5. Only open members are chosen, and only in their current category.
 6. The lists of who entered and left, and each member's history, agree with the samples that were drawn.
 7. A call that's refused changes nothing.
+
+## Other rules
+- A rate whose arc starts where a fixed-size sample has split a tie skips the tied members that come before the split.
+- A fixed-size arc ends just after its last member, or is the whole circle if it takes everyone.
+- A round has a stratum for each category that has an open member, or that any design names.
+- A survey that takes nothing from a category leads nobody there. The next one in an `:apart` list leads instead, and an `:overlap` follower keeps to its own arc and rotation.
+- Surveys that are kept apart have no gap between them, so a member can go straight from one into the one before it in the list.
+- A fixed-size follower shares the nearest whole number of members, with a half going up. For a rate, the share is of its arc. A follower shares less than was asked if the leader is too small, and more if the category is too crowded.
+- An `:overlap` request is in `unavoidable_overlaps` whenever its two surveys couldn't be disjoint, even if it asked for that much overlap.
+- Where rates and sizes are mixed, the unavoidable repeats are worked out from the sizes of the samples that were drawn.
+- If a rate survey overlaps a leader whose own start was set by a fixed-size sample, its expected size can be about one member too high in each category. Weight a stratum by its population over its size, and not by its rate.
+- A survey whose request is dropped carries on from where its arc was in each category.
+- Entering and leaving compare a survey's whole sample with its sample in the round just before. A member that changes category and is still chosen does neither, but begins a new spell.
+- An ended survey is in no later round, so nobody is listed as leaving it. Its spells stay in the histories, and a new survey with the same name continues them.
+- Closing a closed member, or reopening an open one, does nothing. A closed member can change category.
+- Requests that name an unknown survey, have one follow twice or go around in a circle are refused. So is ending a survey that a request names.

@@ -1,3 +1,76 @@
 # rotation
 
-A Stet package that draws repeated samples from a changing population, by permanent random numbers.
+A Stet package for an office that runs several recurring surveys of a changing population. Each member has one permanent random position on a circle, and each survey takes the members on an arc that moves a little every round. So a sample has continuity, and everyone's turn comes to an end.
+
+Add it with `stet add DIR stats/rotation`, where DIR is this folder.
+
+```stet
+import stats/rotation { Design, Office }
+
+fn main() {
+  var office = Office.new()
+  office.add_member("baker", position: 0.12, category: "shops")
+  office.add_member("grocer", position: 0.31, category: "shops")
+  office.add_member("florist", position: 0.58, category: "shops")
+  office.add_member("tailor", position: 0.87, category: "shops")
+
+  office.add_survey("sales", start: 0, design: Design { per_category: :size(2), rotation: :shift(0.25) })
+  office.add_survey("wages", start: 0, design: Design { per_category: :size(2), rotation: :shift(0.25) })
+  office.coordinate([:apart(["sales", "wages"])])
+
+  first = office.draw()
+  Console.print(first.samples["sales"].members().join(" "))  // baker grocer
+  Console.print(first.samples["wages"].members().join(" "))  // florist tailor
+
+  office.close_member("tailor")
+  second = office.draw()
+  Console.print(second.samples["sales"].entered[0].id)            // florist
+  Console.print(second.samples["sales"].left[0].id)               // baker
+  Console.print(second.unavoidable_overlaps[0].shared.join(" "))  // grocer
+  Console.print("{office.members()["grocer"].times_chosen()}")    // 3
+}
+```
+
+demo/main.stet runs three surveys of 1,000 businesses for eight rounds.
+
+## The calls
+| To | Call on an `Office` |
+|-|-|
+| Follow the population | `add_member`, `close_member`, `reopen_member`, `change_category` |
+| Set up surveys | `add_survey`, `redesign_survey`, `move_survey`, `end_survey`, `designs` |
+| Ask for more or less overlap | `coordinate`, which replaces all earlier requests |
+| Draw the next round of every survey | `draw` |
+| See anyone's history | `members()[id].history` and `times_chosen()` |
+| Carry on another day | `to_json`, and `Office.from_json` |
+
+A call that's refused fails with a `Refusal`.
+
+**Positions** are yours to supply, uniformly at random from 0 up to 1. They and the rates are exact decimals with twelve places. `rotation.position_from_float` converts a float.
+
+**A `Design`** has a target `per_category`, and `exceptions` for categories that need another. `:rate(0.1)` takes everyone on a tenth of the circle, and `:size(30)` takes the next 30 members. Its `rotation` sets the overlap between rounds. `:shift(0.02)` moves the arcs by that much of the circle, and `:replace(0.25)` moves each by a quarter of its expected length, so that about a quarter of the sample is new.
+
+**A `Request`** ties surveys together, in each category:
+- `:apart(["a", "b", "c"])` lays their arcs end to end. List all that have to be apart from each other in one request.
+- `:overlap(leader: "a", follower: "b", share: 0.5)` draws half of b's sample from a's. With a share of 1, the smaller sample is inside the larger.
+
+The first survey leads. **The others move at the leader's pace, and not by their own rotation,** or they would drift out of place. So a follower that's much smaller than its leader is renewed much faster. A survey can lead in any number of requests, and follow in one.
+
+**A `Round`** has a `Sample` for each survey, with its `members()`, and those who `entered` and `left`, each with a cause. Its `strata` give each category's population, arc, chosen members and `shortfall()`. `unavoidable_overlaps` lists each request and category where the rates add up to more than 1, or the samples to more than the population, with the excess and who bears it. `overlaps(["a", "b"])` gives the same figures for any surveys.
+
+A round of six surveys over a million members takes about a second.
+
+## What's proved
+- No call changes a member's position or forgets a member, and a call that's refused changes nothing.
+- Everyone who's drawn is an open member of that category, lies on the arc that's reported, and appears once in that sample.
+- So surveys with disjoint arcs share nobody in that round.
+- A fixed-size stratum has exactly its size, or as many as its population if that's smaller. That the population counts every open member, and that the size is the one in the design, is only tested.
+- Arcs that are laid end to end share nobody, if their samples add up to no more than the population. That an `:apart` request lays its surveys that way is only tested.
+
+## What's only tested
+- That a rate takes everyone on its arc, and how arcs move.
+- That surveys which don't fit overlap no more than they must, and the report of it.
+- The share that an `:overlap` request gives.
+- Who entered and left, and the histories.
+- Saving and reading an office.
+
+All of these have worked examples. Apart from how arcs move, they're also checked in each round of 300 random histories that are full of ties. Lookups and arithmetic that only a bug could break are checked at run time.
