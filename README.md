@@ -61,7 +61,7 @@ A round of six surveys over a million members takes about a second.
 
 ## What's proved
 - No call changes a member's position or forgets a member, and a call that's refused changes nothing.
-- Everyone who's drawn is an open member of that category, lies on the arc that's reported, and appears once in that sample.
+- Everyone who's drawn is an open member of that category, lies on the arc that's reported, and appears once in that stratum.
 - So surveys with disjoint arcs share nobody in that round.
 - A fixed-size stratum has exactly its size, or as many as its population if that's smaller. That the population counts every open member, and that the size is the one in the design, is only tested.
 - Arcs that are laid end to end share nobody, if their samples add up to no more than the population. That an `:apart` request lays its surveys that way is only tested.
@@ -73,4 +73,4 @@ A round of six surveys over a million members takes about a second.
 - Who entered and left, and the histories.
 - Saving and reading an office.
 
-All of these have worked examples. Apart from how arcs move, they're also checked in each round of 300 random histories that are full of ties. Lookups and arithmetic that only a bug could break are checked at run time.
+All of these have worked examples. Apart from how arcs move and the causes of entering and leaving, they're also checked in each round of 300 random histories that are full of ties. Lookups and arithmetic that only a bug could break are checked at run time.
