@@ -165,8 +165,8 @@ pub fn Office.from_json(saved: [u8]) -> Office fails Refusal {
   var office = json.decode_saved<Office>(saved) catch e { fail :unreadable("{e}") }
   office.coordinate(office.requests) catch e { fail :unreadable("{e}") }
   for id, member in office.register.members {
-    if member.history.any(spell => spell.last_round > office.rounds_drawn) {
-      fail :unreadable("member {id} has a spell in a round that hasn't been drawn")
+    if member.fault_in_history(office.rounds_drawn) is some(fault) {
+      fail :unreadable("member {id} has {fault}")
     }
   }
 

@@ -22,6 +22,25 @@ pub fn Member.times_chosen(self) -> Int {
   @history.sum(spell => spell.last_round - spell.first_round + 1)
 }
 
+// Says what's wrong with a history that was read from outside, if later rounds couldn't rely on it.
+internal fn Member.fault_in_history(self, rounds_drawn: Size) -> Text? {
+  for at, spell in @history {
+    if spell.last_round > rounds_drawn { return "a spell in a round that hasn't been drawn" }
+    if at > 0 and spell.first_round < @history[at - 1].first_round { return "spells out of order" }
+    if @history[..at].last_where(other => other.survey == spell.survey) is some(earlier)
+        and spell.first_round <= earlier.last_round {
+      return "two spells in survey {spell.survey} in round {spell.first_round}"
+    }
+
+    // Otherwise it could be said to have left a sample because it arrived.
+    if spell.last_round == rounds_drawn and @category_last_round != spell.category {
+      return "a spell in the last round, in a category that it wasn't open in"
+    }
+  }
+
+  none
+}
+
 // Why a member entered or left a sample. A reopened member counts as having arrived. The last case
 // is for a member that's as it was, when the arc has moved or changed its length.
 pub type Cause = arrived | closed | changed_category | arc_changed

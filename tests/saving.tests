@@ -35,6 +35,50 @@ test "a damaged office is refused" {
   expect Office.from_json(saved.replace(good, bad)) fails :unreadable(_)
 }
 
+// A saved office that has drawn four rounds. Its one member has these spells, each with its survey
+// and its first and last rounds.
+fn saved_with(spells: [(Str, Int, Int)]) -> Text {
+  var office = Office.new()
+  office.add_member("baker", 0.5, "shops")
+  for _ in 0..4 { _ = office.draw() }
+  written = spells.map(((survey, first, last)) => {
+    "\{\"survey\":\"{survey}\",\"category\":\"shops\",\"first_round\":{first},\"last_round\":{last}}"
+  })
+
+  office.to_json().replace(`"history":[]`, `"history":[` + written.join(",") + "]")
+}
+
+test "a history that counts a survey twice in a round is refused" {
+  saved = each(
+    saved_with([("sales", 1, 2), ("sales", 1, 2)]),
+    saved_with([("sales", 1, 2), ("sales", 2, 3)]),
+    saved_with([("sales", 1, 4), ("wages", 1, 1), ("sales", 2, 2)]),
+    saved_with([("sales", 1, 1), ("sales", 3, 4), ("sales", 4, 4)]),
+  )
+
+  expect Office.from_json(saved) fails :unreadable(reason) and reason.contains("two spells")
+}
+
+test "a history that's out of order is refused" {
+  expect Office.from_json(saved_with([
+    ("sales", 3, 4),
+    (each("sales", "wages"), 1, 1),
+  ])) fails :unreadable("member baker has spells out of order")
+}
+
+test "a member that was chosen in the last round has to have been open in that category" {
+  saved = saved_with([("sales", 4, 4)])
+  damaged = `"category_last_round":` + each("null", `"mills"`)
+  expect Office.from_json(
+    saved.replace(`"category_last_round":"shops"`, damaged)
+  ) fails :unreadable(_)
+}
+
+test "spells in different surveys can share a round, and those in one survey can touch" {
+  saved = saved_with([("sales", 1, 2), ("wages", 1, 4), ("sales", 3, 3)])
+  expect Office.from_json(saved).members()["baker"].times_chosen() == 7
+}
+
 test "an office that's cut short is refused" {
   saved = office_in_use().to_json()
   for size in 0..saved.size { expect Office.from_json(saved[..size]) fails :unreadable(_) }
