@@ -2,11 +2,14 @@
 // drawn. Positions are coarse, so that ties and the ends of arcs are met all the time.
 
 import random { Rng }
-import rotation { Design, Fraction, Office, Position, Request, Round, Share, Stratum, Target }
+import rotation {
+  Cause, Change, Design, Fraction, Office, Position, Refusal, Request, Round, Share, Spell, Stratum,
+  Target,
+}
 import ./helpers { tenths }
 
-const categories: List<Text> = ["mills", "shops"]
-const surveys: List<Text> = ["a", "b", "c", "d"]
+const categories: List<Text> = ["banks", "mills", "shops"]
+const surveys: List<Text> = ["a", "b", "c", "d", "e"]
 
 data Business { position: Position, category: Text, is_open: Bool }
 
@@ -15,13 +18,31 @@ type Pick = (Int, Text, Text, Text)
 
 data Model {
   businesses: Map<Text, Business> = Map(),
+  businesses_last_round: Map<Text, Business> = Map(),
+  surveys: List<Text> = [],  // In the order that they were added.
   designs: Map<Text, Design> = Map(),
   requests: List<Request> = [],
   picks: List<Pick> = [],
   rounds: Int = 0,
 }
 
+type Call =
+  | add_member(Text, Position, Text)
+  | close_member(Text)
+  | reopen_member(Text)
+  | change_category(Text, Text)
+  | add_survey(Text, Position, Design)
+  | redesign_survey(Text, Design)
+  | move_survey(Text, Position)
+  | end_survey(Text)
+  | coordinate(List<Request>)
+
 fn one_of(edit rng: Rng, names: [Text]) -> Text { names[rng.below(names.size)] }
+
+// Banks are rare, so that a category often has one member or none.
+fn random_category(edit rng: Rng) -> Text {
+  if rng.below(12) == 0 { "banks" } else { one_of(edit rng, ["mills", "shops"]) }
+}
 
 fn random_share(edit rng: Rng) -> Share { tenths(rng.below(11)) }
 
@@ -36,54 +57,143 @@ fn random_target(edit rng: Rng) -> Target {
 
 fn random_design(edit rng: Rng) -> Design {
   share = random_share(edit rng)
+  var exceptions = Map<Text, Target>()
+  for _ in 0..rng.below(3) {
+    exceptions[random_category(edit rng)] = random_target(edit rng)
+  }
+
   Design {
     per_category: random_target(edit rng),
-    exceptions: Map.of_pairs([(one_of(edit rng, categories), random_target(edit rng))]),
+    exceptions,
     rotation: if rng.below(2) == 0 { :shift(share) } else { :replace(share) },
   }
 }
 
-fn random_request(edit rng: Rng) -> Request {
-  var names = copy surveys
+// It mostly names surveys that are running, so that it's often accepted.
+fn random_request(edit rng: Rng, running: [Text]) -> Request {
+  var names: List<Text> = if running.size < 2 or rng.below(10) == 0 { surveys } else { running }
   rng.shuffle(edit names)
   if rng.below(2) == 0 { return :overlap(names[0], names[1], random_share(edit rng)) }
-  :apart(names[..2 + rng.below(3)])
+  :apart(names[..2 + rng.below(names.size - 1)])
 }
 
-// Makes a random change, in the model too unless it's refused.
-fn change(edit office: Office, edit model: Model, edit rng: Rng) {
+fn random_call(edit rng: Rng, running: [Text]) -> Call {
   id = "{rng.below(30)}"
-  category = one_of(edit rng, categories)
   survey = one_of(edit rng, surveys)
-  match rng.below(10) {
-    0..=3 => {
-      position = random_position(edit rng)
-      office.add_member(id, position, category)
-      expect not model.businesses.has(id)
-      model.businesses[id] = Business { position, category, is_open: true }
-    }
-    4 => {
-      is_open = rng.below(2) == 0
-      if is_open { office.reopen_member(id) } else { office.close_member(id) }
-      model.businesses[id].is_open = is_open
-    }
-    5 => {
-      office.change_category(id, category)
-      model.businesses[id].category = category
-    }
-    6 => {
-      design = random_design(edit rng)
-      office.redesign_survey(survey, design)
-      model.designs[survey] = design
-    }
-    7 => office.move_survey(survey, random_position(edit rng))
+  match rng.below(24) {
+    0..=7 => :add_member(id, random_position(edit rng), random_category(edit rng))
+    8..=9 => :close_member(id)
+    10..=11 => :reopen_member(id)
+    12..=13 => :change_category(id, random_category(edit rng))
+    14..=15 => :add_survey(survey, random_position(edit rng), random_design(edit rng))
+    16..=17 => :redesign_survey(survey, random_design(edit rng))
+    18 => :move_survey(survey, random_position(edit rng))
+    19 => :end_survey(survey)
     else => {
       var requests = List<Request>()
-      for _ in 0..rng.below(4) { requests.push(random_request(edit rng)) }
-      office.coordinate(requests)
-      model.requests = requests
+      for _ in 0..rng.below(4) { requests.push(random_request(edit rng, running)) }
+      :coordinate(requests)
     }
   }
+}
+
+fn call_office(edit office: Office, call: Call) {
+  match call {
+    :add_member(id, position, category) => office.add_member(id, position, category)
+    :close_member(id) => office.close_member(id)
+    :reopen_member(id) => office.reopen_member(id)
+    :change_category(id, category) => office.change_category(id, category)
+    :add_survey(name, start, design) => office.add_survey(name, start, design)
+    :redesign_survey(name, design) => office.redesign_survey(name, design)
+    :move_survey(name, start) => office.move_survey(name, start)
+    :end_survey(name) => office.end_survey(name)
+    :coordinate(requests) => office.coordinate(requests)
+  }
+}
+
+fn Model.apply(edit self, call: Call) {
+  match call {
+    :add_member(id, position, category) => {
+      @businesses[id] = Business { position, category, is_open: true }
+    }
+    :close_member(id) => @businesses[id].is_open = false
+    :reopen_member(id) => @businesses[id].is_open = true
+    :change_category(id, category) => @businesses[id].category = category
+    :add_survey(name, _, design) => {
+      @surveys.push(name)
+      @designs[name] = design
+    }
+    :redesign_survey(name, design) => @designs[name] = design
+    :move_survey(_, _) => {}
+    :end_survey(name) => {
+      @surveys = @surveys.filter(other => other != name)
+      _ = @designs.swap_remove(name)
+    }
+    :coordinate(requests) => @requests = requests
+  }
+}
+
+// Every reason that the office could give for refusing the call.
+fn Model.refusals(self, call: Call) -> List<Refusal> {
+  match call {
+    :add_member(id, _, _) => if @businesses.has(id) { [:member_exists(id)] } else { [] }
+    :close_member(id) | :reopen_member(id) | :change_category(id, _) => {
+      if @businesses.has(id) { [] } else { [:unknown_member(id)] }
+    }
+    :add_survey(name, _, _) => if @surveys.has(name) { [:survey_exists(name)] } else { [] }
+    :redesign_survey(name, _) | :move_survey(name, _) => @unknown_among([name])
+    :end_survey(name) => {
+      is_named = @requests.any(request => request.surveys().has(name))
+      if is_named { [:survey_in_request(name)] } else { @unknown_among([name]) }
+    }
+    :coordinate(requests) => {
+      @unknown_among(requests.flat_map(request => request.surveys())) + tangles_in(requests)
+    }
+  }
+}
+
+fn Model.unknown_among(self, names: [Text]) -> List<Refusal> {
+  names.filter(name => not @surveys.has(name)).map(name => Refusal.unknown_survey(name))
+}
+
+fn leaders_of(name: Text, requests: [Request]) -> List<Text> {
+  followed = requests.filter(request => request.surveys()[1..].has(name))
+  followed.map(request => request.surveys()[0])
+}
+
+fn tangles_in(requests: [Request]) -> List<Refusal> {
+  var found = List<Refusal>()
+  for name in surveys {
+    if leaders_of(name, requests).size > 1 { found.push(:follows_twice(name)) }
+
+    // A chain of leaders that's longer than the list of surveys has gone around in a circle.
+    var above: List<Text> = [name]
+    for _ in surveys { above = above.flat_map(each => leaders_of(each, requests)) }
+    if not above.is_empty() { found.push(:circular_requests(name)) }
+  }
+
+  found
+}
+
+// A call is refused only with a reason, and then it changes nothing.
+fn call_and_check(edit office: Office, edit model: Model, call: Call) {
+  refusals = model.refusals(call)
+  if refusals.is_empty() {
+    call_office(edit office, call)
+    model.apply(call)
+  } else {
+    before = copy office
+    expect call_office(edit office, call) fails refusal and refusals.has(refusal)
+    expect office == before
+  }
+}
+
+// Those that have an open member, or that a design names, in order.
+fn Model.categories_in_use(self) -> List<Text> {
+  categories.filter(category => {
+    not @open_in(category).is_empty()
+      or @designs.any((_, design) => design.exceptions.has(category))
+  })
 }
 
 fn Model.open_in(self, category: Str) -> List<Text> {
@@ -126,12 +236,38 @@ fn Model.check_stratum(self, survey: Str, stratum: Stratum) {
   }
 }
 
+fn Model.cause_for(self, id: Str) -> Cause {
+  now = @businesses[id]
+  if not now.is_open { return :closed }
+  match @businesses_last_round.get(id) {
+    some(before) if before == now => :arc_changed
+    some(before) if before.is_open => :changed_category
+    else => :arrived
+  }
+}
+
+fn Model.changes(self, ids: Set<Text>) -> List<Change> {
+  ids.keys().sorted().map(id => Change { id, cause: @cause_for(id) })
+}
+
 fn Model.check_turnover(self, round: Round) {
   for survey, sample in round.samples {
     before = @chosen(@rounds - 1, survey)
     now = @chosen(@rounds, survey)
-    expect sample.entered.map(entry => entry.id) == now.difference(before).keys().sorted()
-    expect sample.left.map(entry => entry.id) == before.difference(now).keys().sorted()
+    expect sample.members().sorted() == now.keys().sorted()
+    expect sample.entered == @changes(now.difference(before))
+    expect sample.left == @changes(before.difference(now))
+  }
+}
+
+// Spells are in the order that they began, and none is just the rest of another.
+fn check_spells(history: [Spell]) {
+  expect history.map(spell => spell.first_round).is_sorted()
+  for spell in history {
+    expect not history.any(next => {
+      (next.survey, next.category, next.first_round)
+        == (spell.survey, spell.category, spell.last_round + 1)
+    })
   }
 }
 
@@ -141,6 +277,7 @@ fn Model.check_members(self, office: Office) {
     expect @businesses[id]
       == Business { position: member.position, category: member.category, is_open: member.is_open }
     expect member.times_chosen() == @picks.count(pick => pick.2 == id)
+    check_spells(member.history)
     for spell in member.history {
       for round in spell.first_round..=spell.last_round {
         picks.push((round, spell.survey, id, spell.category))
@@ -148,7 +285,7 @@ fn Model.check_members(self, office: Office) {
     }
   }
 
-  expect office.members().size == @businesses.size and picks.sorted() == @picks.sorted()
+  expect office.members().keys() == @businesses.keys() and picks.sorted() == @picks.sorted()
 }
 
 fn check_disjoint_arcs(round: Round) {
@@ -205,7 +342,7 @@ fn check_overlap(leader: Stratum, follower: Stratum, share: Share) {
 fn Model.check_requests(self, round: Round) {
   var crowded = 0
   for request in @requests {
-    for at in 0..round.samples["a"].strata.size {
+    for at in 0..@categories_in_use().size {
       strata = request.surveys().map(name => round.samples[name].strata[at])
       if check_request(round, request, strata) { crowded += 1 }
     }
@@ -217,9 +354,10 @@ fn Model.check_requests(self, round: Round) {
 fn draw_and_check(edit office: Office, edit model: Model) {
   round = office.draw()
   model.rounds += 1
-  expect round.number == model.rounds and round.samples.keys() == surveys
-  expect office.designs() == model.designs
+  expect round.number == model.rounds and round.samples.keys() == model.surveys
+  expect office.designs() == model.designs and office.designs().keys() == model.surveys
   for survey, sample in round.samples {
+    expect sample.strata.map(stratum => stratum.category) == model.categories_in_use()
     expect sample.strata.sum(stratum => stratum.population)
       == model.businesses.count((_, business) => business.is_open)
     for stratum in sample.strata {
@@ -234,22 +372,25 @@ fn draw_and_check(edit office: Office, edit model: Model) {
   model.check_requests(round)
   model.check_turnover(round)
   model.check_members(office)
+  model.businesses_last_round = model.businesses
 }
 
 test "every rule holds in every round of a random history" {
   var rng = random.new(u64(each(0..300))), office = Office.new(), model = Model {}
-  for survey in surveys {
-    model.designs[survey] = random_design(edit rng)
-    office.add_survey(survey, random_position(edit rng), model.designs[survey])
+  for survey in surveys[..4] {
+    call = Call.add_survey(survey, random_position(edit rng), random_design(edit rng))
+    call_and_check(edit office, edit model, call)
   }
 
   for _ in 0..15 {
-    for _ in 0..rng.below(16) {
-      before = copy office
-      change(edit office, edit model, edit rng) catch _ { expect office == before }
+    for _ in 0..rng.below(20) {
+      call_and_check(edit office, edit model, random_call(edit rng, model.surveys))
     }
 
-    expect Office.from_json(office.to_json()) == office
+    // Half of the time, the history carries on from the office that was read back.
+    restored = Office.from_json(office.to_json())
+    expect restored == office
+    if rng.below(2) == 0 { office = restored }
     draw_and_check(edit office, edit model)
   }
 }
