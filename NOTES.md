@@ -17,6 +17,7 @@
 ## Other rules
 - A rate whose arc starts where a fixed-size sample has split a tie skips the tied members that come before the split.
 - A fixed-size arc ends just after its last member, or is the whole circle if it takes everyone.
+- Under `:replace`, a size that takes everyone counts as the whole circle. An arc stands still while its category has no stratum, and a new category's first arc is one step on from the survey's start, unless the survey has just been added or moved. Under `:shift`, such arcs keep up with the others.
 - A round has a stratum for each category that has an open member, or that any design names.
 - A survey that takes nothing from a category leads nobody there. The next one in an `:apart` list leads instead, and an `:overlap` follower keeps to its own arc and rotation.
 - Surveys that are kept apart have no gap between them, so a member can go straight from one into the one before it in the list.

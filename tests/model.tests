@@ -3,9 +3,10 @@
 
 import random { Rng }
 import rotation {
-  Cause, Change, Design, Fraction, Office, Position, Refusal, Request, Round, Share, Spell, Stratum,
-  Target,
+  Cause, Change, Design, Fraction, Office, Position, Refusal, Request, Round, Seat, Share, Spell,
+  Stratum, Target,
 }
+import ./arcs { Track }
 import ./helpers { tenths }
 
 const categories: List<Text> = ["banks", "mills", "shops"]
@@ -21,6 +22,7 @@ data Model {
   businesses_last_round: Map<Text, Business> = Map(),
   surveys: List<Text> = [],  // In the order that they were added.
   designs: Map<Text, Design> = Map(),
+  tracks: Map<Text, Track> = Map(),
   requests: List<Request> = [],
   picks: List<Pick> = [],
   rounds: Int = 0,
@@ -119,12 +121,13 @@ fn Model.apply(edit self, call: Call) {
     :close_member(id) => @businesses[id].is_open = false
     :reopen_member(id) => @businesses[id].is_open = true
     :change_category(id, category) => @businesses[id].category = category
-    :add_survey(name, _, design) => {
+    :add_survey(name, start, design) => {
       @surveys.push(name)
+      @tracks[name] = Track.new(start, categories)
       @designs[name] = design
     }
     :redesign_survey(name, design) => @designs[name] = design
-    :move_survey(_, _) => {}
+    :move_survey(name, start) => @tracks[name] = Track.new(start, categories)
     :end_survey(name) => {
       @surveys = @surveys.filter(other => other != name)
       _ = @designs.swap_remove(name)
@@ -222,17 +225,36 @@ fn Model.check_stratum(self, survey: Str, stratum: Stratum) {
 
   match stratum.target {
     :rate(rate) => expect stratum.arc.length == rate
-    :size(size) => expect chosen.size == min(size, open.size)
+    :size(size) => {
+      expect chosen.size == min(size, open.size)
+      arcs.check_fixed_size_length(stratum, size)
+    }
   }
 
-  // Nobody in the arc is passed over, except where a fixed size has split a tie.
+  // Nobody in the arc is passed over, except where a fixed size has split a tie, by id.
   follows = @requests.any(request => request.surveys()[1..].has(survey))
   for id in open {
     position = @businesses[id].position
     if chosen.has(id) or not is_inside(stratum, position) { continue }
     expect open.count(other => @businesses[other].position == position) > 1
-    expect (follows and position == stratum.arc.start)
-      or (stratum.target is :size(_) and stratum.seats.last()?.position == position)
+    tied = stratum.seats.filter(seat => seat.position == position)
+    expect (follows and position == stratum.arc.start and tied.all(seat => id < seat.id))
+      or (stratum.target is :size(_)
+        and stratum.seats.last() is some(last)
+        and last.position == position
+        and last.id < id)
+  }
+}
+
+// Each arc is where a request puts it, or else where its own rotation does.
+fn Model.check_starts(self, round: Round) {
+  for at, category in @categories_in_use() {
+    strata = Map.of(@surveys, survey => (survey, round.samples[survey].strata[at]))
+    open = @open_in(category).map(id => Seat { id, position: @businesses[id].position })
+    for survey, stratum in strata {
+      if arcs.check_placed_start(survey, @requests, strata, open) { continue }
+      @tracks[survey].check_own_start(@designs[survey], stratum)
+    }
   }
 }
 
@@ -369,10 +391,15 @@ fn draw_and_check(edit office: Office, edit model: Model) {
   }
 
   check_disjoint_arcs(round)
+  model.check_starts(round)
   model.check_requests(round)
   model.check_turnover(round)
   model.check_members(office)
+
   model.businesses_last_round = model.businesses
+  for survey, sample in round.samples {
+    model.tracks[survey].finish_round(model.designs[survey], sample.strata)
+  }
 }
 
 test "every rule holds in every round of a random history" {

@@ -1,4 +1,4 @@
-import rotation { Design, Office, Target }
+import rotation { Design, Office, Position, Target }
 import ./helpers { chosen, still, ten_shops }
 
 fn next_rounds(edit office: Office, count: Size) -> List<Text> {
@@ -36,6 +36,19 @@ test "replace moves each category at its own pace" {
 
   _ = office.draw()
   expect office.draw().samples["sales"].strata.map(stratum => stratum.arc.start) == [0.05, 0.2]
+}
+
+test "replace takes a category's pace from its own size, up to the whole circle" {
+  (size, start) = each<(Size, Position)>((0, 0), (4, 0.1), (10, 0.25), (11, 0.25))
+  var office = ten_shops()
+  office.add_survey("sales", 0, Design {
+    per_category: :size(2),
+    exceptions: Map.of_pairs([("shops", :size(size))]),
+    rotation: :replace(0.25),
+  })
+
+  _ = office.draw()
+  expect office.draw().samples["sales"].strata[0].arc.start == start
 }
 
 test "under a shift, a new or long-empty category starts where the others do" {

@@ -1,0 +1,107 @@
+// Where each arc has to lie, for the random histories. It's written from README.md and NOTES.md,
+// and shares no arithmetic with the package.
+
+import rotation { Design, Fraction, Position, Request, Seat, Stratum, Target }
+
+const lap = 1_000_000_000_000  // The circle's length, in its smallest steps.
+
+fn on_circle(steps: Int) -> Position { Fraction.units(steps.floor_mod(lap)) }
+
+// Where one survey's last arc began in every category, whether or not that was drawn.
+pub type Track { starts: Map<Text, Position>, has_been_drawn: Bool }
+
+pub fn Track.new(start: Position, categories: [Text]) -> Track {
+  Track { starts: Map.of(categories, category => (category, start)), has_been_drawn: false }
+}
+
+// Checks the start of an arc that no request has placed.
+pub fn Track.check_own_start(self, design: Design, stratum: Stratum) {
+  last = @starts[stratum.category]
+  if not @has_been_drawn {
+    expect stratum.arc.start == last
+    return
+  }
+
+  match design.rotation {
+    :shift(distance) => expect stratum.arc.start == on_circle(last.units + distance.units)
+    :replace(share) => {
+      (part, whole) = expected_length(stratum)
+      step = share.units.mul_div(part, whole, :down) else panic("it's no more than a lap")
+
+      // Nothing says how the twelfth place is rounded.
+      expect [-1, 0, 1].any(error => stratum.arc.start == on_circle(last.units + step + error))
+    }
+  }
+}
+
+// The length as a ratio. A size that takes everyone has the whole circle, even if that's empty.
+fn expected_length(stratum: Stratum) -> (Int, Int) {
+  match stratum.target {
+    :rate(rate) => (rate.units, lap)
+    :size(size) if stratum.population == 0 => (min(size, 1), 1)
+    :size(size) => (min(size, stratum.population), stratum.population)
+  }
+}
+
+pub fn Track.finish_round(edit self, design: Design, strata: [Stratum]) {
+  for category, edit start in @starts {
+    if strata.first_where(stratum => stratum.category == category) is some(stratum) {
+      start = stratum.arc.start
+    } else if @has_been_drawn and design.rotation is :shift(distance) {
+      start = on_circle(start.units + distance.units)
+    }
+  }
+
+  @has_been_drawn = true
+}
+
+// Checks the start of a survey's arc if a request places it, and returns whether one does. The
+// strata are by survey, and they and the open members are all from one category.
+pub fn check_placed_start(
+  survey: Text,
+  requests: [Request],
+  strata: Map<Text, Stratum>,
+  open: [Seat],
+) -> Bool {
+  request = requests.first_where(each => each.surveys()[1..].has(survey)) else return false
+  names = request.surveys()
+  earlier = names[..names.find(survey) else panic("it follows")].map(name => strata[name])
+  ahead = earlier.last_where(stratum => not takes_nothing(stratum.target)) else return false
+  follower = strata[survey]
+
+  match request {
+    :apart(_) if takes_nothing(follower.target) => return false
+    :apart(_) => expect follower.arc.start == next_start_after(ahead, open)
+    :overlap(_, _, _) => {}
+  }
+
+  true
+}
+
+fn takes_nothing(target: Target) -> Bool { target == :size(0) or target == :rate(0) }
+
+// It's the end of the arc, unless a fixed size has left some of a tie for the next survey.
+fn next_start_after(stratum: Stratum, open: [Seat]) -> Position {
+  if stratum.target is :size(size) and size < open.size {
+    last = stratum.seats[size - 1]
+    if open.any(seat => seat.position == last.position and seat.id > last.id) {
+      return last.position
+    }
+  }
+
+  on_circle(stratum.arc.start.units + stratum.arc.length.units)
+}
+
+// A fixed-size arc ends just after its last member, or is the whole circle if it takes everyone.
+pub fn check_fixed_size_length(stratum: Stratum, size: Size) {
+  if size == 0 {
+    expect stratum.arc.length == 0
+  } else if size >= stratum.population {
+    expect stratum.arc.length == 1
+  } else {
+    (first, last) = (stratum.seats[0], stratum.seats[size - 1])
+    has_lapped = first.position == last.position and first.id > last.id
+    reach = on_circle(last.position.units - stratum.arc.start.units).units + 1
+    expect stratum.arc.length.units == if has_lapped { lap } else { reach }
+  }
+}
