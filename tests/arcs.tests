@@ -1,7 +1,7 @@
 // Where each arc has to lie, for the random histories. It's written from README.md and NOTES.md,
 // and shares no arithmetic with the package.
 
-import rotation { Design, Fraction, Position, Request, Seat, Stratum, Target }
+import rotation { Arc, Design, Fraction, Position, Request, Seat, Share, Stratum, Target }
 
 const lap = 1_000_000_000_000  // The circle's length, in its smallest steps.
 
@@ -72,10 +72,37 @@ pub fn check_placed_start(
   match request {
     :apart(_) if takes_nothing(follower.target) => return false
     :apart(_) => expect follower.arc.start == next_start_after(ahead, open)
-    :overlap(_, _, _) => {}
+    :overlap(_, _, share) => check_follower(ahead.arc, follower, share)
   }
 
   true
+}
+
+// The follower's share begins where the leader does, and the rest of it lies behind that.
+fn check_follower(leader: Arc, follower: Stratum, share: Share) {
+  match follower.target {
+    :rate(rate) => {
+      asked = rate.units.mul_div(share.units, lap, :half_even) else panic("it's no more than a lap")
+      forced = leader.length.units + rate.units - lap
+      expect common_length(leader, follower.arc) == max(min(asked, leader.length.units), forced)
+      expect follower.arc.start == on_circle(leader.start.units + asked - rate.units)
+    }
+    :size(_) => {
+      count = follower.seats.size
+      is_all_shared = (share * count + 0.5).to_int(:down) == count
+      expect follower.arc.start
+        == if is_all_shared { leader.start } else { follower.seats[0].position }
+    }
+  }
+}
+
+// How much of the circle is in both arcs. It lays b beside a on three laps in a row.
+fn common_length(a: Arc, b: Arc) -> Int {
+  [-lap, 0, lap].sum(offset => {
+    start = b.start.units + offset
+    end = min(a.start.units + a.length.units, start + b.length.units)
+    max(end - max(a.start.units, start), 0)
+  })
 }
 
 fn takes_nothing(target: Target) -> Bool { target == :size(0) or target == :rate(0) }

@@ -1,5 +1,5 @@
-import rotation { Design, Office, Share, Target }
-import ./helpers { chosen, still, ten_shops }
+import rotation { Design, Fraction, Office, Share, Target }
+import ./helpers { chosen, still, ten_shops, tenths }
 
 // Three surveys that would all start at 0. Only a moves by itself, by one shop each round.
 fn three_surveys(a: Target, b: Target, c: Target) -> Office {
@@ -74,6 +74,23 @@ test "an overlap takes that share of the follower's sample from the leader's" {
   var office = three_surveys(leader, follower, :size(0))
   office.coordinate([:overlap(leader: "a", follower: "b", share)])
   expect next_round(edit office) == "01234 {expected} "
+}
+
+test "a rate follower shares that part of its sample, for any rate and share" {
+  var office = Office.new()
+  for at in 0..100 {
+    office.add_member("{at}", Fraction.units(at * 10_000_000_000), "shops")
+  }
+
+  (leader, follower, share) = (each(2, 7), each(1..=10), each(0..=10))  // All are in tenths.
+  office.add_survey("a", 0.03, still(:rate(tenths(leader))))
+  office.add_survey("b", 0.5, still(:rate(tenths(follower))))
+  office.coordinate([:overlap("a", "b", tenths(share))])
+
+  round = office.draw()
+  forced = (leader + follower - 10) * 10
+  expect round.samples["b"].members().size == follower * 10
+  expect round.overlaps(["a", "b"])[0].repeats == max(min(follower * share, leader * 10), forced)
 }
 
 test "a full overlap puts the smaller sample inside the larger, round after round" {

@@ -46,7 +46,14 @@ fn random_category(edit rng: Rng) -> Text {
   if rng.below(12) == 0 { "banks" } else { one_of(edit rng, ["mills", "shops"]) }
 }
 
-fn random_share(edit rng: Rng) -> Share { tenths(rng.below(11)) }
+// Most are tenths, so that arcs end on members. The rest use all twelve places.
+fn random_share(edit rng: Rng) -> Share {
+  if rng.below(5) == 0 {
+    Fraction.units(rng.below(1_000_000_000_000))
+  } else {
+    tenths(rng.below(11))
+  }
+}
 
 fn random_position(edit rng: Rng) -> Position {
   tenths(rng.below(10)) + if rng.below(4) == 0 { 0.099_999_999_999 } else { 0 }
