@@ -1,6 +1,7 @@
 # Notes
 
 ## Open questions about the spec
+- **Must a rate always be each member's chance, even under requests?** Taken as no. Where a fixed-size sample has placed a rate's arc, the expected size can be about one member too high or too low in each category (README.md, "A member's chance"). Ending that would mean refusing those requests, or giving less exact overlap, and would change the samples of offices that use them.
 - **Is a fixed size per category, or for the whole population?** Taken as per category, as in a stratified survey. To sample the whole population at once, put everyone in one category.
 - **What if two members are given the same position?** Both are accepted, since short random numbers collide in any large register. The one with the lower id comes first.
 - **Does every survey run in every round?** Yes. To rest one, give it a size of 0.
@@ -13,6 +14,7 @@
 5. Only open members are chosen, and only in their current category.
 6. The lists of who entered and left, and each member's history, agree with the samples that were drawn.
 7. A call that's refused changes nothing.
+8. With uniformly random positions, a category's open members all have the same chance of being chosen by a survey. For a rate, that chance is the rate, except where README.md says.
 
 ## Other rules
 - A rate whose arc starts where a fixed-size sample has split a tie skips the tied members that come before the split.
@@ -24,7 +26,6 @@
 - A fixed-size follower shares the nearest whole number of members, with a half going up. For a rate, the share is of its arc. A follower shares less than was asked if the leader is too small, and more if the category is too crowded.
 - An `:overlap` request is in `unavoidable_overlaps` whenever its two surveys couldn't be disjoint, even if it asked for that much overlap.
 - Where rates and sizes are mixed, the unavoidable repeats are worked out from the sizes of the samples that were drawn.
-- If a rate survey overlaps a leader whose own start was set by a fixed-size sample, its expected size can be about one member too high in each category. Weight a stratum by its population over its size, and not by its rate.
 - A survey whose request is dropped carries on from where its arc was in each category.
 - Entering and leaving compare a survey's whole sample with its sample in the round just before. A member that changes category and is still chosen does neither, but begins a new spell.
 - An ended survey is in no later round, so nobody is listed as leaving it. Its spells stay in the histories, and a new survey with the same name continues them.

@@ -59,6 +59,20 @@ The first survey leads. **The others move at the leader's pace, and not by their
 
 A round of six surveys over a million members takes about a second.
 
+## A member's chance
+A category's open members all have the same chance of being in a survey. For a rate, that chance is the rate, as long as no fixed-size sample has had a part in placing its arc. It's also the rate in an `:apart` list that has room to spare, if no fixed size has placed the list's leader.
+
+**Otherwise a rate's expected size can be about one member too high or too low in each category,** since its arc has been placed by where members happen to sit. That matters where a stratum is small, so weight a stratum by its population over its size, and not by its rate. These are for 20 members, where a rate of 0.2 should take 4:
+
+| A rate of 0.2 that | Takes on average |
+|-|-|
+| overlaps by 0.5 the second of two sizes of 4 that are kept apart | 4.9 |
+| does the same with a share of 0 | 4.4 |
+| is kept apart from a size of 4, which overlaps a third survey by 0 | 3.0 |
+| is kept apart from a size of 18, so that they often don't fit | 3.2 |
+
+The bias can outlast the request, since the survey carries on from where it was put. `move_survey` ends that. test/chances.stet lists the biased layouts of up to three surveys.
+
 ## What's proved
 - No call changes a member's position or forgets a member, and a call that's refused changes nothing.
 - Everyone who's drawn is an open member of that category, lies on the arc that's reported, and appears once in that stratum.

@@ -1,0 +1,130 @@
+// Measures each member's chance of being chosen, over many offices of 20 members at random
+// positions. A survey has a rate of 0.2 or a size of 4, so it should take 4 of them on average.
+//
+// A survey's name spells its layout. "size | size, 0.5 rate" is a rate that overlaps by 0.5 a size
+// that's kept apart from another size.
+
+import random
+import rotation { Design, Office, Request, Share, Target }
+
+const office_count = 10_000
+const member_count = 20
+const kinds: List<(Text, Target)> = [("rate", :rate(0.2)), ("size", :size(4))]
+const shares: List<Share> = [0, 0.5, 1]
+
+// These are about four standard errors of a mean size, and five of one member's chance.
+const size_tolerance = 0.075
+const chance_tolerance = 0.02
+
+// The layouts whose mean isn't 4, because the members' own positions have placed a rate's arc.
+// README.md warns of them. Any other layout has to be unbiased.
+const biased_means: Map<Text, F64> = Map.of_pairs([
+  ("size | rate, 0 rate", 4.41),
+  ("size | size, 0 rate", 4.41),
+  ("size | rate, 0.5 rate", 4.86),
+  ("size | size, 0.5 rate", 4.86),
+  ("rate, 0 size | rate", 3.0),
+  ("size, 0 size | rate", 3.0),
+  ("rate, 0 size, 0.5 rate", 4.86),
+  ("size, 0 size, 0.5 rate", 4.86),
+  ("rate, 0 size, 1 rate", 4.41),
+  ("size, 0 size, 1 rate", 4.41),
+  ("rate, 0.5 size, 0.5 rate", 4.35),
+  ("size, 0.5 size, 0.5 rate", 4.35),
+  ("rate, 0.5 size, 1 rate", 4.06),
+  ("size, 0.5 size, 1 rate", 4.06),
+  ("rate after a crowded size", 3.2),
+  ("rate whose request was dropped", 4.86),
+])
+
+fn design_of(target: Target) -> Design { Design { per_category: target, rotation: :shift(0.9) } }
+
+// Adds a survey for each way to follow this one, and returns their names.
+fn add_followers(edit office: Office, leader: Text) -> List<Text> {
+  var requests = copy office.requests, names = List<Text>()
+  for (kind, target) in kinds {
+    var ways: List<Request> = [:apart([leader, "{leader} | {kind}"])]
+    for share in shares {
+      ways.push(:overlap(leader, "{leader}, {share.text().without_trailing_zeros()} {kind}", share))
+    }
+
+    for request in ways {
+      name = request.surveys()[1]
+      office.add_survey(name, 0, design_of(target))
+      requests.push(request)
+      names.push(name)
+    }
+  }
+
+  office.coordinate(requests)
+  names
+}
+
+// Every chain of up to three surveys.
+fn all_chains() -> Office {
+  var office = Office.new()
+  for (kind, target) in kinds {
+    office.add_survey(kind, 0.3, design_of(target))
+    for second in add_followers(edit office, kind) { _ = add_followers(edit office, second) }
+  }
+
+  office
+}
+
+fn rate_after_size(name: Text, size: Size) -> Office {
+  var office = Office.new()
+  office.add_survey("leader", 0.3, design_of(:size(size)))
+  office.add_survey(name, 0, design_of(:rate(0.2)))
+  office.coordinate([:apart(["leader", name])])
+  office
+}
+
+// Gives a copy of the office new members each time. Returns each member's chance, by survey.
+fn chances_in(planned: Office, prepare: fn(edit Office)) -> Map<Text, List<F64>> {
+  var rng = random.new(1), counts = Map<Text, List<Int>>()
+  for _ in 0..office_count {
+    var office = copy planned
+    for id in 0..member_count {
+      position = rotation.position_from_float(rng.float()) else panic("a random float is below 1")
+      office.add_member("{id}", position, "shops")
+    }
+
+    prepare(edit office)
+    for name, sample in office.draw().samples {
+      edit times = counts.get_or_insert_by(name, () => List.filled(member_count, 0))
+      for id in sample.members() { times[id.to_int() else panic("an id is a number")] += 1 }
+    }
+  }
+
+  Map.of_pairs(counts.map((name, times) => (name, times.map(n => F64(n) / F64(office_count)))))
+}
+
+fn drop_requests_after_a_round(edit office: Office) {
+  _ = office.draw()
+  office.coordinate([]) catch _ { panic("no requests can always be followed") }
+}
+
+fn main() -> u8 {
+  var chances = chances_in(all_chains(), (edit _) => {})
+  crowded = "rate after a crowded size"
+  chances[crowded] = chances_in(rate_after_size(crowded, 18), (edit _) => {})[crowded]
+  dropped = "rate whose request was dropped"
+  chances[dropped] = chances_in(rate_after_size(dropped, 4), drop_requests_after_a_round)[dropped]
+
+  var faults =
+    biased_means.keys().filter(name => not chances.has(name)).map(name => "{name}: no such layout")
+  for name, of_members in chances {
+    (mean, expected) = (of_members.sum(), biased_means.get(name) else 4.0)
+    if (mean - expected).abs() > size_tolerance {
+      faults.push("{name}: the mean size is {mean.to_fixed(2)}, and not {expected}")
+    }
+
+    if of_members.any(chance => (chance - mean / F64(member_count)).abs() > chance_tolerance) {
+      faults.push("{name}: the members' chances aren't equal")
+    }
+  }
+
+  for fault in faults { Console.print(fault) }
+  Console.print("{chances.size} layouts, {faults.size} faults")
+  if faults.is_empty() { 0 } else { 1 }
+}
