@@ -3,18 +3,43 @@
 import ./circle { Position }
 import ./requests { Request }
 import ./ring { Mark, Ring, Span, Target }
+import ./stratum { Stratum }
 
 // What a survey would take if there were no requests.
 pub data Wish { start: Position, target: Target }
+
+// One category's part of a round. The wishes and the spans are by survey.
+pub type Layout {
+  pub readonly category: Text,
+  pub readonly ring: Ring,
+  pub readonly wishes: Map<Text, Wish>,
+  pub readonly spans: Map<Text, Span>,
+}
+  claim meets_wishes(@ring, @wishes, @spans)
+
+pub fn Layout.new(
+  take category: Text,
+  take ring: Ring,
+  take wishes: Map<Text, Wish>,
+  requests: [Request],
+) -> Layout {
+  spans = lay_out(ring, wishes, requests)
+  Layout { category, ring, wishes, spans }
+}
+
+pub fn Layout.stratum_for(self, survey: Str) -> Stratum {
+  claim result.category == @category
+  claim every seat in result.seats { @ring.seats.has(seat) }
+
+  stratum.stratum_of(@category, @ring, @wishes[survey].target, @spans[survey])
+}
 
 // The wishes and the result are by survey, and the requests have to be in working order.
 //
 // A survey that takes nothing from the category leads nobody there. Its arc might never move, and
 // would hold its followers on the same members for good.
-pub fn lay_out(ring: Ring, wishes: Map<Text, Wish>, requests: [Request]) -> Map<Text, Span> {
-  claim every name, span in result {
-    ring.has_span(span) and wishes.get(name) is some(wish) and ring.meets(span, wish.target)
-  }
+fn lay_out(ring: Ring, wishes: Map<Text, Wish>, requests: [Request]) -> Map<Text, Span> {
+  claim meets_wishes(ring, wishes, result)
 
   var spans = Map<Text, Span>()
   for name, wish in wishes {
@@ -67,6 +92,13 @@ fn end_to_end(ring: Ring, start: Mark, targets: [Target]) -> List<Span> {
   }
 
   spans
+}
+
+// Each span is what its survey wished for, wherever it starts.
+spec fn meets_wishes(ring: Ring, wishes: Map<Text, Wish>, spans: Map<Text, Span>) -> Bool {
+  every name, span in spans {
+    ring.has_span(span) and wishes.get(name) is some(wish) and ring.meets(span, wish.target)
+  }
 }
 
 spec fn are_apart(ring: Ring, spans: [Span]) -> Bool {

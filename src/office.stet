@@ -2,7 +2,7 @@
 
 import json { Json }
 import ./circle { Position }
-import ./layout { Wish }
+import ./layout { Layout, Wish }
 import ./refusal { Refusal }
 import ./register { Member, Register }
 import ./requests { Request }
@@ -92,37 +92,46 @@ pub fn Office.coordinate(edit self, wanted: [Request]) fails Refusal {
 pub fn Office.draw(edit self) -> Round {
   claim every _, sample in result.samples { (old self).has_open(sample.strata) }
 
-  before = @register.chosen_in(@rounds_drawn)
-  var samples = Map<Text, Sample>()
-  for (name, strata) in @next_strata().into_list() {
-    samples[name] = round.sample_of(strata, before.get(name) else Set(), @register)
-  }
-
-  drawn = round.round_of(@rounds_drawn + 1, samples, @requests)
+  drawn = round.round_of(@rounds_drawn + 1, @next_samples(), @requests)
   @record(drawn)
   drawn
 }
 
-// What each survey takes from each category, by the survey's name.
-fn Office.next_strata(self) -> Map<Text, List<Stratum>> {
-  claim every _, list in result { @has_open(list) }
+fn Office.next_samples(self) -> Map<Text, Sample> {
+  claim every _, sample in result { @has_open(sample.strata) }
 
-  var strata = Map<Text, List<Stratum>>()
-  for name, _ in @surveys { strata[name] = [] }
-
-  for (category, ring) in @rings() {
-    var wishes = Map<Text, Wish>()
-    for name, survey in @surveys {
-      start = survey.next_start(category, ring.seats.size)
-      wishes[name] = Wish { start, target: survey.design.target_in(category) }
-    }
-
-    for name, span in layout.lay_out(ring, wishes, @requests) {
-      strata[name].push(stratum.stratum_of(category, ring, wishes[name].target, span))
-    }
+  before = @register.chosen_in(@rounds_drawn)
+  layouts = @layouts()
+  var samples = Map<Text, Sample>()
+  for name, _ in @surveys {
+    strata = layouts.map(each => each.stratum_for(name))
+    samples[name] = round.sample_of(strata, before.get(name) else Set(), @register)
   }
 
-  strata
+  samples
+}
+
+// Where the next arcs lie in each category.
+fn Office.layouts(self) -> List<Layout> {
+  claim every each in result { @register.has_open(each.ring.seats, each.category) }
+
+  var layouts = List<Layout>()
+  for (category, ring) in @rings() {
+    wishes = @wishes_in(category, ring.seats.size)
+    layouts.push(Layout.new(category, ring, wishes, @requests))
+  }
+
+  layouts
+}
+
+fn Office.wishes_in(self, category: Str, population: Size) -> Map<Text, Wish> {
+  var wishes = Map<Text, Wish>()
+  for name, survey in @surveys {
+    start = survey.next_start(category, population)
+    wishes[name] = Wish { start, target: survey.design.target_in(category) }
+  }
+
+  wishes
 }
 
 // Everyone in these strata is an open member of that category, at its own position.
