@@ -28,8 +28,8 @@ pub fn Layout.new(
 }
 
 pub fn Layout.stratum_for(self, survey: Str) -> Stratum {
-  claim result.category == @category
-  claim every seat in result.seats { @ring.seats.has(seat) }
+  claim result.category == @category and result.is_taken_from(@ring)
+  claim @wishes.get(survey) is some(wish) and result.target == wish.target
 
   stratum.stratum_of(@category, @ring, @wishes[survey].target, @spans[survey])
 }

@@ -6,7 +6,7 @@ import ./layout { Layout, Wish }
 import ./refusal { Refusal }
 import ./register { Member, Register }
 import ./requests { Request }
-import ./ring { Ring }
+import ./ring { Ring, Seat }
 import ./round { Round, Sample }
 import ./stratum { Stratum }
 import ./survey { Design, Survey }
@@ -90,7 +90,8 @@ pub fn Office.coordinate(edit self, wanted: [Request]) fails Refusal {
 
 // Draws the next round of every survey.
 pub fn Office.draw(edit self) -> Round {
-  claim every _, sample in result.samples { (old self).has_open(sample.strata) }
+  // Every survey is drawn, in every category that has an open member, as its design says.
+  claim (old self).is_drawn_in(result.samples)
 
   drawn = round.round_of(@rounds_drawn + 1, @next_samples(), @requests)
   @record(drawn)
@@ -98,25 +99,38 @@ pub fn Office.draw(edit self) -> Round {
 }
 
 fn Office.next_samples(self) -> Map<Text, Sample> {
-  claim every _, sample in result { @has_open(sample.strata) }
+  claim @is_drawn_in(result)
 
   before = @register.chosen_in(@rounds_drawn)
   layouts = @layouts()
   var samples = Map<Text, Sample>()
   for name, _ in @surveys {
-    strata = layouts.map(each => each.stratum_for(name))
-    samples[name] = round.sample_of(strata, before.get(name) else Set(), @register)
+    samples[name] =
+      round.sample_of(@strata_for(name, layouts), before.get(name) else Set(), @register)
   }
 
   samples
 }
 
+fn Office.strata_for(self, survey: Str, layouts: [Layout]) -> List<Stratum> {
+  proved require @surveys.has(survey) and @is_laid_out_in(layouts)
+  claim @is_sample_for(result, @surveys[survey].design)
+
+  strata = layouts.map(each => each.stratum_for(survey))
+  prove strata.map(each => each.category) == layouts.map(each => each.category)
+  strata
+}
+
 // Where the next arcs lie in each category.
 fn Office.layouts(self) -> List<Layout> {
-  claim every each in result { @register.has_open(each.ring.seats, each.category) }
+  claim @is_laid_out_in(result)
 
+  rings = @rings()
+  spec categories = rings.map(entry => entry.0)
   var layouts = List<Layout>()
-  for (category, ring) in @rings() {
+  for at, (category, ring) in take rings {
+    invariant layouts.map(each => each.category) == categories[..at]
+
     wishes = @wishes_in(category, ring.seats.size)
     layouts.push(Layout.new(category, ring, wishes, @requests))
   }
@@ -125,6 +139,8 @@ fn Office.layouts(self) -> List<Layout> {
 }
 
 fn Office.wishes_in(self, category: Str, population: Size) -> Map<Text, Wish> {
+  claim @is_wished_in(result, category)
+
   var wishes = Map<Text, Wish>()
   for name, survey in @surveys {
     start = survey.next_start(category, population)
@@ -132,11 +148,6 @@ fn Office.wishes_in(self, category: Str, population: Size) -> Map<Text, Wish> {
   }
 
   wishes
-}
-
-// Everyone in these strata is an open member of that category, at its own position.
-spec fn Office.has_open(self, strata: [Stratum]) -> Bool {
-  every each in strata { @register.has_open(each.seats, each.category) }
 }
 
 fn Office.record(edit self, drawn: Round) {
@@ -152,7 +163,8 @@ fn Office.record(edit self, drawn: Round) {
 // The categories in order, each with its ring. One that a design names is here even if it's empty,
 // so that its shortfall is reported.
 fn Office.rings(self) -> List<(Text, Ring)> {
-  claim every entry in result { @register.has_open(entry.1.seats, entry.0) }
+  claim @register.is_covered_by(result.map(entry => entry.0))
+  claim every entry in result { @register.is_population(entry.1.seats, entry.0) }
 
   var rings = @register.rings()
   for _, survey in @surveys {
@@ -180,4 +192,49 @@ pub fn Office.from_json(saved: [u8]) -> Office fails Refusal {
   }
 
   office
+}
+
+// The terms that the claims use.
+
+spec fn Office.is_drawn_in(self, samples: Map<Text, Sample>) -> Bool {
+  (every name, _ in @surveys { samples.has(name) }) and every name, sample in samples {
+    @surveys.get(name) is some(survey) and @is_sample_for(sample.strata, survey.design)
+  }
+}
+
+spec fn Office.is_sample_for(self, strata: [Stratum], design: Design) -> Bool {
+  opaque
+
+  @register.is_covered_by(strata.map(each => each.category))
+    and every each in strata { @is_drawn_as_asked(each, design) }
+}
+
+spec fn Office.is_drawn_as_asked(self, drawn: Stratum, design: Design) -> Bool {
+  population = @register.open_count(drawn.category)
+  drawn.target == design.asks_of(drawn.category)
+    and drawn.population == population
+    and @register.has_open(drawn.seats, drawn.category)
+    and match drawn.target {
+      :size(size) => drawn.seats.size == min(size, population)
+      :rate(rate) => drawn.arc.length == rate and every id, member in @register.members {
+        if member.is_open_in(drawn.category) {
+          drawn.has_if_on_arc(Seat { id, position: member.position })
+        }
+      }
+    }
+}
+
+spec fn Office.is_laid_out_in(self, layouts: [Layout]) -> Bool {
+  opaque
+
+  @register.is_covered_by(layouts.map(each => each.category)) and every each in layouts {
+    @register.is_population(each.ring.seats, each.category)
+      and @is_wished_in(each.wishes, each.category)
+  }
+}
+
+spec fn Office.is_wished_in(self, wishes: Map<Text, Wish>, category: Str) -> Bool {
+  every name, survey in @surveys {
+    wishes.get(name) is some(wish) and wish.target == survey.design.asks_of(category)
+  }
 }

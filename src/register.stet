@@ -73,6 +73,30 @@ pub spec fn Register.has_open(self, seats: [Seat], category: Str) -> Bool {
   }
 }
 
+internal spec fn Member.is_open_in(self, category: Str) -> Bool {
+  @is_open and @category == category
+}
+
+pub spec fn Register.open_count(self, category: Str) -> Int {
+  @members.entry_list().count(entry => entry.value.is_open_in(category))
+}
+
+// The seats are the category's open members, with none left out and none twice.
+pub spec fn Register.is_population(self, seats: [Seat], category: Str) -> Bool {
+  @has_open(seats, category)
+    and seats.size == @open_count(category)
+    and every id, member in @members {
+      if member.is_open_in(category) { seats.has(Seat { id, position: member.position }) }
+    }
+}
+
+// Each open member's category is in the list, which has no repeats.
+pub spec fn Register.is_covered_by(self, categories: [Text]) -> Bool {
+  categories.all_distinct(category => category) and every _, member in @members {
+    if member.is_open { categories.has(member.category) }
+  }
+}
+
 pub Register is Json
 pub Member is Json
 
@@ -104,7 +128,11 @@ pub fn Register.set_category(edit self, id: Str, category: Str) {
 
 // A ring for each category that has open members.
 pub fn Register.rings(self) -> Map<Text, Ring> {
-  claim every category, ring in result { @has_open(ring.seats, category) }
+  claim every _, member in @members {
+    if member.is_open { result.has(member.category) }
+  }
+
+  claim every category, ring in result { @is_population(ring.seats, category) }
 
   var rings = Map<Text, Ring>()
   for category, seats in @seats_by_category() { rings[category] = Ring.new(seats) }
@@ -112,8 +140,12 @@ pub fn Register.rings(self) -> Map<Text, Ring> {
 }
 
 fn Register.seats_by_category(self) -> Map<Text, List<Seat>> {
+  claim every _, member in @members {
+    if member.is_open { result.has(member.category) }
+  }
+
   claim every category, seats in result {
-    seats.all_distinct(seat => seat.id) and @has_open(seats, category)
+    seats.all_distinct(seat => seat.id) and @is_population(seats, category)
   }
 
   var seats_by_category = Map<Text, List<Seat>>()
@@ -122,6 +154,19 @@ fn Register.seats_by_category(self) -> Map<Text, List<Seat>> {
       seats.all_distinct(seat => seat.id)
         and @has_open(seats, category)
         and every seat in seats { not _rest.has(seat.id) }
+    }
+
+    invariant every category: Text {
+      (seats_by_category.get(category)?.size else 0)
+          + _rest.entry_list().count(entry => entry.value.is_open_in(category))
+        == @open_count(category)
+    }
+
+    invariant every other, earlier in @members {
+      if earlier.is_open and not _rest.has(other) {
+        seats_by_category.get(earlier.category) is some(seats)
+          and seats.has(Seat { id: other, position: earlier.position })
+      }
     }
 
     if not member.is_open { continue }

@@ -127,6 +127,10 @@ pub fn Ring.seats_in(self, span: Span) -> List<Seat> {
     any i in 0..@seats.size { @takes(span, i) and @seats[i] == seat }
   }
 
+  claim every i, seat in @seats {
+    if @takes(span, i) { result.has(seat) }
+  }
+
   claim every seat in result { @seats.has(seat) and span.arc().contains(seat.position) }
 
   List.filled_by(span.count, steps => @seats[@index_after(span.start, steps)])
@@ -172,7 +176,11 @@ pub spec fn Ring.takes(self, span: Span, index: Int) -> Bool {
 
 pub spec fn Ring.meets(self, span: Span, target: Target) -> Bool {
   match target {
-    :rate(rate) => span.length == rate
+    :rate(rate) => span.length == rate and every i, seat in @seats {
+      if span.arc().contains(seat.position) and seat.position != span.start.position {
+        @takes(span, i)
+      }
+    }
     :size(size) => span.count == min(size, @seats.size)
   }
 }

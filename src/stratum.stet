@@ -26,7 +26,7 @@ pub proof fn disjoint_arcs_share_nobody(a: Stratum, b: Stratum) {
 pub fn stratum_of(category: Str, ring: Ring, target: Target, span: Span) -> Stratum {
   proved require ring.has_span(span) and ring.meets(span, target)
   claim result.category == category and result.target == target
-  claim every seat in result.seats { ring.seats.has(seat) }
+  claim result.is_taken_from(ring)
 
   Stratum {
     category,
@@ -43,4 +43,19 @@ pub fn Stratum.shortfall(self) -> Int {
     :rate(_) => 0
     :size(size) => size - @seats.size
   }
+}
+
+// The terms that the claims use.
+
+internal spec fn Stratum.is_taken_from(self, ring: Ring) -> Bool {
+  @population == ring.seats.size
+    and (every seat in @seats { ring.seats.has(seat) })
+    and if @target is :rate(_) {
+      every seat in ring.seats { @has_if_on_arc(seat) }
+    }
+}
+
+// The arc's very start is left out, since a fixed-size sample may have split a tie there.
+internal spec fn Stratum.has_if_on_arc(self, seat: Seat) -> Bool {
+  if @arc.contains(seat.position) and seat.position != @arc.start { @seats.has(seat) }
 }

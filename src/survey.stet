@@ -20,6 +20,11 @@ pub fn Design.target_in(self, category: Str) -> Target {
   @exceptions.get(category) else @per_category
 }
 
+// The claims use this in place of target_in, so that one slip can't change both.
+internal spec fn Design.asks_of(self, category: Str) -> Target {
+  if @exceptions.has(category) { @exceptions[category] } else { @per_category }
+}
+
 // How far the arc moves in a category with this many members. It doesn't depend on their positions,
 // since steering by those would bias the samples.
 fn Design.step_in(self, category: Str, population: Size) -> Share {
