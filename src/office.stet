@@ -93,6 +93,11 @@ pub fn Office.draw(edit self) -> Round {
   // Every survey is drawn, in every category that has an open member, as its design says.
   claim (old self).is_drawn_in(result.samples)
 
+  // Surveys with disjoint arcs have no member in common, in the same category or in any two.
+  claim every _, a in result.samples {
+    every _, b in result.samples { a.shares_nobody_on_disjoint_arcs(b) }
+  }
+
   drawn = round.round_of(@rounds_drawn + 1, @next_samples(), @requests)
   @record(drawn)
   drawn

@@ -64,8 +64,27 @@ fn changes(ids: Set<Text>, register: Register) -> List<Change> {
 }
 
 // The ids of those who were chosen, by category and then along the arc.
-pub fn Sample.members(self) -> List<Text> { ids_in(@strata) }
+pub fn Sample.members(self) -> List<Text> {
+  claim result.size == @strata.sum(stratum => stratum.seats.size)
+  claim every id: Text {
+    result.has(id) == any stratum in @strata {
+      any seat in stratum.seats { seat.id == id }
+    }
+  }
+
+  ids_in(@strata)
+}
 
 fn ids_in(strata: [Stratum]) -> List<Text> {
   strata.flat_map(stratum => stratum.seats.map(seat => seat.id))
+}
+
+// The terms that the claims use.
+
+internal spec fn Sample.shares_nobody_on_disjoint_arcs(self, other: Sample) -> Bool {
+  every mine in @strata {
+    every theirs in other.strata {
+      if mine.arc.is_disjoint_from(theirs.arc) { mine.shares_nobody_with(theirs) }
+    }
+  }
 }

@@ -47,6 +47,12 @@ pub fn Stratum.shortfall(self) -> Int {
 
 // The terms that the claims use.
 
+internal spec fn Stratum.shares_nobody_with(self, other: Stratum) -> Bool {
+  every mine in @seats {
+    every theirs in other.seats { mine.id != theirs.id }
+  }
+}
+
 internal spec fn Stratum.is_taken_from(self, ring: Ring) -> Bool {
   @population == ring.seats.size
     and (every seat in @seats { ring.seats.has(seat) })
