@@ -18,6 +18,13 @@ pub type Office {
   pub readonly requests: List<Request>,  // In the order that they're applied.
   pub readonly rounds_drawn: Size,
 }
+  // The requests can be applied one by one, without any undoing another.
+  // allow(slow-guard): It only grows with the number of surveys, as the work of `coordinate` does.
+  claim requests.are_in_working_order(@requests)
+  claim every request in @requests {
+    every name in request.surveys() { @surveys.has(name) }
+  }
+
   // A member's position never changes.
   claim every method { @register.keeps_positions_of(old @register) }
 
@@ -85,6 +92,8 @@ pub fn Office.end_survey(edit self, name: Str) fails Refusal {
 
 // Replaces all the requests. A survey that no longer follows another carries on from where it is.
 pub fn Office.coordinate(edit self, wanted: [Request]) fails Refusal {
+  claim if succeeds { is_permutation(@requests, wanted) }
+
   @requests = requests.in_working_order(wanted, @surveys.keys())
 }
 
@@ -188,8 +197,7 @@ pub fn Office.to_json(self) -> Text { json.encode(self) }
 
 // Reads what `to_json` wrote.
 pub fn Office.from_json(saved: [u8]) -> Office fails Refusal {
-  var office = json.decode_saved<Office>(saved) catch e { fail :unreadable("{e}") }
-  office.coordinate(office.requests) catch e { fail :unreadable("{e}") }
+  office = json.decode_saved<Office>(saved) catch e { fail :unreadable("{e}") }
   for id, member in office.register.members {
     if member.fault_in_history(office.rounds_drawn) is some(fault) {
       fail :unreadable("member {id} has {fault}")

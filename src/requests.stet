@@ -21,19 +21,40 @@ pub fn Request.surveys(self) -> List<Text> {
 
 // Checks the requests, and orders them so that a survey is placed before it leads any other.
 pub fn in_working_order(requests: [Request], surveys: [Text]) -> List<Request> fails Refusal {
+  claim if succeeds {
+    is_permutation(result, requests)
+      and are_in_working_order(result)
+      and name_only(requests, surveys)
+  }
+
   var unplaced = followers_in(requests, surveys)
   var waiting = copy requests, ordered = List<Request>()
   while not waiting.is_empty() {
     decreases waiting.size
+    invariant is_permutation(ordered + waiting, requests)
+    invariant are_in_working_order(ordered)
+      and follow_once(waiting)
+      and has_followers(unplaced, waiting)
+    invariant every request in ordered {
+      every name in request.surveys() { not unplaced.has(name) }
+    }
 
     ready = waiting.find_where(request => not request.is_led_by_any(unplaced))
       else fail :circular_requests(waiting[0].surveys()[0])
     request = waiting.remove(ready)
-    for name in request.surveys() { unplaced.swap_remove(name) }
+    remove_all(edit unplaced, request.surveys())
     ordered.push(request)
   }
 
   ordered
+}
+
+fn remove_all(edit set: Set<Text>, names: [Text]) {
+  claim every name: Text {
+    set.has(name) == ((old set).has(name) and not names.has(name))
+  }
+
+  for name in names { set.swap_remove(name) }
 }
 
 fn Request.is_led_by_any(self, names: Set<Text>) -> Bool {
@@ -42,15 +63,83 @@ fn Request.is_led_by_any(self, names: Set<Text>) -> Bool {
 
 // An arc can only be in one place, so a survey can only follow in one request.
 fn followers_in(requests: [Request], surveys: [Text]) -> Set<Text> fails Refusal {
+  claim if succeeds {
+    name_only(requests, surveys) and follow_once(requests) and has_followers(result, requests)
+  }
+
   var followers = Set<Text>()
-  for request in requests {
-    for at, name in request.surveys() {
-      if not surveys.has(name) { fail :unknown_survey(name) }
-      if at == 0 { continue }
-      if followers.has(name) { fail :follows_twice(name) }
-      followers.add(name)
-    }
+  for done, request in requests {
+    invariant follow_once(requests[..done]) and has_followers(followers, requests[..done])
+
+    add_followers(edit followers, request.surveys(), surveys)
   }
 
   followers
+}
+
+fn add_followers(edit followers: Set<Text>, names: [Text], surveys: [Text]) fails Refusal {
+  claim if succeeds {
+    (every name in names { surveys.has(name) })
+      and have_no_repeats_from(names, 1)
+      and every name: Text {
+        if places(names, name) {
+          followers.has(name) and not (old followers).has(name)
+        } else {
+          followers.has(name) == (old followers).has(name)
+        }
+      }
+  }
+
+  for at, name in names {
+    if not surveys.has(name) { fail :unknown_survey(name) }
+    if at == 0 { continue }
+    if followers.has(name) { fail :follows_twice(name) }
+    followers.add(name)
+  }
+}
+
+// The terms that the claims use.
+
+// No request names a survey twice, or moves one that an earlier request has named.
+pub spec fn are_in_working_order(requests: [Request]) -> Bool {
+  every j, later in requests {
+    have_no_repeats_from(later.surveys(), 0) and every i in 0..j {
+      every name in requests[i].surveys() { not places(later.surveys(), name) }
+    }
+  }
+}
+
+// Whether a request with these names would place this survey, which is any of them but the first.
+pub spec fn places(names: [Text], survey: Text) -> Bool {
+  any at in 1..names.size { names[at] == survey }
+}
+
+pub spec fn have_no_repeats_from(names: [Text], first: Size) -> Bool {
+  every j in first..names.size {
+    every i in first..j { names[i] != names[j] }
+  }
+}
+
+spec fn name_only(requests: [Request], surveys: [Text]) -> Bool {
+  every request in requests {
+    every name in request.surveys() { surveys.has(name) }
+  }
+}
+
+spec fn follow_once(requests: [Request]) -> Bool {
+  every j, later in requests {
+    have_no_repeats_from(later.surveys(), 1) and every i in 0..j {
+      every name: Text {
+        not (places(requests[i].surveys(), name) and places(later.surveys(), name))
+      }
+    }
+  }
+}
+
+spec fn has_followers(names: Set<Text>, requests: [Request]) -> Bool {
+  every request in requests {
+    every name: Text {
+      if places(request.surveys(), name) { names.has(name) }
+    }
+  }
 }

@@ -48,6 +48,20 @@ fn saved_with(spells: [(Str, Int, Int)]) -> Text {
   office.to_json().replace(`"history":[]`, `"history":[` + written.join(",") + "]")
 }
 
+test "requests that aren't in the order that they were saved in are refused" {
+  var office = office_in_use()
+  office.add_survey("prices", 0, still(:size(1)))
+  office.coordinate([:apart(["wages", "prices"]), :apart(["sales", "wages"])])
+  (first, second) = (`["sales","wages"]`, `["wages","prices"]`)
+  saved = office.to_json()
+  expect Office.from_json(saved).requests
+    == [:apart(["sales", "wages"]), :apart(["wages", "prices"])]
+
+  swapped = saved.replace(first, "@").replace(second, first).replace("@", second)
+  expect Office.from_json(swapped) fails :unreadable(_)
+  expect Office.from_json(saved.replace(second, `["prices","wages"]`)) fails :unreadable(_)
+}
+
 test "a history that counts a survey twice in a round is refused" {
   saved = each(
     saved_with([("sales", 1, 2), ("sales", 1, 2)]),
