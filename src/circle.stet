@@ -13,6 +13,8 @@ pub type Position = Fraction where 0 <= it < 1
 // The distance between neighboring positions.
 pub const tick: Share = 0.000_000_000_001
 
+pub const ticks_per_lap = 1_000_000_000_000
+
 // Cuts a random number down to twelve places. Returns none unless 0 <= number < 1.
 pub fn position_from_float(number: F64) -> Position? {
   if not (0.0 <= number < 1.0) { return none }

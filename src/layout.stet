@@ -1,5 +1,6 @@
 // Decides where each survey's arc lies in one category.
 
+import ./apart
 import ./circle { Position }
 import ./requests { Request }
 import ./ring { Mark, Ring, Span, Target }
@@ -21,9 +22,11 @@ pub fn Layout.new(
   take category: Text,
   take ring: Ring,
   take wishes: Map<Text, Wish>,
-  requests: [Request],
+  asked: [Request],
 ) -> Layout {
-  spans = lay_out(ring, wishes, requests)
+  proved require requests.are_in_working_order(asked)
+
+  spans = lay_out(ring, wishes, asked)
   Layout { category, ring, wishes, spans }
 }
 
@@ -34,65 +37,64 @@ pub fn Layout.stratum_for(self, survey: Str) -> Stratum {
   stratum.stratum_of(@category, @ring, @wishes[survey].target, @spans[survey])
 }
 
-// The wishes and the result are by survey, and the requests have to be in working order.
+// The wishes and the result are by survey.
 //
 // A survey that takes nothing from the category leads nobody there. Its arc might never move, and
 // would hold its followers on the same members for good.
-fn lay_out(ring: Ring, wishes: Map<Text, Wish>, requests: [Request]) -> Map<Text, Span> {
-  claim meets_wishes(ring, wishes, result)
+fn lay_out(ring: Ring, wishes: Map<Text, Wish>, asked: [Request]) -> Map<Text, Span> {
+  proved require requests.are_in_working_order(asked)
+  claim meets_wishes(ring, wishes, result) and keeps_apart(ring, wishes, result, asked)
 
   var spans = Map<Text, Span>()
   for name, wish in wishes {
     spans[name] = ring.span(ring.mark_at(wish.start), wish.target)
   }
 
-  for request in requests {
-    match request {
-      :apart(names) => {
-        line = names.filter(name => spans[name].length > 0)
-        leader = line.first() else continue
-        targets = line.map(name => wishes[name].target)
-        for at, span in end_to_end(ring, spans[leader].start, targets) { spans[line[at]] = span }
-      }
-      :overlap(leader, follower, share) => {
-        if spans[leader].length == 0 { continue }
-        target = wishes[follower].target
-        spans[follower] = ring.span(ring.mark_behind(spans[leader].start, target, share), target)
-      }
+  for done, request in asked {
+    invariant meets_wishes(ring, wishes, spans) and keeps_apart(ring, wishes, spans, asked[..done])
+
+    spec before = spans
+    apply(edit spans, request, ring, wishes)
+    prove every earlier in asked[..done] {
+      spans_of(spans, earlier.surveys()) == spans_of(before, earlier.surveys())
     }
   }
 
   spans
 }
 
-// With no gaps, nobody is taken twice until everybody has been taken once.
-fn end_to_end(ring: Ring, start: Mark, targets: [Target]) -> List<Span> {
-  proved require ring.has_mark(start)
-  claim result.size == targets.size
-  claim every at, span in result { ring.has_span(span) and ring.meets(span, targets[at]) }
-
-  // Spans that fit in the ring between them have no seat in common.
-  claim if result.sum(span => span.count) <= ring.seats.size { are_apart(ring, result) }
-
-  var spans = List<Span>(), next = start
-  for target in targets {
-    spec taken = spans.sum(span => span.count)
-
-    invariant if taken <= ring.seats.size {
-      are_apart(ring, spans) and ring.is_after(next, start, taken) and every span in spans {
-        every index in 0..ring.seats.size {
-          if ring.takes(span, index) { ring.is_among(index, start, taken) }
-        }
-      }
-    }
-
-    span = ring.span(next, target)
-    next = span.end
-    spans.push(span)
+fn apply(edit spans: Map<Text, Span>, request: Request, ring: Ring, wishes: Map<Text, Wish>) {
+  proved require meets_wishes(ring, wishes, spans)
+  proved require requests.have_no_repeats_from(request.surveys(), 0)
+  claim meets_wishes(ring, wishes, spans)
+    and only_followers_move(old spans, spans, request.surveys())
+  claim if request is :apart(names) {
+    apart.are_spread(ring, spans_of(spans, names), targets_of(wishes, names))
   }
 
-  spans
+  match request {
+    :apart(names) => {
+      targets = names.map(name => wishes[name].target)
+      line = apart.end_to_end(ring, names.map(name => spans[name]), targets)
+      for at, span in line {
+        invariant meets_wishes(ring, wishes, spans) and only_followers_move(old spans, spans, names)
+        invariant every i in 0..at { spans.get(names[i]) == line[i] }
+
+        spans[names[at]] = span
+      }
+
+      prove targets == targets_of(wishes, names)
+      prove line == spans_of(spans, names)
+    }
+    :overlap(leader, follower, share) => {
+      if spans[leader].length == 0 { return }
+      target = wishes[follower].target
+      spans[follower] = ring.span(ring.mark_behind(spans[leader].start, target, share), target)
+    }
+  }
 }
+
+// The terms that the claims use.
 
 // Each span is what its survey wished for, wherever it starts.
 spec fn meets_wishes(ring: Ring, wishes: Map<Text, Wish>, spans: Map<Text, Span>) -> Bool {
@@ -101,12 +103,35 @@ spec fn meets_wishes(ring: Ring, wishes: Map<Text, Wish>, spans: Map<Text, Span>
   }
 }
 
-spec fn are_apart(ring: Ring, spans: [Span]) -> Bool {
-  every j in 0..spans.size {
-    every i in 0..j {
-      every index in 0..ring.seats.size {
-        not (ring.takes(spans[i], index) and ring.takes(spans[j], index))
-      }
+spec fn keeps_apart(
+  ring: Ring,
+  wishes: Map<Text, Wish>,
+  spans: Map<Text, Span>,
+  asked: [Request],
+) -> Bool {
+  every request in asked {
+    if request is :apart(names) {
+      apart.are_spread(ring, spans_of(spans, names), targets_of(wishes, names))
     }
   }
+}
+
+spec fn only_followers_move(
+  before: Map<Text, Span>,
+  after: Map<Text, Span>,
+  names: [Text],
+) -> Bool {
+  every name: Text {
+    requests.places(names, name) or after.get(name) == before.get(name)
+  }
+}
+
+// In these two, an unknown survey counts as taking nothing.
+spec fn spans_of(spans: Map<Text, Span>, names: [Text]) -> [Span] {
+  zero = Mark { position: 0, rank: 0 }
+  names.map(name => spans.get(name) else Span { start: zero, end: zero, length: 0, count: 0 })
+}
+
+spec fn targets_of(wishes: Map<Text, Wish>, names: [Text]) -> [Target] {
+  names.map(name => wishes.get(name)?.target else :size(0))
 }

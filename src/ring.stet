@@ -73,6 +73,7 @@ pub fn Ring.span(self, start: Mark, target: Target) -> Span {
 fn Ring.span_of_rate(self, start: Mark, rate: Share) -> Span {
   proved require @has_mark(start)
   claim result.start == start and @has_span(result) and result.length == rate
+  claim result.end.position == circle.forward(start.position, rate)
 
   // Nobody in the arc is passed over, unless the start splits a tie.
   claim every i, seat in @seats {
@@ -154,6 +155,7 @@ pub spec fn Ring.has_span(self, span: Span) -> Bool {
   @has_mark(span.start)
     and @has_mark(span.end)
     and span.count <= @seats.size
+    and (span.length > 0 or span.count == 0)
     and @is_after(span.end, span.start, span.count)
     and every i, seat in @seats {
       if @takes(span, i) { span.arc().contains(seat.position) }
@@ -176,11 +178,13 @@ pub spec fn Ring.takes(self, span: Span, index: Int) -> Bool {
 
 pub spec fn Ring.meets(self, span: Span, target: Target) -> Bool {
   match target {
-    :rate(rate) => span.length == rate and every i, seat in @seats {
-      if span.arc().contains(seat.position) and seat.position != span.start.position {
-        @takes(span, i)
+    :rate(rate) => span.length == rate
+      and span.end.position == circle.forward(span.start.position, rate)
+      and every i, seat in @seats {
+        if span.arc().contains(seat.position) and seat.position != span.start.position {
+          @takes(span, i)
+        }
       }
-    }
     :size(size) => span.count == min(size, @seats.size)
   }
 }

@@ -1,0 +1,100 @@
+// Lays spans end to end, for an `:apart` request. With no gaps, nobody is taken twice until
+// everybody has been taken once.
+
+import ./circle
+import ./ring { Mark, Ring, Span, Target }
+
+// Moves the spans to follow the first that isn't empty. An empty one stays where it is.
+pub fn end_to_end(ring: Ring, own: [Span], targets: [Target]) -> List<Span> {
+  proved require meet_targets(ring, own, targets)
+  claim meet_targets(ring, result, targets) and result.first() == own.first()
+  claim are_spread(ring, result, targets)
+
+  leader = own.find_where(span => span.length > 0) else return own
+  start = own[leader].start
+  var spans = List<Span>(), next = start
+  for at, target in targets {
+    invariant meet_targets(ring, spans, targets[..at]) and ring.has_mark(next)
+    invariant (at == 0 or spans[0] == own[0]) and (at > leader or next == start)
+    invariant lie_by_count(ring, spans, start, next)
+    invariant leave_no_gap(ring, spans, start)
+    invariant if are_rates(targets[..at]) { lie_by_length(ring, spans, start, next) }
+
+    is_empty = own[at].length == 0
+    span = if is_empty or at == leader { own[at] } else { ring.span(next, target) }
+    if not is_empty { next = span.end }
+    spans.push(span)
+  }
+
+  spans
+}
+
+// The terms that the claims use.
+
+pub spec fn meet_targets(ring: Ring, spans: [Span], targets: [Target]) -> Bool {
+  spans.size == targets.size
+    and every at, span in spans { ring.has_span(span) and ring.meets(span, targets[at]) }
+}
+
+// Spans that fit have no seat in common, and those that don't fit leave no seat out.
+pub spec fn are_spread(ring: Ring, spans: [Span], targets: [Target]) -> Bool {
+  opaque
+
+  taken = total_count(spans)
+  rates_fit = are_rates(targets) and total_length(spans) <= circle.ticks_per_lap
+  (if taken <= ring.seats.size or rates_fit { are_apart(ring, spans) })
+    and if taken >= ring.seats.size {
+      every index in 0..ring.seats.size { spans.any(span => ring.takes(span, index)) }
+    }
+}
+
+spec fn are_rates(targets: [Target]) -> Bool { targets.all(target => target is :rate(_)) }
+spec fn total_count(spans: [Span]) -> Int { spans.sum(span => span.count) }
+spec fn total_length(spans: [Span]) -> Int { spans.sum(span => span.length.units) }
+
+spec fn are_apart(ring: Ring, spans: [Span]) -> Bool {
+  every j in 0..spans.size {
+    every i in 0..j {
+      every index in 0..ring.seats.size {
+        not (ring.takes(spans[i], index) and ring.takes(spans[j], index))
+      }
+    }
+  }
+}
+
+// Until their counts pass the population, the spans share out the seats from `start` to `next`.
+spec fn lie_by_count(ring: Ring, spans: [Span], start: Mark, next: Mark) -> Bool {
+  taken = total_count(spans)
+  if taken <= ring.seats.size {
+    are_apart(ring, spans) and ring.is_after(next, start, taken) and every span in spans {
+      every index in 0..ring.seats.size {
+        if ring.takes(span, index) { ring.is_among(index, start, taken) }
+      }
+    }
+  }
+}
+
+// Until their lengths pass a lap, the spans share out the arc from `start` to `next`.
+spec fn lie_by_length(ring: Ring, spans: [Span], start: Mark, next: Mark) -> Bool {
+  reach = total_length(spans)
+  passed = start.position.units + reach - next.position.units
+  if reach <= circle.ticks_per_lap {
+    are_apart(ring, spans)
+      and (passed == 0 or passed == circle.ticks_per_lap)
+      and every span in spans {
+        every index, seat in ring.seats {
+          if ring.takes(span, index) {
+            circle.distance(start.position, seat.position).units < reach
+          }
+        }
+      }
+  }
+}
+
+spec fn leave_no_gap(ring: Ring, spans: [Span], start: Mark) -> Bool {
+  every index in 0..ring.seats.size {
+    if ring.is_among(index, start, total_count(spans)) {
+      spans.any(span => ring.takes(span, index))
+    }
+  }
+}
