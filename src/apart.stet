@@ -3,6 +3,7 @@
 
 import ./circle
 import ./ring { Mark, Ring, Span, Target }
+import ./stratum { Stratum }
 
 // Moves the spans to follow the first that isn't empty. An empty one stays where it is.
 pub fn end_to_end(ring: Ring, own: [Span], targets: [Target]) -> List<Span> {
@@ -29,7 +30,36 @@ pub fn end_to_end(ring: Ring, own: [Span], targets: [Target]) -> List<Span> {
   spans
 }
 
+// What's true of the spans is true of the strata that are cut by them.
+pub proof fn spread_spans_give_spread_strata(ring: Ring, spans: [Span], strata: [Stratum]) {
+  require spans.size == strata.size and every at, each in strata { each.is_cut_by(ring, spans[at]) }
+  require are_spread(ring, spans, strata.map(each => each.target))
+  claim if fit(strata, ring.seats.size) { share_nobody(strata) }
+  claim if total_size(strata) >= ring.seats.size {
+    every seat in ring.seats { strata.any(each => each.seats.has(seat)) }
+  }
+
+  prove total_size(strata) == total_count(spans)
+  prove strata.sum(each => each.arc.length.units) == total_length(spans)
+}
+
 // The terms that the claims use.
+
+pub spec fn total_size(strata: [Stratum]) -> Int { strata.sum(each => each.seats.size) }
+
+// The samples add up to no more than the population, or they're rates that add up to no more
+// than 1.
+pub spec fn fit(strata: [Stratum], population: Int) -> Bool {
+  total_size(strata) <= population
+    or (strata.all(each => each.target is :rate(_))
+      and strata.sum(each => each.arc.length.units) <= circle.ticks_per_lap)
+}
+
+pub spec fn share_nobody(strata: [Stratum]) -> Bool {
+  every j, later in strata {
+    every i in 0..j { strata[i].shares_nobody_with(later) }
+  }
+}
 
 pub spec fn meet_targets(ring: Ring, spans: [Span], targets: [Target]) -> Bool {
   spans.size == targets.size

@@ -25,14 +25,15 @@ pub fn Layout.new(
   asked: [Request],
 ) -> Layout {
   proved require requests.are_in_working_order(asked)
+  claim result.keeps_apart(asked)
 
   spans = lay_out(ring, wishes, asked)
   Layout { category, ring, wishes, spans }
 }
 
 pub fn Layout.stratum_for(self, survey: Str) -> Stratum {
-  claim result.category == @category and result.is_taken_from(@ring)
-  claim @wishes.get(survey) is some(wish) and result.target == wish.target
+  claim result.is_taken_from(@ring)
+  claim @gives(survey, result)
 
   stratum.stratum_of(@category, @ring, @wishes[survey].target, @spans[survey])
 }
@@ -94,7 +95,40 @@ fn apply(edit spans: Map<Text, Span>, request: Request, ring: Ring, wishes: Map<
   }
 }
 
+// The strata of an `:apart` request share nobody if they fit, and otherwise leave nobody out.
+pub proof fn Layout.gives_spread_strata(
+  self,
+  asked: [Request],
+  names: List<Text>,
+  strata: [Stratum],
+) {
+  require @keeps_apart(asked) and asked.has(:apart(names))
+  require strata.size == names.size and every at, each in strata { @gives(names[at], each) }
+  claim if apart.fit(strata, @ring.seats.size) { apart.share_nobody(strata) }
+  claim if apart.total_size(strata) >= @ring.seats.size {
+    every seat in @ring.seats { strata.any(each => each.seats.has(seat)) }
+  }
+
+  prove strata.map(each => each.target) == targets_of(@wishes, names)
+
+  apart.spread_spans_give_spread_strata(@ring, spans_of(@spans, names), strata)
+}
+
 // The terms that the claims use.
+
+pub spec fn Layout.gives(self, survey: Str, drawn: Stratum) -> Bool {
+  drawn.category == @category
+    and @wishes.get(survey) is some(wish)
+    and drawn.target == wish.target
+    and @spans.get(survey) is some(span)
+    and drawn.is_cut_by(@ring, span)
+}
+
+pub spec fn Layout.keeps_apart(self, asked: [Request]) -> Bool {
+  opaque
+
+  keeps_apart(@ring, @wishes, @spans, asked)
+}
 
 // Each span is what its survey wished for, wherever it starts.
 spec fn meets_wishes(ring: Ring, wishes: Map<Text, Wish>, spans: Map<Text, Span>) -> Bool {

@@ -1,6 +1,9 @@
 // Ties the members and the surveys together, and draws each round.
 
+part proofs/office
+
 import json { Json }
+import ./apart
 import ./circle { Position }
 import ./layout { Layout, Wish }
 import ./refusal { Refusal }
@@ -102,6 +105,10 @@ pub fn Office.draw(edit self) -> Round {
   // Every survey is drawn, in every category that has an open member, as its design says.
   claim (old self).is_drawn_in(result.samples)
 
+  // In each category, the surveys of an `:apart` request share nobody if they fit. If they don't,
+  // they leave nobody out, so they overlap no more than they must.
+  claim (old self).keeps_apart_in(result.samples)
+
   // Surveys with disjoint arcs have no member in common, in the same category or in any two.
   claim every _, a in result.samples {
     every _, b in result.samples { a.shares_nobody_on_disjoint_arcs(b) }
@@ -113,22 +120,25 @@ pub fn Office.draw(edit self) -> Round {
 }
 
 fn Office.next_samples(self) -> Map<Text, Sample> {
-  claim @is_drawn_in(result)
+  claim @is_drawn_in(result) and @keeps_apart_in(result)
 
   before = @register.chosen_in(@rounds_drawn)
   layouts = @layouts()
   var samples = Map<Text, Sample>()
   for name, _ in @surveys {
+    invariant every other, sample in samples { are_given_by(layouts, other, sample.strata) }
+
     samples[name] =
       round.sample_of(@strata_for(name, layouts), before.get(name) else Set(), @register)
   }
 
+  proof @layouts_keep_apart(layouts, samples)
   samples
 }
 
 fn Office.strata_for(self, survey: Str, layouts: [Layout]) -> List<Stratum> {
   proved require @surveys.has(survey) and @is_laid_out_in(layouts)
-  claim @is_sample_for(result, @surveys[survey].design)
+  claim @is_sample_for(result, @surveys[survey].design) and are_given_by(layouts, survey, result)
 
   strata = layouts.map(each => each.stratum_for(survey))
   prove strata.map(each => each.category) == layouts.map(each => each.category)
@@ -209,6 +219,42 @@ pub fn Office.from_json(saved: [u8]) -> Office fails Refusal {
 
 // The terms that the claims use.
 
+spec fn Office.keeps_apart_in(self, samples: Map<Text, Sample>) -> Bool {
+  opaque
+
+  every request in @requests {
+    every _, sample in samples {
+      every at in 0..sample.strata.size { @keeps_apart_at(samples, request, at) }
+    }
+  }
+}
+
+spec fn Office.keeps_apart_at(self, samples: Map<Text, Sample>, request: Request, at: Int) -> Bool {
+  if request is :apart(names) {
+    round.have_strata_at(samples, names, at) and @are_spread(round.strata_at(samples, names, at))
+  }
+}
+
+spec fn Office.are_spread(self, strata: [Stratum]) -> Bool {
+  opaque
+
+  first = strata.first() else return true
+  population = @register.open_count(first.category)
+  strata.all(each => each.category == first.category)
+    and (if apart.fit(strata, population) { apart.share_nobody(strata) })
+    and if apart.total_size(strata) >= population {
+      every id, member in @register.members {
+        if member.is_open_in(first.category) {
+          strata.any(each => each.seats.has(Seat { id, position: member.position }))
+        }
+      }
+    }
+}
+
+spec fn are_given_by(layouts: [Layout], survey: Str, strata: [Stratum]) -> Bool {
+  strata.size == layouts.size and every at, each in strata { layouts[at].gives(survey, each) }
+}
+
 spec fn Office.is_drawn_in(self, samples: Map<Text, Sample>) -> Bool {
   (every name, _ in @surveys { samples.has(name) }) and every name, sample in samples {
     @surveys.get(name) is some(survey) and @is_sample_for(sample.strata, survey.design)
@@ -243,6 +289,7 @@ spec fn Office.is_laid_out_in(self, layouts: [Layout]) -> Bool {
   @register.is_covered_by(layouts.map(each => each.category)) and every each in layouts {
     @register.is_population(each.ring.seats, each.category)
       and @is_wished_in(each.wishes, each.category)
+      and each.keeps_apart(@requests)
   }
 }
 

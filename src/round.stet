@@ -88,3 +88,15 @@ internal spec fn Sample.shares_nobody_on_disjoint_arcs(self, other: Sample) -> B
     }
   }
 }
+
+internal spec fn have_strata_at(samples: Map<Text, Sample>, surveys: [Text], at: Int) -> Bool {
+  every name in surveys {
+    samples.get(name) is some(sample) and 0 <= at < sample.strata.size
+  }
+}
+
+internal spec fn strata_at(samples: Map<Text, Sample>, surveys: [Text], at: Int) -> [Stratum] {
+  require have_strata_at(samples, surveys, at)
+
+  surveys.map(name => samples[name].strata[at])
+}

@@ -26,7 +26,7 @@ pub proof fn disjoint_arcs_share_nobody(a: Stratum, b: Stratum) {
 pub fn stratum_of(category: Str, ring: Ring, target: Target, span: Span) -> Stratum {
   proved require ring.has_span(span) and ring.meets(span, target)
   claim result.category == category and result.target == target
-  claim result.is_taken_from(ring)
+  claim result.is_taken_from(ring) and result.is_cut_by(ring, span)
 
   Stratum {
     category,
@@ -58,6 +58,18 @@ internal spec fn Stratum.is_taken_from(self, ring: Ring) -> Bool {
     and (every seat in @seats { ring.seats.has(seat) })
     and if @target is :rate(_) {
       every seat in ring.seats { @has_if_on_arc(seat) }
+    }
+}
+
+// Its members are exactly those of the span.
+internal spec fn Stratum.is_cut_by(self, ring: Ring, span: Span) -> Bool {
+  @seats.size == span.count
+    and @arc.length == span.length
+    and (every seat in @seats {
+      any i in 0..ring.seats.size { ring.takes(span, i) and ring.seats[i] == seat }
+    })
+    and every i, seat in ring.seats {
+      if ring.takes(span, i) { @seats.has(seat) }
     }
 }
 

@@ -1,0 +1,27 @@
+// Carries what's known of each category's layout over to the samples of a round.
+
+part of office
+
+proof fn Office.layouts_keep_apart(self, layouts: [Layout], samples: Map<Text, Sample>) {
+  require @is_laid_out_in(layouts) and every name, _ in @surveys { samples.has(name) }
+  require every name, sample in samples { are_given_by(layouts, name, sample.strata) }
+  claim @keeps_apart_in(samples)
+
+  prove every request in @requests {
+    every at in 0..layouts.size { @keeps_apart_at(samples, request, at) }
+  } by {
+    if request is :apart(names) {
+      prove round.have_strata_at(samples, names, at)
+      @layout_keeps_apart(layouts[at], names, round.strata_at(samples, names, at))
+    }
+  }
+}
+
+proof fn Office.layout_keeps_apart(self, laid: Layout, names: List<Text>, strata: [Stratum]) {
+  require @register.is_population(laid.ring.seats, laid.category)
+  require laid.keeps_apart(@requests) and @requests.has(:apart(names))
+  require strata.size == names.size and every at, each in strata { laid.gives(names[at], each) }
+  claim @are_spread(strata)
+
+  laid.gives_spread_strata(@requests, names, strata)
+}
