@@ -109,6 +109,9 @@ pub fn Office.draw(edit self) -> Round {
   // they leave nobody out, so they overlap no more than they must.
   claim (old self).keeps_apart_in(result.samples)
 
+  // A request is reported in just those categories where its surveys ask for too much.
+  claim result.reports_crowding(old @requests)
+
   // Surveys with disjoint arcs have no member in common, in the same category or in any two.
   claim every _, a in result.samples {
     every _, b in result.samples { a.shares_nobody_on_disjoint_arcs(b) }

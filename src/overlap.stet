@@ -1,5 +1,6 @@
 // How much some surveys overlap in a category, and how much of that no placing of arcs could avoid.
 
+import ./apart
 import ./circle { Fraction }
 import ./stratum { Stratum }
 
@@ -27,12 +28,14 @@ pub fn Overlap.is_unavoidable(self) -> Bool { @excess_rate > 0 or @unavoidable_r
 // There's a stratum for each survey, and they're all from one category in one round.
 pub fn overlap_of(surveys: [Text], strata: [Stratum]) -> Overlap {
   require strata.size > 0
+  claim result.measures(surveys, strata)
 
   var times_chosen = Map<Text, Int>()
   for stratum in strata {
     for seat in stratum.seats { times_chosen.increment(seat.id) }
   }
 
+  prove strata.sum(rate_of).units == total_rate(strata)
   total = strata.sum(stratum => stratum.seats.size)
   Overlap {
     surveys,
@@ -49,4 +52,24 @@ fn rate_of(stratum: Stratum) -> Fraction {
     :rate(rate) => rate
     :size(_) => 0
   }
+}
+
+// The terms that the claims use.
+
+// It names these surveys and their category, and says by how much they ask for too much.
+internal spec fn Overlap.measures(self, surveys: [Text], strata: [Stratum]) -> Bool {
+  strata.first() is some(first)
+    and @surveys == surveys
+    and @category == first.category
+    and @excess_rate.units == max(total_rate(strata) - circle.ticks_per_lap, 0)
+    and @unavoidable_repeats == max(apart.total_size(strata) - first.population, 0)
+}
+
+pub spec fn are_crowded(strata: [Stratum]) -> Bool {
+  strata.first() is some(first)
+    and (apart.total_size(strata) > first.population or total_rate(strata) > circle.ticks_per_lap)
+}
+
+spec fn total_rate(strata: [Stratum]) -> Int {
+  strata.sum(each => if each.target is :rate(rate) { rate.units } else { 0 })
 }

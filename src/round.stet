@@ -16,6 +16,8 @@ pub type Round {
 
 // Every sample has to have a stratum for the same categories.
 pub fn round_of(number: Size, take samples: Map<Text, Sample>, requests: [Request]) -> Round {
+  claim result.reports_crowding(requests) and identical(result.samples, old samples)
+
   overlaps = requests.flat_map(request => overlaps_in(samples, request.surveys()))
   Round { number, samples, unavoidable_overlaps: overlaps.filter(each => each.is_unavoidable()) }
 }
@@ -32,6 +34,9 @@ pub fn Round.overlaps(self, surveys: [Str]) -> List<Overlap> fails Refusal {
 }
 
 fn overlaps_in(samples: Map<Text, Sample>, surveys: [Text]) -> List<Overlap> {
+  claim every at, found in result { describes(found, samples, surveys, at) }
+  claim if surveys.size > 0 { not have_strata_at(samples, surveys, result.size) }
+
   first = surveys.first() else return []
   List.filled_by(samples[first].strata.size, at => {
     overlap.overlap_of(surveys, surveys.map(name => samples[name].strata[at]))
@@ -80,6 +85,34 @@ fn ids_in(strata: [Stratum]) -> List<Text> {
 }
 
 // The terms that the claims use.
+
+internal spec fn Round.reports_crowding(self, requests: [Request]) -> Bool {
+  opaque
+
+  (every request in requests {
+    every at: Size {
+      if is_crowded_at(@samples, request.surveys(), at) {
+        any found in @unavoidable_overlaps { describes(found, @samples, request.surveys(), at) }
+      }
+    }
+  })
+    and every found in @unavoidable_overlaps {
+      any request in requests {
+        any at: Size {
+          is_crowded_at(@samples, request.surveys(), at)
+            and describes(found, @samples, request.surveys(), at)
+        }
+      }
+    }
+}
+
+spec fn is_crowded_at(samples: Map<Text, Sample>, surveys: [Text], at: Int) -> Bool {
+  have_strata_at(samples, surveys, at) and overlap.are_crowded(strata_at(samples, surveys, at))
+}
+
+spec fn describes(found: Overlap, samples: Map<Text, Sample>, surveys: [Text], at: Int) -> Bool {
+  have_strata_at(samples, surveys, at) and found.measures(surveys, strata_at(samples, surveys, at))
+}
 
 internal spec fn Sample.shares_nobody_on_disjoint_arcs(self, other: Sample) -> Bool {
   every mine in @strata {
