@@ -31,6 +31,11 @@ pub type Office {
   // A member's position never changes.
   claim every method { @register.keeps_positions_of(old @register) }
 
+  // Only a draw changes the histories.
+  claim every method except [draw, record] {
+    @rounds_drawn == old @rounds_drawn and @register.has_histories_of(old @register)
+  }
+
   // A call that's refused changes nothing.
   claim every method {
     if fails { identical(self, old self) }
@@ -112,6 +117,10 @@ pub fn Office.draw(edit self) -> Round {
   // A request is reported in just those categories where its surveys ask for too much.
   claim result.reports_crowding(old @requests)
 
+  // The histories gain just this round's samples, and lose nothing.
+  claim result.number == old @rounds_drawn + 1 and @rounds_drawn == result.number
+  claim @has_recorded(result, old @register)
+
   // Surveys with disjoint arcs have no member in common, in the same category or in any two.
   claim every _, a in result.samples {
     every _, b in result.samples { a.shares_nobody_on_disjoint_arcs(b) }
@@ -178,9 +187,23 @@ fn Office.wishes_in(self, category: Str, population: Size) -> Map<Text, Wish> {
 }
 
 fn Office.record(edit self, drawn: Round) {
+  claim @rounds_drawn == drawn.number and @has_recorded(drawn, old @register)
+
   for name, sample in drawn.samples {
+    invariant every id: Text {
+      every survey: Text {
+        every number: Size {
+          @register.was_chosen(id, survey, number)
+            == ((old @register).was_chosen(id, survey, number)
+              or (number == drawn.number
+                and not _rest.has(survey)
+                and drawn.has_chosen(id, survey)))
+        }
+      }
+    }
+
     @surveys[name].finish_round(sample.strata.map(each => (each.category, each.arc.start)))
-    for id in sample.members() { @register.record(id, name, drawn.number) }
+    @register.record_all(sample.members(), name, drawn.number)
   }
 
   @register.finish_round()
@@ -221,6 +244,18 @@ pub fn Office.from_json(saved: [u8]) -> Office fails Refusal {
 }
 
 // The terms that the claims use.
+
+spec fn Office.has_recorded(self, drawn: Round, before: Register) -> Bool {
+  every id: Text {
+    every survey: Text {
+      every number: Size {
+        @register.was_chosen(id, survey, number)
+          == (before.was_chosen(id, survey, number)
+            or (number == drawn.number and drawn.has_chosen(id, survey)))
+      }
+    }
+  }
+}
 
 spec fn Office.keeps_apart_in(self, samples: Map<Text, Sample>) -> Bool {
   opaque

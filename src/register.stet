@@ -97,6 +97,42 @@ pub spec fn Register.is_covered_by(self, categories: [Text]) -> Bool {
   }
 }
 
+// Whether the member's history says that this survey chose it in this round.
+pub spec fn Register.was_chosen(self, id: Text, survey: Text, round: Int) -> Bool {
+  opaque
+
+  @members.get(id) is some(member) and covers(member.history, survey, round)
+}
+
+spec fn covers(history: [Spell], survey: Text, round: Int) -> Bool {
+  any spell in history {
+    spell.survey == survey and spell.first_round <= round <= spell.last_round
+  }
+}
+
+pub spec fn Register.has_histories_of(self, before: Register) -> Bool {
+  every id, member in @members { member.history == (before.members.get(id)?.history else []) }
+}
+
+// The histories have what they had before, and this survey's choice of these members in this round.
+pub spec fn Register.has_gained(
+  self,
+  before: Register,
+  ids: [Text],
+  survey: Text,
+  round: Int,
+) -> Bool {
+  every id: Text {
+    every name: Text {
+      every number: Size {
+        @was_chosen(id, name, number)
+          == (before.was_chosen(id, name, number)
+            or (ids.has(id) and name == survey and number == round))
+      }
+    }
+  }
+}
+
 pub Register is Json
 pub Member is Json
 
@@ -192,9 +228,20 @@ pub fn Register.chosen_in(self, round: Size) -> Map<Text, Set<Text>> {
   chosen
 }
 
-// Adds a round to the history of a member that a survey chose.
-pub fn Register.record(edit self, id: Str, survey: Str, round: Size) {
+// Adds a round to the history of each member that a survey chose.
+pub fn Register.record_all(edit self, ids: [Text], survey: Text, round: Size) {
+  claim @has_gained(old self, ids, survey, round)
+
+  for at, id in ids {
+    invariant @has_gained(old self, ids[..at], survey, round)
+
+    @record(id, survey, round)
+  }
+}
+
+fn Register.record(edit self, id: Text, survey: Text, round: Size) {
   require round >= 1
+  claim @has_gained(old self, [id], survey, round)
 
   edit member = @members.get(id) else panic("only members are chosen")
   if edit member.history.last_where(spell => spell.survey == survey) is some(latest)
@@ -214,6 +261,8 @@ pub fn Register.record(edit self, id: Str, survey: Str, round: Size) {
 
 // Remembers how each member stands, so that the next round can say what has changed.
 pub fn Register.finish_round(edit self) {
+  claim @has_histories_of(old self)
+
   for _, edit member in @members {
     member.category_last_round = if member.is_open { member.category } else { none }
   }

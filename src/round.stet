@@ -16,7 +16,9 @@ pub type Round {
 
 // Every sample has to have a stratum for the same categories.
 pub fn round_of(number: Size, take samples: Map<Text, Sample>, requests: [Request]) -> Round {
-  claim result.reports_crowding(requests) and identical(result.samples, old samples)
+  claim result.number == number
+    and result.reports_crowding(requests)
+    and identical(result.samples, old samples)
 
   overlaps = requests.flat_map(request => overlaps_in(samples, request.surveys()))
   Round { number, samples, unavoidable_overlaps: overlaps.filter(each => each.is_unavoidable()) }
@@ -71,11 +73,7 @@ fn changes(ids: Set<Text>, register: Register) -> List<Change> {
 // The ids of those who were chosen, by category and then along the arc.
 pub fn Sample.members(self) -> List<Text> {
   claim result.size == @strata.sum(stratum => stratum.seats.size)
-  claim every id: Text {
-    result.has(id) == any stratum in @strata {
-      any seat in stratum.seats { seat.id == id }
-    }
-  }
+  claim every id: Text { result.has(id) == @has(id) }
 
   ids_in(@strata)
 }
@@ -85,6 +83,16 @@ fn ids_in(strata: [Stratum]) -> List<Text> {
 }
 
 // The terms that the claims use.
+
+internal spec fn Round.has_chosen(self, id: Text, survey: Text) -> Bool {
+  @samples.get(survey) is some(sample) and sample.has(id)
+}
+
+internal spec fn Sample.has(self, id: Text) -> Bool {
+  any stratum in @strata {
+    any seat in stratum.seats { seat.id == id }
+  }
+}
 
 internal spec fn Round.reports_crowding(self, requests: [Request]) -> Bool {
   opaque
