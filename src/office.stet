@@ -121,6 +121,9 @@ pub fn Office.draw(edit self) -> Round {
   claim result.number == old @rounds_drawn + 1 and @rounds_drawn == result.number
   claim @has_recorded(result, old @register)
 
+  // Those who entered and left are just the difference from the last round's sample.
+  claim (old self).lists_turnover_in(result.samples)
+
   // Surveys with disjoint arcs have no member in common, in the same category or in any two.
   claim every _, a in result.samples {
     every _, b in result.samples { a.shares_nobody_on_disjoint_arcs(b) }
@@ -132,13 +135,14 @@ pub fn Office.draw(edit self) -> Round {
 }
 
 fn Office.next_samples(self) -> Map<Text, Sample> {
-  claim @is_drawn_in(result) and @keeps_apart_in(result)
+  claim @is_drawn_in(result) and @keeps_apart_in(result) and @lists_turnover_in(result)
 
   before = @register.chosen_in(@rounds_drawn)
   layouts = @layouts()
   var samples = Map<Text, Sample>()
   for name, _ in @surveys {
     invariant every other, sample in samples { are_given_by(layouts, other, sample.strata) }
+    invariant @lists_turnover_in(samples)
 
     samples[name] =
       round.sample_of(@strata_for(name, layouts), before.get(name) else Set(), @register)
@@ -244,6 +248,14 @@ pub fn Office.from_json(saved: [u8]) -> Office fails Refusal {
 }
 
 // The terms that the claims use.
+
+spec fn Office.lists_turnover_in(self, samples: Map<Text, Sample>) -> Bool {
+  every name, sample in samples {
+    every id: Text {
+      sample.lists_turnover_of(id, @register.was_chosen(id, name, @rounds_drawn))
+    }
+  }
+}
 
 spec fn Office.has_recorded(self, drawn: Round, before: Register) -> Bool {
   every id: Text {

@@ -215,17 +215,42 @@ fn Register.seats_by_category(self) -> Map<Text, List<Seat>> {
 
 // The ids that each survey chose in a round, by the survey's name.
 pub fn Register.chosen_in(self, round: Size) -> Map<Text, Set<Text>> {
+  claim every survey: Text {
+    every id: Text { lists(result, survey, id) == @was_chosen(id, survey, round) }
+  }
+
   var chosen = Map<Text, Set<Text>>()
   for id, member in @members {
-    for spell in member.history {
-      if spell.first_round <= round <= spell.last_round {
-        edit ids = chosen.get_or_insert(spell.survey, Set())
-        ids.add(id)
+    invariant every survey: Text {
+      every other: Text {
+        lists(chosen, survey, other) == (not _rest.has(other) and @was_chosen(other, survey, round))
       }
     }
+
+    list_member(edit chosen, id, member.history, round)
   }
 
   chosen
+}
+
+fn list_member(edit chosen: Map<Text, Set<Text>>, id: Text, history: [Spell], round: Size) {
+  claim every survey: Text {
+    every other: Text {
+      lists(chosen, survey, other)
+        == (lists(old chosen, survey, other) or (other == id and covers(history, survey, round)))
+    }
+  }
+
+  for spell in history {
+    if spell.first_round <= round <= spell.last_round {
+      edit ids = chosen.get_or_insert(spell.survey, Set())
+      ids.add(id)
+    }
+  }
+}
+
+pub spec fn lists(chosen: Map<Text, Set<Text>>, survey: Text, id: Text) -> Bool {
+  chosen.get(survey) is some(ids) and ids.has(id)
 }
 
 // Adds a round to the history of each member that a survey chose.

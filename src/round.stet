@@ -58,6 +58,9 @@ pub data Change { id: Text, cause: Cause }
 
 // `before` has the ids that the survey chose in the round before.
 pub fn sample_of(take strata: List<Stratum>, before: Set<Text>, register: Register) -> Sample {
+  claim result.strata == old strata
+  claim every id: Text { result.lists_turnover_of(id, before.has(id)) }
+
   now = Set.of(ids_in(strata))
   Sample {
     strata,
@@ -67,6 +70,8 @@ pub fn sample_of(take strata: List<Stratum>, before: Set<Text>, register: Regist
 }
 
 fn changes(ids: Set<Text>, register: Register) -> List<Change> {
+  claim every id: Text { result.any(change => change.id == id) == ids.has(id) }
+
   ids.keys().sorted().map(id => Change { id, cause: register.members[id].cause_of_change() })
 }
 
@@ -120,6 +125,13 @@ spec fn is_crowded_at(samples: Map<Text, Sample>, surveys: [Text], at: Int) -> B
 
 spec fn describes(found: Overlap, samples: Map<Text, Sample>, surveys: [Text], at: Int) -> Bool {
   have_strata_at(samples, surveys, at) and found.measures(surveys, strata_at(samples, surveys, at))
+}
+
+internal spec fn Sample.lists_turnover_of(self, id: Text, was_chosen: Bool) -> Bool {
+  opaque
+
+  @entered.any(change => change.id == id) == (@has(id) and not was_chosen)
+    and @left.any(change => change.id == id) == (was_chosen and not @has(id))
 }
 
 internal spec fn Sample.shares_nobody_on_disjoint_arcs(self, other: Sample) -> Bool {
