@@ -22,6 +22,8 @@ pub fn position_from_float(number: F64) -> Position? {
 }
 
 pub fn forward(from: Position, distance: Share) -> Position {
+  claim result.units == (from.units + distance.units) % ticks_per_lap
+
   if from + distance < 1 { from + distance } else { from + distance - 1 }
 }
 

@@ -36,6 +36,9 @@ pub type Office {
     @rounds_drawn == old @rounds_drawn and @register.has_histories_of(old @register)
   }
 
+  // A request stands until the next `coordinate`.
+  claim every method except [coordinate] { @requests == old @requests }
+
   // A call that's refused changes nothing.
   claim every method {
     if fails { identical(self, old self) }
@@ -51,18 +54,33 @@ pub fn Office.new() -> Office {
 // Adds a member. Its position should be uniformly random, and is its own for good.
 pub fn Office.add_member(edit self, id: Str, position: Position, category: Str) fails Refusal {
   claim fails == (old self).members().has(id)
-  claim if succeeds { @members()[id].position == position }
+  claim if succeeds {
+    @members()[id].position == position and @members()[id].is_open_in(category)
+  }
 
   @register.add(id, position, category)
 }
 
 // Leaves a member out of later rounds. Closing it again does nothing.
-pub fn Office.close_member(edit self, id: Str) fails Refusal { @register.set_open(id, false) }
+pub fn Office.close_member(edit self, id: Str) fails Refusal {
+  claim succeeds == (old self).members().has(id)
+  claim if succeeds { not @members()[id].is_open }
+
+  @register.set_open(id, false)
+}
 
 // Brings a closed member back, at the position that it always had.
-pub fn Office.reopen_member(edit self, id: Str) fails Refusal { @register.set_open(id, true) }
+pub fn Office.reopen_member(edit self, id: Str) fails Refusal {
+  claim succeeds == (old self).members().has(id)
+  claim if succeeds { @members()[id].is_open }
+
+  @register.set_open(id, true)
+}
 
 pub fn Office.change_category(edit self, id: Str, category: Str) fails Refusal {
+  claim succeeds == (old self).members().has(id)
+  claim if succeeds { @members()[id].category == category }
+
   @register.set_category(id, category)
 }
 
@@ -71,6 +89,9 @@ pub fn Office.members(self) -> read Map<Text, Member> { @register.members }
 
 // Adds a survey, whose first arc in each category begins at `start`.
 pub fn Office.add_survey(edit self, name: Str, start: Position, take design: Design) fails Refusal {
+  claim fails == (old @surveys).has(name)
+  claim if succeeds { @surveys[name].design == old design }
+
   if @surveys.has(name) { fail :survey_exists(name) }
   @surveys[name] = Survey.new(start, design)
 }
@@ -82,17 +103,29 @@ pub fn Office.designs(self) -> Map<Text, Design> {
 
 // Changes what a survey asks for. Its arcs carry on from where they are.
 pub fn Office.redesign_survey(edit self, name: Str, take design: Design) fails Refusal {
+  claim succeeds == (old @surveys).has(name)
+  claim if succeeds { @surveys[name].design == old design }
+
   edit survey = @surveys.get(name) else fail :unknown_survey(name)
   survey.design = design
 }
 
 // Makes a survey's next arc in each category begin at `start`.
 pub fn Office.move_survey(edit self, name: Str, start: Position) fails Refusal {
+  claim succeeds == (old @surveys).has(name)
+  claim if succeeds { @surveys[name].design == (old @surveys)[name].design }
+
   edit survey = @surveys.get(name) else fail :unknown_survey(name)
   survey = Survey.new(start, survey.design)
 }
 
 pub fn Office.end_survey(edit self, name: Str) fails Refusal {
+  claim succeeds
+    == ((old @surveys).has(name) and not @requests.any(request => request.surveys().has(name)))
+  claim if succeeds {
+    @surveys.keys() == (old @surveys).keys().filter(other => other != name)
+  }
+
   if not @surveys.has(name) { fail :unknown_survey(name) }
   if @requests.any(request => request.surveys().has(name)) { fail :survey_in_request(name) }
   @surveys.retain((other, _) => other != name)
