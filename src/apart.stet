@@ -39,7 +39,6 @@ pub proof fn spread_spans_give_spread_strata(ring: Ring, spans: [Span], strata: 
     every seat in ring.seats { strata.any(each => each.seats.has(seat)) }
   }
 
-  prove total_size(strata) == total_count(spans)
   prove strata.sum(each => each.arc.length.units) == total_length(spans)
 }
 

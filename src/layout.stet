@@ -56,6 +56,8 @@ fn lay_out(ring: Ring, wishes: Map<Text, Wish>, asked: [Request]) -> Map<Text, S
 
     spec before = spans
     apply(edit spans, request, ring, wishes)
+
+    // In a working order, a request moves no survey that an earlier one has named.
     prove every earlier in asked[..done] {
       spans_of(spans, earlier.surveys()) == spans_of(before, earlier.surveys())
     }

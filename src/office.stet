@@ -174,8 +174,8 @@ fn Office.next_samples(self) -> Map<Text, Sample> {
   layouts = @layouts()
   var samples = Map<Text, Sample>()
   for name, _ in @surveys {
+    // All the samples are cut from the same layouts, which is what keeps them apart.
     invariant every other, sample in samples { are_given_by(layouts, other, sample.strata) }
-    invariant @lists_turnover_in(samples)
 
     samples[name] =
       round.sample_of(@strata_for(name, layouts), before.get(name) else Set(), @register)

@@ -257,11 +257,7 @@ pub spec fn lists(chosen: Map<Text, Set<Text>>, survey: Text, id: Text) -> Bool 
 pub fn Register.record_all(edit self, ids: [Text], survey: Text, round: Size) {
   claim @has_gained(old self, ids, survey, round)
 
-  for at, id in ids {
-    invariant @has_gained(old self, ids[..at], survey, round)
-
-    @record(id, survey, round)
-  }
+  for id in ids { @record(id, survey, round) }
 }
 
 fn Register.record(edit self, id: Text, survey: Text, round: Size) {

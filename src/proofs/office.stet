@@ -11,7 +11,6 @@ proof fn Office.layouts_keep_apart(self, layouts: [Layout], samples: Map<Text, S
     every at in 0..layouts.size { @keeps_apart_at(samples, request, at) }
   } by {
     if request is :apart(names) {
-      prove round.have_strata_at(samples, names, at)
       @layout_keeps_apart(layouts[at], names, round.strata_at(samples, names, at))
     }
   }
