@@ -25,7 +25,8 @@
 - Surveys that are kept apart have no gap between them, so a member can go straight from one into the one before it in the list.
 - A fixed-size follower shares the nearest whole number of members, with a half going up. For a rate, the share is of its arc. A follower shares less than was asked if the leader is too small, and more if the category is too crowded.
 - An `:overlap` request is in `unavoidable_overlaps` whenever its two surveys couldn't be disjoint, even if it asked for that much overlap.
-- Where rates and sizes are mixed, the unavoidable repeats are worked out from the sizes of the samples that were drawn.
+- Where rates and sizes are mixed, whether surveys could be disjoint, and the unavoidable repeats, are worked out from the sizes of the samples that were drawn.
+- An `:overlap` with a share of 0 is also reported whenever its surveys share a member. If a split tie has left members out of both, the report's `excess_rate` and `unavoidable_repeats` can both be 0.
 - A survey whose request is dropped carries on from where its arc was in each category.
 - Entering and leaving compare a survey's whole sample with its sample in the round just before. A member that changes category and is still chosen does neither, but begins a new spell.
 - An ended survey is in no later round, so nobody is listed as leaving it. Its spells stay in the histories, and a new survey with the same name continues them.

@@ -147,7 +147,8 @@ pub fn Office.draw(edit self) -> Round {
   // they leave nobody out, so they overlap no more than they must.
   claim (old self).keeps_apart_in(result.samples)
 
-  // A request is reported in just those categories where its surveys ask for too much.
+  // A request is reported in just those categories where its surveys ask for too much, or share a
+  // member though it asked for a share of 0.
   claim result.reports_crowding(old @requests)
 
   // The histories gain just this round's samples, and lose nothing.

@@ -31,8 +31,17 @@ pub fn overlap_of(surveys: [Text], strata: [Stratum]) -> Overlap {
   claim result.measures(surveys, strata)
 
   var times_chosen = Map<Text, Int>()
-  for stratum in strata {
-    for seat in stratum.seats { times_chosen.increment(seat.id) }
+  for at, stratum in strata {
+    invariant every id: Text { (times_chosen.get(id) else 0) == times_in(strata[..at], id) }
+
+    for done, seat in stratum.seats {
+      invariant every id: Text {
+        (times_chosen.get(id) else 0)
+          == times_in(strata[..at], id) + stratum.seats[..done].count(each => each.id == id)
+      }
+
+      times_chosen.increment(seat.id)
+    }
   }
 
   prove strata.sum(rate_of).units == total_rate(strata)
@@ -56,18 +65,24 @@ fn rate_of(stratum: Stratum) -> Fraction {
 
 // The terms that the claims use.
 
-// It names these surveys and their category, and says by how much they ask for too much.
+// It names these surveys and their category, and says by how much they ask for too much, and
+// who is shared.
 internal spec fn Overlap.measures(self, surveys: [Text], strata: [Stratum]) -> Bool {
   strata.first() is some(first)
     and @surveys == surveys
     and @category == first.category
     and @excess_rate.units == max(total_rate(strata) - circle.ticks_per_lap, 0)
     and @unavoidable_repeats == max(apart.total_size(strata) - first.population, 0)
+    and every id: Text { @shared.has(id) == (times_in(strata, id) > 1) }
 }
 
 pub spec fn are_crowded(strata: [Stratum]) -> Bool {
   strata.first() is some(first)
     and (apart.total_size(strata) > first.population or total_rate(strata) > circle.ticks_per_lap)
+}
+
+pub spec fn times_in(strata: [Stratum], id: Text) -> Int {
+  strata.sum(each => each.seats.count(seat => seat.id == id))
 }
 
 spec fn total_rate(strata: [Stratum]) -> Int {

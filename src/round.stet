@@ -10,7 +10,8 @@ pub type Round {
   pub readonly number: Size,                // The first round is 1.
   pub readonly samples: Map<Text, Sample>,  // By the survey's name.
 
-  // Each request and category in which the surveys ask for too much to be kept apart.
+  // Each request and category in which the surveys ask for too much to be kept apart, or in which a
+  // share of 0 couldn't be met.
   pub readonly unavoidable_overlaps: List<Overlap>,
 }
 
@@ -20,8 +21,33 @@ pub fn round_of(number: Size, take samples: Map<Text, Sample>, requests: [Reques
     and result.reports_crowding(requests)
     and identical(result.samples, old samples)
 
-  overlaps = requests.flat_map(request => overlaps_in(samples, request.surveys()))
-  Round { number, samples, unavoidable_overlaps: overlaps.filter(each => each.is_unavoidable()) }
+  unavoidable_overlaps = requests.flat_map(request => reports_for(request, samples))
+  Round { number, samples, unavoidable_overlaps }
+}
+
+fn reports_for(request: Request, samples: Map<Text, Sample>) -> List<Overlap> {
+  claim reports_all(result, samples, request)
+  claim every found in result { is_report_for(found, samples, request) }
+
+  overlaps = overlaps_in(samples, request.surveys())
+  prove every at, found in overlaps {
+    must_report(request, found) == is_crowded_at(samples, request, at)
+  } by {
+    if found.shared.first() is some(id) {
+      prove found.shared.has(id)
+        and overlap.times_in(strata_at(samples, request.surveys(), at), id) > 1
+    }
+  }
+
+  overlaps.filter(found => must_report(request, found))
+}
+
+// A follower with a share of 0 is as far from its leader as it can be, so it only shares a member
+// if it has to. The samples' sizes can hide that, since neither survey takes those before a split
+// tie.
+fn must_report(request: Request, found: Overlap) -> Bool {
+  found.is_unavoidable()
+    or (request is :overlap(_, _, share) and share == 0 and not found.shared.is_empty())
 }
 
 // How these surveys overlap in each category, whether or not a request ties them.
@@ -102,25 +128,34 @@ internal spec fn Sample.has(self, id: Text) -> Bool {
 internal spec fn Round.reports_crowding(self, requests: [Request]) -> Bool {
   opaque
 
-  (every request in requests {
-    every at: Size {
-      if is_crowded_at(@samples, request.surveys(), at) {
-        any found in @unavoidable_overlaps { describes(found, @samples, request.surveys(), at) }
-      }
-    }
-  })
+  (every request in requests { reports_all(@unavoidable_overlaps, @samples, request) })
     and every found in @unavoidable_overlaps {
-      any request in requests {
-        any at: Size {
-          is_crowded_at(@samples, request.surveys(), at)
-            and describes(found, @samples, request.surveys(), at)
-        }
-      }
+      any request in requests { is_report_for(found, @samples, request) }
     }
 }
 
-spec fn is_crowded_at(samples: Map<Text, Sample>, surveys: [Text], at: Int) -> Bool {
-  have_strata_at(samples, surveys, at) and overlap.are_crowded(strata_at(samples, surveys, at))
+spec fn reports_all(reports: [Overlap], samples: Map<Text, Sample>, request: Request) -> Bool {
+  every at: Size {
+    if is_crowded_at(samples, request, at) {
+      any found in reports { describes(found, samples, request.surveys(), at) }
+    }
+  }
+}
+
+spec fn is_report_for(found: Overlap, samples: Map<Text, Sample>, request: Request) -> Bool {
+  any at: Size {
+    is_crowded_at(samples, request, at) and describes(found, samples, request.surveys(), at)
+  }
+}
+
+// The request's surveys ask for too much, or they share a member though it asked for a share of 0.
+spec fn is_crowded_at(samples: Map<Text, Sample>, request: Request, at: Int) -> Bool {
+  if not have_strata_at(samples, request.surveys(), at) { return false }
+  strata = strata_at(samples, request.surveys(), at)
+  overlap.are_crowded(strata)
+    or (request is :overlap(_, _, share)
+      and share == 0
+      and any id: Text { overlap.times_in(strata, id) > 1 })
 }
 
 spec fn describes(found: Overlap, samples: Map<Text, Sample>, surveys: [Text], at: Int) -> Bool {

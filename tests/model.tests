@@ -327,7 +327,7 @@ fn check_disjoint_arcs(round: Round) {
 }
 
 // The strata are those of the request's surveys, in one category. Returns whether it's crowded.
-fn check_request(round: Round, request: Request, strata: [Stratum]) -> Bool {
+fn Model.check_request(self, round: Round, request: Request, strata: [Stratum]) -> Bool {
   population = strata[0].population
   total = strata.sum(stratum => stratum.seats.size)
   rates = strata.sum(stratum => if stratum.target is :rate(rate) { Fraction(rate) } else { 0 })
@@ -341,13 +341,14 @@ fn check_request(round: Round, request: Request, strata: [Stratum]) -> Bool {
         expect shared.is_empty()
       }
     }
-    :overlap(_, _, share) => check_overlap(strata[0], strata[1], share)
+    :overlap(_, _, share) => @check_overlap(strata[0], strata[1], share)
   }
 
   reports = round.unavoidable_overlaps.filter(
     found => found.surveys == request.surveys() and found.category == strata[0].category
   )
-  if total <= population and rates <= 1 { return false }
+  is_unmet = request is :overlap(_, _, share) and share == 0 and not shared.is_empty()
+  if total <= population and rates <= 1 and not is_unmet { return false }
 
   [report] = reports else panic("a crowded category is reported once")
   expect report.excess_rate == max(rates - 1, 0)
@@ -357,12 +358,23 @@ fn check_request(round: Round, request: Request, strata: [Stratum]) -> Bool {
   true
 }
 
-fn check_overlap(leader: Stratum, follower: Stratum, share: Share) {
+fn Model.check_overlap(self, leader: Stratum, follower: Stratum, share: Share) {
   shared = ids(leader).intersection(ids(follower)).size
   (led, followed) = (leader.seats.size, follower.seats.size)
   forced = led + followed - leader.population
   if share == 1 { expect shared == min(led, followed) }
-  if share == 0 and forced <= 0 { expect shared == 0 }
+  if share == 0 and forced <= 0 and shared > 0 {
+    // Only a rate that's too long can do this, when those before a split tie are in neither sample.
+    expect follower.target is :rate(rate) and leader.arc.length + rate > 1
+    passed_over = @open_in(leader.category).count(id => {
+      @businesses[id].position == leader.arc.start
+        and not ids(leader).has(id)
+        and not ids(follower).has(id)
+    })
+
+    expect shared == forced + passed_over
+  }
+
   if follower.target is :size(_) {
     expect shared == max(min((share * followed + 0.5).to_int(:down), led), forced)
   }
@@ -373,7 +385,7 @@ fn Model.check_requests(self, round: Round) {
   for request in @requests {
     for at in 0..@categories_in_use().size {
       strata = request.surveys().map(name => round.samples[name].strata[at])
-      if check_request(round, request, strata) { crowded += 1 }
+      if @check_request(round, request, strata) { crowded += 1 }
     }
   }
 

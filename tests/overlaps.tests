@@ -63,6 +63,24 @@ test "an overlap that has to be more than was asked is reported" {
   expect found.excess_rate == 0.3 and found.shared == ["4", "5", "6"]
 }
 
+test "a share of 0 that can't be met is reported, even if a split tie makes the samples fit" {
+  var office = Office.new()
+  office.add_member("baker", 0.1, "shops")
+  office.add_member("florist", 0.1, "shops")
+  office.add_member("grocer", 0.7, "shops")
+  office.add_survey("a", 0, still(:size(1)))
+  office.add_survey("b", 0, still(:size(2)))
+  office.add_survey("c", 0, still(:rate(0.7)))
+  office.coordinate([:apart(["a", "b"]), :overlap("b", "c", 0)])
+
+  // The baker is in neither b nor c, so their samples add up to no more than the population.
+  round = office.draw()
+  expect round.samples["b"].members() == ["florist", "grocer"]
+  expect round.samples["c"].members() == ["grocer"]
+  expect round.unavoidable_overlaps.map(found => (found.surveys, found.shared))
+    == [(["b", "c"], ["grocer"])]
+}
+
 test "any surveys can be compared, and an overlap that could be avoided is told apart" {
   var office = kept_apart([:rate(0.3), :size(2)])
   office.coordinate([])
