@@ -60,7 +60,7 @@ The first survey leads. **The others move at the leader's pace, and not by their
 A round of six surveys over a million members takes about a second.
 
 ## A member's chance
-A category's open members all have the same chance of being in a survey. For a rate, that chance is the rate, as long as no fixed-size sample has had a part in placing its arc. It's also the rate in an `:apart` list that has room to spare, if no fixed size has placed the list's leader.
+With uniformly random positions, a category's open members all have the same chance of being in a survey. For a rate, that chance is the rate, as long as no fixed-size sample has had a part in placing its arc. It's also the rate in an `:apart` list that has room to spare, if no fixed size has placed the list's leader.
 
 **Otherwise a rate's expected size can be about one member too high or too low in each category,** since its arc has been placed by where members happen to sit. That matters where a stratum is small, so weight a stratum by its population over its size, and not by its rate. These are for 20 members, where a rate of 0.2 should take 4:
 
@@ -74,17 +74,37 @@ A category's open members all have the same chance of being in a survey. For a r
 The bias can outlast the request, since the survey carries on from where it was put. `move_survey` ends that. test/chances.stet lists the biased layouts of up to three surveys.
 
 ## What's proved
-- No call changes a member's position or forgets a member, and a call that's refused changes nothing.
+These hold for every call that returns. None of them says that a call can't panic.
+
+Of the round that `draw` returns:
+- Every survey has a sample, with exactly one stratum for each category that has an open member. The stratum has the design's target, and its population counts the category's open members.
 - Everyone who's drawn is an open member of that category, lies on the arc that's reported, and appears once in that stratum.
-- So surveys with disjoint arcs share nobody in that round.
-- A fixed-size stratum has exactly its size, or as many as its population if that's smaller. That the population counts every open member, and that the size is the one in the design, is only tested.
-- Arcs that are laid end to end share nobody, if their samples add up to no more than the population. That an `:apart` request lays its surveys that way is only tested.
+- A fixed size is exact, or takes everyone if there are too few.
+- A rate has an arc of that length, and takes every open member on it. The proof leaves out members at the arc's very start, where a tie may have been split.
+- Surveys with disjoint arcs share no member.
+- In each category, the surveys of an `:apart` request share no member if their samples add up to no more than the population, or if they're all rates that add up to no more than 1. If the samples add up to more, every open member is in one of them, so there are no more repeats than there must be.
+- `unavoidable_overlaps` lists the requests and categories described above, and no others, with the right `excess_rate`, `unavoidable_repeats` and `shared` members.
+- The histories gain just this round's samples, and lose nothing. That's about which survey chose whom in which round.
+- Those who entered and left are just the difference between a sample and what the histories have for the round before.
+
+Of the other calls on an `Office`:
+- No call changes a member's position or forgets a member, and a call that's refused changes nothing.
+- Only `draw` changes the histories, and only `coordinate` changes the requests, which are then the ones that it was given.
+- A call about one member or survey is refused just when it should be. Otherwise that member or survey has the state, category or design that was asked for, or has ended.
 
 ## What's only tested
-- That a rate takes everyone on its arc, and how arcs move.
-- That surveys which don't fit overlap no more than they must, and the report of it.
+In each round of 300 random histories that are full of ties, in which members and surveys come and go:
+- Where each arc starts: how it moves, and that `:apart` leaves no gaps. Where a fixed-size arc ends, that it passes nobody over, how ties are split, and who's taken at an arc's very start.
 - The share that an `:overlap` request gives.
-- Who entered and left, and the histories.
-- Saving and reading an office.
+- A report's `repeats`, and that it's listed once.
+- The causes of entering and leaving, each spell's category, `times_chosen()`, and the order of the lists.
+- That a call leaves the other members and designs alone, and which requests `coordinate` refuses.
+- That an empty category which a design names has a stratum.
+- That a saved office reads back, and carries on as the original would.
 
-All of these have worked examples. Apart from how arcs move and the causes of entering and leaving, they're also checked in each round of 300 random histories that are full of ties. Lookups and arithmetic that only a bug could break are checked at run time.
+By worked examples, as most of those are too: `shortfall()`, `overlaps`, `position_from_float`, and that a damaged office is refused.
+
+By measuring: each member's chance, over 10,000 offices of 20 members, in every chain of up to three surveys. The bias of about one member is what was found there, and isn't a proved limit.
+
+## What's checked at run time
+`from_json` checks the requests and the histories that it reads. It can't notice damage that leaves a possible office, such as a changed position. Lookups and arithmetic that only a bug could break are checked on every call.
