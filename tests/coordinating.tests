@@ -1,4 +1,4 @@
-import rotation { Design, Fraction, Office, Share, Target }
+import rotation { Design, Fraction, Office, Request, Rotation, Share, Target }
 import ./helpers { chosen, still, ten_shops, tenths }
 
 // Three surveys that would all start at 0. Only a moves by itself, by one shop each round.
@@ -40,6 +40,22 @@ test "where the leader takes nothing, the next survey leads from its own arc" {
   office.move_survey("b", 0.5)
   office.coordinate([:apart(["a", "b", "c"])])
   expect next_round(edit office) == " 56 78"
+}
+
+test "a survey that follows a census still gives every member its turn" {
+  var office = ten_shops()
+  pace = Rotation.replace(each<Share>(1, 0.5))
+  office.add_survey("a", 0, Design {
+    per_category: each(Target.size(10), Target.rate(1)),
+    rotation: pace,
+  })
+
+  office.add_survey("b", 0, Design { per_category: :size(2), rotation: pace })
+  office.coordinate([each(Request.overlap("a", "b", 1), Request.apart(["a", "b"]))])
+
+  var ever_chosen = Set<Text>()
+  for _ in 0..10 { ever_chosen.extend(office.draw().samples["b"].members()) }
+  expect ever_chosen.size == 10
 }
 
 test "a survey carries on from where it is when its request is dropped" {
