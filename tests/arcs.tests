@@ -66,11 +66,11 @@ pub fn check_placed_start(
   request = requests.first_where(each => each.surveys()[1..].has(survey)) else return false
   names = request.surveys()
   earlier = names[..names.find(survey) else panic("it follows")].map(name => strata[name])
-  ahead = earlier.last_where(stratum => not takes_nothing(stratum.target)) else return false
+  ahead = earlier.last_where(stratum => not takes_all_or_nothing(stratum)) else return false
   follower = strata[survey]
 
   match request {
-    :apart(_) if takes_nothing(follower.target) => return false
+    :apart(_) if takes_all_or_nothing(follower) => return false
     :apart(_) => expect follower.arc.start == next_start_after(ahead, open)
     :overlap(_, _, share) => check_follower(ahead.arc, follower, share)
   }
@@ -105,11 +105,17 @@ fn common_length(a: Arc, b: Arc) -> Int {
   })
 }
 
-fn takes_nothing(target: Target) -> Bool { target == :size(0) or target == :rate(0) }
+// It goes by what was asked, so a rate that just happens to take everyone doesn't count.
+fn takes_all_or_nothing(stratum: Stratum) -> Bool {
+  match stratum.target {
+    :rate(rate) => rate == 0 or rate == 1
+    :size(_) => stratum.seats.is_empty() or stratum.seats.size == stratum.population
+  }
+}
 
 // It's the end of the arc, unless a fixed size has left some of a tie for the next survey.
 fn next_start_after(stratum: Stratum, open: [Seat]) -> Position {
-  if stratum.target is :size(size) and size < open.size {
+  if stratum.target is :size(size) {
     last = stratum.seats[size - 1]
     if open.any(seat => seat.position == last.position and seat.id > last.id) {
       return last.position

@@ -1,4 +1,4 @@
-import rotation { Design, Fraction, Office, Request, Rotation, Share, Target }
+import rotation { Design, Fraction, Office, Position, Request, Rotation, Share, Target }
 import ./helpers { chosen, still, ten_shops, tenths }
 
 // Three surveys that would all start at 0. Only a moves by itself, by one shop each round.
@@ -56,6 +56,37 @@ test "a survey that follows a census still gives every member its turn" {
   var ever_chosen = Set<Text>()
   for _ in 0..10 { ever_chosen.extend(office.draw().samples["b"].members()) }
   expect ever_chosen.size == 10
+}
+
+// Such a survey overlaps the others just as much wherever they lie, so moving them could only harm.
+test "naming a survey that takes nobody or everybody changes nobody's sample" (
+  positions: List<Position>,
+  starts: [Position; 3],
+  rotations: [Rotation; 3],
+  targets: [Target; 2],
+) {
+  var named = Office.new()
+  for at, position in positions { named.add_member("{at}", position, "shops") }
+  all_or_nothing =
+    each<Target>(:size(0), :rate(0), :rate(1), :size(positions.size), :size(positions.size + 1))
+  for at, (name, target) in [("b", targets[0]), ("c", targets[1]), ("a", all_or_nothing)] {
+    named.add_survey(name, starts[at], Design { per_category: target, rotation: rotations[at] })
+  }
+
+  (request, without_a) = each<(Request, Request)>(
+    (:overlap("a", "b", 0), :apart([])),
+    (:overlap("a", "b", 1), :apart([])),
+    (:apart(["a", "b", "c"]), :apart(["b", "c"])),
+    (:apart(["b", "a", "c"]), :apart(["b", "c"])),
+  )
+
+  var unnamed = copy named
+  named.coordinate([request])
+  unnamed.coordinate([without_a])
+  for _ in 0..4 {
+    (drawn, expected) = (named.draw(), unnamed.draw())
+    for survey in ["b", "c"] { expect drawn.samples[survey] == expected.samples[survey] }
+  }
 }
 
 test "a survey carries on from where it is when its request is dropped" {
