@@ -21,7 +21,7 @@
 - A fixed-size arc ends just after its last member, or is the whole circle if it takes everyone.
 - Under `:replace`, a size that takes everyone counts as the whole circle. An arc stands still while its category has no stratum, and a new category's first arc is one step on from the survey's start, unless the survey has just been added or moved. Under `:shift`, such arcs keep up with the others.
 - A round has a stratum for each category that has an open member, or that any design names.
-- A survey that takes nothing from a category leads nobody there. The next one in an `:apart` list leads instead, and an `:overlap` follower keeps to its own arc and rotation.
+- A survey takes all or none of a category, and so leads nobody there, if its rate is 0 or 1, or its size is 0 or at least the population. A rate that just happens to take everyone still leads. In an `:apart` list such a survey keeps to its own arc, and the others lie as if it weren't listed.
 - Surveys that are kept apart have no gap between them, so a member can go straight from one into the one before it in the list.
 - A fixed-size follower shares the nearest whole number of members, with a half going up. For a rate, the share is of its arc. A follower shares less than was asked if the leader is too small, and more if the category is too crowded.
 - An `:overlap` request is in `unavoidable_overlaps` whenever its two surveys couldn't be disjoint, even if it asked for that much overlap.

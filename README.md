@@ -55,6 +55,8 @@ A call that's refused fails with a `Refusal`.
 
 The first survey leads. **The others move at the leader's pace, and not by their own rotation,** or they would drift out of place. So a follower that's much smaller than its leader is renewed much faster. A survey can lead in any number of requests, and follow in one.
 
+Where a survey takes all of a category or none of it, it leads nobody. There the next in an `:apart` list leads, and an `:overlap` follower moves by its own rotation. So give every follower a rotation that suits it.
+
 **A `Round`** has a `Sample` for each survey, with its `members()`, and those who `entered` and `left`, each with a cause. Its `strata` give each category's population, arc, chosen members and `shortfall()`. `unavoidable_overlaps` lists each request and category where the rates add up to more than 1, or the samples to more than the population, with the excess and who bears it. It also lists any `:overlap` with a share of 0 whose surveys had to share a member. `overlaps(["a", "b"])` gives the same figures for any surveys.
 
 A round of six surveys over a million members takes about a second.

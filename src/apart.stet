@@ -5,13 +5,14 @@ import ./circle
 import ./ring { Mark, Ring, Span, Target }
 import ./stratum { Stratum }
 
-// Moves the spans to follow the first that isn't empty. An empty one stays where it is.
+// Moves the spans to follow the first. One that takes all or nothing stays where it is, and the
+// others pass over it.
 pub fn end_to_end(ring: Ring, own: [Span], targets: [Target]) -> List<Span> {
   proved require meet_targets(ring, own, targets)
   claim meet_targets(ring, result, targets) and result.first() == own.first()
   claim are_spread(ring, result, targets)
 
-  leader = own.find_where(span => span.length > 0) else return own
+  leader = targets.find_where(target => not ring.is_all_or_nothing(target)) else return own
   start = own[leader].start
   var spans = List<Span>(), next = start
   for at, target in targets {
@@ -21,9 +22,9 @@ pub fn end_to_end(ring: Ring, own: [Span], targets: [Target]) -> List<Span> {
     invariant leave_no_gap(ring, spans, start)
     invariant if are_rates(targets[..at]) { lie_by_length(ring, spans, start, next) }
 
-    is_empty = own[at].length == 0
-    span = if is_empty or at == leader { own[at] } else { ring.span(next, target) }
-    if not is_empty { next = span.end }
+    stays = ring.is_all_or_nothing(target)
+    span = if stays or at == leader { own[at] } else { ring.span(next, target) }
+    if not stays { next = span.end }
     spans.push(span)
   }
 

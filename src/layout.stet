@@ -40,8 +40,8 @@ pub fn Layout.stratum_for(self, survey: Str) -> Stratum {
 
 // The wishes and the result are by survey.
 //
-// A survey that takes nothing from the category leads nobody there. Its arc might never move, and
-// would hold its followers on the same members for good.
+// A survey that takes all of the category, or none of it, leads nobody there. Its arc might never
+// move, and would hold its followers on the same members for good.
 fn lay_out(ring: Ring, wishes: Map<Text, Wish>, asked: [Request]) -> Map<Text, Span> {
   proved require requests.are_in_working_order(asked)
   claim meets_wishes(ring, wishes, result) and keeps_apart(ring, wishes, result, asked)
@@ -90,7 +90,7 @@ fn apply(edit spans: Map<Text, Span>, request: Request, ring: Ring, wishes: Map<
       prove line == spans_of(spans, names)
     }
     :overlap(leader, follower, share) => {
-      if spans[leader].length == 0 { return }
+      if ring.is_all_or_nothing(wishes[leader].target) { return }
       target = wishes[follower].target
       spans[follower] = ring.span(ring.mark_behind(spans[leader].start, target, share), target)
     }

@@ -32,6 +32,15 @@ pub fn Ring.new(take seats: List<Seat>) -> Ring {
   Ring { seats }
 }
 
+// Whether the target takes the same members wherever its span starts. A rate that just happens to
+// take all or none of them doesn't count, since steering by their positions would bias the samples.
+pub fn Ring.is_all_or_nothing(self, target: Target) -> Bool {
+  match target {
+    :rate(rate) => rate == 0 or rate == 1
+    :size(size) => size == 0 or size >= @seats.size
+  }
+}
+
 // The place just before any members at this position.
 pub fn Ring.mark_at(self, position: Position) -> Mark {
   claim @has_mark(result) and result.position == position
@@ -178,13 +187,18 @@ pub spec fn Ring.takes(self, span: Span, index: Int) -> Bool {
 
 pub spec fn Ring.meets(self, span: Span, target: Target) -> Bool {
   match target {
-    :rate(rate) => span.length == rate
-      and span.end.position == circle.forward(span.start.position, rate)
-      and every i, seat in @seats {
-        if span.arc().contains(seat.position) and seat.position != span.start.position {
-          @takes(span, i)
-        }
-      }
+    :rate(rate) => @meets_rate(span, rate)
     :size(size) => span.count == min(size, @seats.size)
   }
+}
+
+spec fn Ring.meets_rate(self, span: Span, rate: Share) -> Bool {
+  span.length == rate
+    and span.end.position == circle.forward(span.start.position, rate)
+    and (rate < 1 or span.count == @seats.size)
+    and every i, seat in @seats {
+      if span.arc().contains(seat.position) and seat.position != span.start.position {
+        @takes(span, i)
+      }
+    }
 }
