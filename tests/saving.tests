@@ -93,6 +93,11 @@ test "spells in different surveys can share a round, and those in one survey can
   expect Office.from_json(saved).members()["baker"].times_chosen() == 7
 }
 
+test "a count of rounds that leaves no room for another is refused" {
+  saved = office_in_use().to_json().replace(`"rounds_drawn":2`, "\"rounds_drawn\":{1 << 56}")
+  expect Office.from_json(saved) fails :unreadable(_)
+}
+
 test "an office that's cut short is refused" {
   saved = office_in_use().to_json()
   for size in 0..saved.size { expect Office.from_json(saved[..size]) fails :unreadable(_) }
