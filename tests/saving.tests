@@ -98,6 +98,25 @@ test "a count of rounds that leaves no room for another is refused" {
   expect Office.from_json(saved) fails :unreadable(_)
 }
 
+// Every survey has chosen the one member in every round.
+test "an office that's accepted can carry on, however much it has counted" (
+  drawn: Size,
+  survey_count: u8,
+) {
+  rounds = max(each(drawn, drawn / 1000, (1 << 56) - drawn), 1)
+  names = List.filled_by(survey_count, at => "survey {at}")
+  saved = saved_with(names.map(name => (name[..], 1, rounds)))
+    .replace(`"rounds_drawn":4`, "\"rounds_drawn\":{rounds}")
+  var office = Office.from_json(saved) catch :unreadable(_) {
+    expect rounds > 1_000_000_000_000
+    return
+  }
+
+  office.add_survey("sales", 0, still(:size(1)))
+  for later in 1..=3 { expect office.draw().number == rounds + later }
+  expect i128(office.members()["baker"].times_chosen()) == i128(rounds) * survey_count + 3
+}
+
 test "an office that's cut short is refused" {
   saved = office_in_use().to_json()
   for size in 0..saved.size { expect Office.from_json(saved[..size]) fails :unreadable(_) }
