@@ -31,5 +31,5 @@
 - Entering and leaving compare a survey's whole sample with its sample in the round just before. A member that changes category and is still chosen does neither, but begins a new spell.
 - An ended survey is in no later round, so nobody is listed as leaving it. Its spells stay in the histories, and a new survey with the same name continues them.
 - Closing a closed member, or reopening an open one, does nothing. A closed member can change category.
-- A saved office is refused if its requests have been put in an order that can't be applied, if a member's spells are out of order, count a survey twice in a round or reach a round that hasn't been drawn, or if it was chosen in the last round from a category that it wasn't open in. Damage that leaves a possible office isn't noticed.
+- A saved office is refused if its requests have been put in an order that can't be applied, if a member's spells are out of order, count a survey twice in a round or reach a round that hasn't been drawn, or if it was chosen in the last round from a category that it wasn't open in. So is one with more than 10^15 rounds, or a member that's been chosen more often than that. Damage that leaves a possible office isn't noticed.
 - Requests that name an unknown survey, have one follow twice or go around in a circle are refused. So is ending a survey that a request names.

@@ -272,6 +272,10 @@ pub fn Office.to_json(self) -> Text { json.encode(self) }
 // Reads what `to_json` wrote.
 pub fn Office.from_json(saved: [u8]) -> Office fails Refusal {
   office = json.decode_saved<Office>(saved) catch e { fail :unreadable("{e}") }
+  if office.rounds_drawn > register.max_saved_count {
+    fail :unreadable("it has more rounds than any office could have drawn")
+  }
+
   for id, member in office.register.members {
     if member.fault_in_history(office.rounds_drawn) is some(fault) {
       fail :unreadable("member {id} has {fault}")

@@ -22,9 +22,17 @@ pub fn Member.times_chosen(self) -> Int {
   @history.sum(spell => spell.last_round - spell.first_round + 1)
 }
 
+// The most rounds, or times that one member was chosen, that a saved office may have. These go up
+// one at a time, so a real office would take decades to get there at a million a second. Beyond it,
+// there's far more room than that before a count could overflow.
+pub const max_saved_count = 1_000_000_000_000_000
+
 // Says what's wrong with a history that was read from outside, if later rounds couldn't rely on it.
 internal fn Member.fault_in_history(self, rounds_drawn: Size) -> Text? {
+  var times_chosen = 0
   for at, spell in @history {
+    times_chosen += spell.last_round - spell.first_round + 1
+    if times_chosen > max_saved_count { return "been chosen more often than any member could be" }
     if spell.last_round > rounds_drawn { return "a spell in a round that hasn't been drawn" }
     if at > 0 and spell.first_round < @history[at - 1].first_round { return "spells out of order" }
     if @history[..at].last_where(other => other.survey == spell.survey) is some(earlier)

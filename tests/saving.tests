@@ -93,21 +93,30 @@ test "spells in different surveys can share a round, and those in one survey can
   expect Office.from_json(saved).members()["baker"].times_chosen() == 7
 }
 
+// A saved office in which every survey has chosen the one member in every round.
+fn saved_after(rounds: Int, survey_count: Size) -> Text {
+  names = List.filled_by(survey_count, at => "survey {at}")
+  saved_with(names.map(name => (name[..], 1, rounds)))
+    .replace(`"rounds_drawn":4`, "\"rounds_drawn\":{rounds}")
+}
+
 test "a count of rounds that leaves no room for another is refused" {
   saved = office_in_use().to_json().replace(`"rounds_drawn":2`, "\"rounds_drawn\":{1 << 56}")
   expect Office.from_json(saved) fails :unreadable(_)
 }
 
-// Every survey has chosen the one member in every round.
+test "a history that's too much to add up is refused, though its rounds are few enough" {
+  rounds = 1_000_000_000_000_000
+  expect Office.from_json(saved_after(rounds, survey_count: 1)) succeeds
+  expect Office.from_json(saved_after(rounds, survey_count: 10_000)) fails :unreadable(_)
+}
+
 test "an office that's accepted can carry on, however much it has counted" (
   drawn: Size,
   survey_count: u8,
 ) {
   rounds = max(each(drawn, drawn / 1000, (1 << 56) - drawn), 1)
-  names = List.filled_by(survey_count, at => "survey {at}")
-  saved = saved_with(names.map(name => (name[..], 1, rounds)))
-    .replace(`"rounds_drawn":4`, "\"rounds_drawn\":{rounds}")
-  var office = Office.from_json(saved) catch :unreadable(_) {
+  var office = Office.from_json(saved_after(rounds, survey_count)) catch :unreadable(_) {
     expect rounds > 1_000_000_000_000
     return
   }
