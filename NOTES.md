@@ -1,9 +1,10 @@
 # Notes
 
 ## Open questions about the spec
-- **Must a rate always be each member's chance, even under requests?** Taken as no. Where a fixed-size sample has placed a rate's arc, the expected size can be about one member too high or too low in each category (README.md, "A member's chance"). Ending that would mean refusing those requests, or giving less exact overlap, and would change the samples of offices that use them.
+- **Must a rate always be each member's chance, even under requests?** Taken as no. Where a fixed-size sample has placed a rate's arc, the expected size can be about one member too high or too low in each category, or more in a long chain (README.md, "A member's chance"). Ending that would mean refusing those requests, or giving less exact overlap, and would change the samples of offices that use them.
+- **When a survey stops following, which matters more: continuity, or equal chances?** Taken as continuity, which the spec asks for. It carries on from where it was put, and if a fixed size put it there, later arrivals have a different chance from earlier members. The alternative is to carry on from where it would have been if members were evenly spaced. That keeps the chances equal, but replaces some or all of the sample at that moment.
 - **Is a fixed size per category, or for the whole population?** Taken as per category, as in a stratified survey. To sample the whole population at once, put everyone in one category.
-- **What if two members are given the same position?** Both are accepted, since short random numbers collide in any large register. The one with the lower id comes first.
+- **What if two members are given the same position?** Both are accepted, since short random numbers collide in any large register. The one with the lower id comes first, so fixed sizes favor it. With 10,000 members at three-place positions, a size of 10 chose the lower half of the ids 1.6 times as often as the upper, and missed an eighth of the members on a full turn. The alternatives are to refuse a position that's taken, or to break ties by a hash of the id, which evens out the chances but still misses members.
 - **Does every survey run in every round?** Yes. To rest one, give it a size of 0.
 
 ## Rules that must always hold
@@ -14,7 +15,7 @@
 5. Only open members are chosen, and only in their current category.
 6. The lists of who entered and left, and each member's history, agree with the samples that were drawn.
 7. A call that's refused changes nothing.
-8. With uniformly random positions, a category's open members all have the same chance of being chosen by a survey. For a rate, that chance is the rate, except where README.md says.
+8. With uniformly random positions, a category's open members all have the same chance of being chosen by a survey, and for a rate, that chance is the rate. README.md, "A member's chance", has the exceptions to both.
 
 ## Other rules
 - A rate whose arc starts where a fixed-size sample has split a tie skips the tied members that come before the split.

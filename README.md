@@ -62,9 +62,9 @@ Where a survey takes all of a category or none of it, it leads nobody. There the
 A round of six surveys over a million members takes about a second.
 
 ## A member's chance
-With uniformly random positions, a category's open members all have the same chance of being in a survey. For a rate, that chance is the rate, as long as no fixed-size sample has had a part in placing its arc. It's also the rate in an `:apart` list that has room to spare, if no fixed size has placed the list's leader.
+With uniformly random positions, a category's open members all have the same chance of being in a survey, apart from the two cases at the end of this section. For a rate, that chance is the rate, as long as no fixed-size sample has had a part in placing its arc. It's also the rate in an `:apart` list that has room to spare, if no fixed size has placed the list's leader.
 
-**Otherwise a rate's expected size can be about one member too high or too low in each category,** since its arc has been placed by where members happen to sit. That matters where a stratum is small, so weight a stratum by its population over its size, and not by its rate. These are for 20 members, where a rate of 0.2 should take 4:
+**Otherwise a rate's expected size can be too high or too low in each category, by about one member, or more in a long chain of requests,** since its arc has been placed by where members happen to sit. That matters where a stratum is small, so weight a stratum by its population over its size, and not by its rate. These are for 20 members, where a rate of 0.2 should take 4:
 
 | A rate of 0.2 that | Takes on average |
 |-|-|
@@ -72,8 +72,13 @@ With uniformly random positions, a category's open members all have the same cha
 | does the same with a share of 0 | 4.4 |
 | is kept apart from a size of 4, which overlaps a third survey by 0 | 3.0 |
 | is kept apart from a size of 18, so that they often don't fit | 3.2 |
+| ends a chain of five surveys, three of them sizes of 4 | 2.4 |
 
-The bias can outlast the request, since the survey carries on from where it was put. `move_survey` ends that. test/chances.stet lists the biased layouts of up to three surveys.
+test/chances.stet lists the biased layouts of up to three surveys.
+
+No weight for a whole stratum corrects these two, since the chances differ within it:
+- **A survey that stops following carries on from where it was put,** whether its request was dropped or its leader has come to take all or nothing. If a fixed size had a part in putting it there, the bias stays, and later arrivals have a different chance from earlier members. In one layout, a size of 4 out of 20 takes 15% of the arrivals and 22% of the others. `move_survey` ends that.
+- **Among members at the same position, a fixed size favors the lower ids,** and may never reach the rest. So use all twelve places, and extend short random numbers with more random digits before you add them.
 
 ## What's proved
 These hold for every call that returns. None of them says that a call can't panic.
@@ -106,7 +111,7 @@ In each round of 300 random histories that are full of ties, in which members an
 
 By worked examples, as most of those are too: `shortfall()`, `overlaps`, `position_from_float`, and that a damaged office is refused.
 
-By measuring: each member's chance, over 10,000 offices of 20 members, in every chain of up to three surveys. The bias of about one member is what was found there, and isn't a proved limit.
+By measuring: each member's chance, over 10,000 offices of 20 members, in every chain of up to three surveys, with and without arrivals, and in the other layouts above. No limit on the bias is proved.
 
 ## What's checked at run time
 `from_json` checks the requests and the histories that it reads. It can't notice damage that leaves a possible office, such as a changed position. Lookups and arithmetic that only a bug could break are checked on every call.

@@ -4,7 +4,7 @@
 // A survey's name spells its layout. "size | size, 0.5 rate" is a rate that overlaps by 0.5 a size
 // that's kept apart from another size.
 
-import random
+import random { Rng }
 import rotation { Design, Office, Request, Share, Target }
 
 const office_count = 10_000
@@ -35,7 +35,11 @@ const biased_means: Map<Text, F64> = Map.of_pairs([
   ("size, 0.5 size, 1 rate", 4.06),
   ("rate after a crowded size", 3.2),
   ("rate whose request was dropped", 4.86),
+  ("rate at the end of a chain of five", 2.35),
 ])
+
+// The last few members arrive after the first round, where a measurement has two.
+const arrival_count = 5
 
 fn design_of(target: Target) -> Design { Design { per_category: target, rotation: :shift(0.9) } }
 
@@ -79,17 +83,47 @@ fn rate_after_size(name: Text, size: Size) -> Office {
   office
 }
 
-// Gives a copy of the office new members each time. Returns each member's chance, by survey.
-fn chances_in(planned: Office, prepare: fn(edit Office)) -> Map<Text, List<F64>> {
+// It's "size | size, 0 rate, 0 size | rate", in which the bias of each part adds up.
+fn chain_of_five(name: Text) -> Office {
+  var office = Office.new()
+  for survey in ["a", "b", "d"] { office.add_survey(survey, 0.3, design_of(:size(4))) }
+  for survey in ["c", name] { office.add_survey(survey, 0.3, design_of(:rate(0.2))) }
+  office.coordinate([
+    :apart(["a", "b"]),
+    :overlap("b", "c", 0),
+    :overlap("c", "d", 0),
+    :apart(["d", name]),
+  ])
+  office
+}
+
+// The follower's arc begins at a member's own position, and stays there if the request is dropped.
+fn size_behind_size() -> Office {
+  var office = Office.new()
+  for survey in ["leader", "follower"] {
+    office.add_survey(survey, 0.3, Design { per_category: :size(4), rotation: :shift(0) })
+  }
+
+  office.coordinate([:overlap("leader", "follower", 0)])
+  office
+}
+
+fn add_members(edit office: Office, edit rng: Rng, count: Size) {
+  for _ in 0..count {
+    position = rotation.position_from_float(rng.float()) else panic("a random float is below 1")
+    office.add_member("{office.members().size}", position, "shops")
+  }
+}
+
+// Gives a copy of the office new members each time, of whom the last few arrive after `prepare`.
+// Returns each member's chance, by survey.
+fn chances_in(planned: Office, arrivals: Size, prepare: fn(edit Office)) -> Map<Text, List<F64>> {
   var rng = random.new(1), counts = Map<Text, List<Int>>()
   for _ in 0..office_count {
     var office = copy planned
-    for id in 0..member_count {
-      position = rotation.position_from_float(rng.float()) else panic("a random float is below 1")
-      office.add_member("{id}", position, "shops")
-    }
-
+    add_members(edit office, edit rng, member_count - arrivals)
     prepare(edit office)
+    add_members(edit office, edit rng, arrivals)
     for name, sample in office.draw().samples {
       edit times = counts.get_or_insert_by(name, () => List.filled(member_count, 0))
       for id in sample.members() { times[id.to_int() else panic("an id is a number")] += 1 }
@@ -105,14 +139,31 @@ fn drop_requests_after_a_round(edit office: Office) {
 }
 
 fn main() -> u8 {
-  var chances = chances_in(all_chains(), (edit _) => {})
+  var chances = chances_in(all_chains(), 0, (edit _) => {})
   crowded = "rate after a crowded size"
-  chances[crowded] = chances_in(rate_after_size(crowded, 18), (edit _) => {})[crowded]
+  chances[crowded] = chances_in(rate_after_size(crowded, 18), 0, (edit _) => {})[crowded]
   dropped = "rate whose request was dropped"
-  chances[dropped] = chances_in(rate_after_size(dropped, 4), drop_requests_after_a_round)[dropped]
+  chances[dropped] =
+    chances_in(rate_after_size(dropped, 4), 0, drop_requests_after_a_round)[dropped]
+  long = "rate at the end of a chain of five"
+  chances[long] = chances_in(chain_of_five(long), 0, (edit _) => {})[long]
 
   var faults =
     biased_means.keys().filter(name => not chances.has(name)).map(name => "{name}: no such layout")
+  faults.append(faults_in(chances))
+
+  // While the requests stand, those who have just arrived have the same chance as the others.
+  with_arrivals = chances_in(all_chains(), arrival_count, (edit office) => { _ = office.draw() })
+  faults.append(faults_in(with_arrivals).map(fault => "with arrivals, {fault}"))
+  faults.append(faults_in_carrying_on())
+
+  for fault in faults { Console.print(fault) }
+  Console.print("{chances.size} layouts, {faults.size} faults")
+  if faults.is_empty() { 0 } else { 1 }
+}
+
+fn faults_in(chances: Map<Text, List<F64>>) -> List<Text> {
+  var faults = List<Text>()
   for name, of_members in chances {
     (mean, expected) = (of_members.sum(), biased_means.get(name) else 4.0)
     if (mean - expected).abs() > size_tolerance {
@@ -124,7 +175,20 @@ fn main() -> u8 {
     }
   }
 
-  for fault in faults { Console.print(fault) }
-  Console.print("{chances.size} layouts, {faults.size} faults")
-  if faults.is_empty() { 0 } else { 1 }
+  faults
+}
+
+// Once its request is dropped, a survey carries on from a place that depends on where the earlier
+// members sit. So their chance isn't the same as an arrival's. README.md warns of it.
+fn faults_in_carrying_on() -> List<Text> {
+  chances = chances_in(size_behind_size(), arrival_count, drop_requests_after_a_round)["follower"]
+  var faults = List<Text>()
+  for id, chance in chances {
+    expected = if id < member_count - arrival_count { 0.217 } else { 0.15 }
+    if (chance - expected).abs() > chance_tolerance {
+      faults.push("carrying on: member {id} has a chance of {chance}, and not {expected}")
+    }
+  }
+
+  faults
 }
