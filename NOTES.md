@@ -1,6 +1,9 @@
 # Notes
 
 ## Open questions about the spec
+- **Must every member get its turn?** Taken as no, since an arc's step doesn't look at who has been chosen. Two designs leave the burden uneven for as long as the population stays the same:
+  - A follower that's shorter than its leader's step. A size of 4 out of 100, following a rate of 0.5 with `:replace(1)`, only ever takes 8 members. It could wander inside or outside its leader's arc instead, but `:apart` lists would then have gaps.
+  - A fixed size with a large step. A size of 30 out of 300 with `:replace(1)` never takes about 7%. It could step by members instead, but its start would then depend on their positions, which biases the chance of arrivals.
 - **Must a rate always be each member's chance, even under requests?** Taken as no. Where a fixed-size sample has placed a rate's arc, the expected size can be about one member too high or too low in each category, or more in a long chain (README.md, "A member's chance"). Ending that would mean refusing those requests, or giving less exact overlap, and would change the samples of offices that use them.
 - **When a survey stops following, which matters more: continuity, or equal chances?** Taken as continuity, which the spec asks for. It carries on from where it was put, and if a fixed size put it there, later arrivals have a different chance from earlier members. The alternative is to carry on from where it would have been if members were evenly spaced. That keeps the chances equal, but replaces some or all of the sample at that moment.
 - **Is a fixed size per category, or for the whole population?** Taken as per category, as in a stratified survey. To sample the whole population at once, put everyone in one category.

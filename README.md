@@ -47,13 +47,13 @@ A call that's refused fails with a `Refusal`.
 
 **Positions** are yours to supply, uniformly at random from 0 up to 1. They and the rates are exact decimals with twelve places. `rotation.position_from_float` converts a float.
 
-**A `Design`** has a target `per_category`, and `exceptions` for categories that need another. `:rate(0.1)` takes everyone on a tenth of the circle, and `:size(30)` takes the next 30 members. Its `rotation` sets the overlap between rounds. `:shift(0.02)` moves the arcs by that much of the circle, and `:replace(0.25)` moves each by a quarter of its expected length, so that about a quarter of the sample is new.
+**A `Design`** has a target `per_category`, and `exceptions` for categories that need another. `:rate(0.1)` takes everyone on a tenth of the circle, and `:size(30)` takes the next 30 members. Its `rotation` sets the overlap between rounds. `:shift(0.02)` moves the arcs by that much of the circle, and `:replace(0.25)` moves each by a quarter of its expected length, so that about a quarter of the sample is new. A fixed size's real length varies, so a large step doesn't reach everyone. With `:replace(1)`, a size of 4 out of 100 keeps about a fifth of its sample, and passes over a fifth of the members on each turn of the circle. With `:replace(0.25)` it passes over fewer than 1 in 100.
 
 **A `Request`** ties surveys together, in each category:
 - `:apart(["a", "b", "c"])` lays their arcs end to end. List all that have to be apart from each other in one request.
 - `:overlap(leader: "a", follower: "b", share: 0.5)` draws half of b's sample from a's. With a share of 1, the smaller sample is inside the larger.
 
-The first survey leads. **The others move at the leader's pace, and not by their own rotation,** or they would drift out of place. So a follower that's much smaller than its leader is renewed much faster. A survey can lead in any number of requests, and follow in one.
+The first survey leads. **The others move at the leader's pace, and not by their own rotation,** or they would drift out of place. So a follower that's much smaller than its leader is renewed much faster. If it's shorter than the leader's step, it passes members over, and can keep returning to the same few. A survey can lead in any number of requests, and follow in one.
 
 Where a survey takes all of a category or none of it, it leads nobody. There the next in an `:apart` list leads, and an `:overlap` follower moves by its own rotation. So give every follower a rotation that suits it.
 
