@@ -101,11 +101,11 @@ Of the other calls on an `Office`:
 
 ## What's only tested
 In each round of 300 random histories that are full of ties, in which members and surveys come and go:
-- Where each arc starts: how it moves, and that `:apart` leaves no gaps. Where a fixed-size arc ends, that it passes nobody over, how ties are split, and who's taken at an arc's very start.
+- Where each arc starts: how it moves, which survey leads, and that `:apart` leaves no gaps. Where a fixed-size arc ends, that it passes nobody over, how ties are split, and who's taken at an arc's very start.
 - The share that an `:overlap` request gives.
 - A report's `repeats`, and that it's listed once.
 - The causes of entering and leaving, each spell's category, `times_chosen()`, and the order of the lists.
-- That a call leaves the other members and designs alone, and which requests `coordinate` refuses.
+- That a call changes no state, category or design beyond what it was asked to, that `designs()` returns the designs, and which requests `coordinate` refuses.
 - That an empty category which a design names has a stratum.
 - That a saved office reads back, and carries on as the original would.
 
@@ -114,4 +114,4 @@ By worked examples, as most of those are too: `shortfall()`, `overlaps`, `positi
 By measuring: each member's chance, over 10,000 offices of 20 members, in every chain of up to three surveys, with and without arrivals, and in the other layouts above. No limit on the bias is proved.
 
 ## What's checked at run time
-`from_json` checks the requests and the histories that it reads. It can't notice damage that leaves a possible office, such as a changed position. Lookups and arithmetic that only a bug could break are checked on every call.
+`from_json` checks the requests, the histories and the counts that it reads. It can't notice damage that leaves a possible office, such as a changed position. Lookups and arithmetic that only a bug could break are checked on every call.

@@ -87,7 +87,7 @@ pub fn Office.change_category(edit self, id: Str, category: Str) fails Refusal {
 // Every member and its history, by id and in order of arrival. Closed ones are included.
 pub fn Office.members(self) -> read Map<Text, Member> { @register.members }
 
-// Adds a survey, whose first arc in each category begins at `start`.
+// Adds a survey. Its arcs begin at `start` in its first round, unless a request places them.
 pub fn Office.add_survey(edit self, name: Str, start: Position, take design: Design) fails Refusal {
   claim fails == (old @surveys).has(name)
   claim if succeeds { @surveys[name].design == old design }
@@ -110,7 +110,7 @@ pub fn Office.redesign_survey(edit self, name: Str, take design: Design) fails R
   survey.design = design
 }
 
-// Makes a survey's next arc in each category begin at `start`.
+// Makes a survey's arcs begin at `start` in the next round, unless a request places them.
 pub fn Office.move_survey(edit self, name: Str, start: Position) fails Refusal {
   claim succeeds == (old @surveys).has(name)
   claim if succeeds { @surveys[name].design == (old @surveys)[name].design }

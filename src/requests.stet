@@ -1,7 +1,8 @@
 // Requests for more or less overlap between surveys.
 //
 // In each request, one survey leads and keeps its arc. The others are placed by it, and so they
-// move with it, whatever their own start and rotation are.
+// move with it, whatever their own start and rotation are. But a survey leads nobody in a category
+// that it takes all or none of.
 
 import ./circle { Share }
 import ./refusal { Refusal }
