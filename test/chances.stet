@@ -5,7 +5,7 @@
 // that's kept apart from another size.
 
 import random { Rng }
-import rotation { Design, Office, Request, Share, Target }
+import rotation { Design, Office, Request, Rotation, Share, Target }
 
 const office_count = 10_000
 const member_count = 20
@@ -34,7 +34,6 @@ const biased_means: Map<Text, F64> = Map.of_pairs([
   ("rate, 0.5 size, 1 rate", 4.06),
   ("size, 0.5 size, 1 rate", 4.06),
   ("rate after a crowded size", 3.2),
-  ("rate whose request was dropped", 4.86),
   ("rate at the end of a chain of five", 2.35),
 ])
 
@@ -97,11 +96,11 @@ fn chain_of_five(name: Text) -> Office {
   office
 }
 
-// The follower's arc begins at a member's own position, and stays there if the request is dropped.
-fn size_behind_size() -> Office {
+// The follower's arc begins at a member's own position.
+fn size_behind_size(pace: Rotation) -> Office {
   var office = Office.new()
   for survey in ["leader", "follower"] {
-    office.add_survey(survey, 0.3, Design { per_category: :size(4), rotation: :shift(0) })
+    office.add_survey(survey, 0.3, Design { per_category: :size(4), rotation: pace })
   }
 
   office.coordinate([:overlap("leader", "follower", 0)])
@@ -178,17 +177,11 @@ fn faults_in(chances: Map<Text, List<F64>>) -> List<Text> {
   faults
 }
 
-// Once its request is dropped, a survey carries on from a place that depends on where the earlier
-// members sit. So their chance isn't the same as an arrival's. README.md warns of it.
+// Once a survey's request is dropped, later arrivals have the same chance as the others.
 fn faults_in_carrying_on() -> List<Text> {
-  chances = chances_in(size_behind_size(), arrival_count, drop_requests_after_a_round)["follower"]
-  var faults = List<Text>()
-  for id, chance in chances {
-    expected = if id < member_count - arrival_count { 0.217 } else { 0.15 }
-    if (chance - expected).abs() > chance_tolerance {
-      faults.push("carrying on: member {id} has a chance of {chance}, and not {expected}")
-    }
-  }
-
-  faults
+  paces: List<Rotation> = [:shift(0), :replace(0.25)]
+  paces.flat_map(pace => {
+    chances = chances_in(size_behind_size(pace), arrival_count, drop_requests_after_a_round)
+    faults_in(chances).map(fault => "carrying on by {pace}, {fault}")
+  })
 }
