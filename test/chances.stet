@@ -137,6 +137,13 @@ fn drop_requests_after_a_round(edit office: Office) {
   office.coordinate([]) catch _ { panic("no requests can always be followed") }
 }
 
+// Each chain's second survey now leads, from wherever the first left it.
+fn drop_first_links_after_a_round(edit office: Office) {
+  _ = office.draw()
+  kept = office.requests.filter(request => not kinds.any(kind => request.surveys()[0] == kind.0))
+  office.coordinate(kept) catch _ { panic("some of the requests can be followed, as all could") }
+}
+
 fn main() -> u8 {
   var chances = chances_in(all_chains(), 0, (edit _) => {})
   crowded = "rate after a crowded size"
@@ -149,22 +156,23 @@ fn main() -> u8 {
 
   var faults =
     biased_means.keys().filter(name => not chances.has(name)).map(name => "{name}: no such layout")
-  faults.append(faults_in(chances))
+  faults.append(faults_in(chances, biased_means))
 
   // While the requests stand, those who have just arrived have the same chance as the others.
   with_arrivals = chances_in(all_chains(), arrival_count, (edit office) => { _ = office.draw() })
-  faults.append(faults_in(with_arrivals).map(fault => "with arrivals, {fault}"))
+  faults.append(faults_in(with_arrivals, biased_means).map(fault => "with arrivals, {fault}"))
   faults.append(faults_in_carrying_on())
+  faults.append(faults_after_following())
 
   for fault in faults { Console.print(fault) }
   Console.print("{chances.size} layouts, {faults.size} faults")
   if faults.is_empty() { 0 } else { 1 }
 }
 
-fn faults_in(chances: Map<Text, List<F64>>) -> List<Text> {
+fn faults_in(chances: Map<Text, List<F64>>, biased: Map<Text, F64> = Map()) -> List<Text> {
   var faults = List<Text>()
   for name, of_members in chances {
-    (mean, expected) = (of_members.sum(), biased_means.get(name) else 4.0)
+    (mean, expected) = (of_members.sum(), biased.get(name) else 4.0)
     if (mean - expected).abs() > size_tolerance {
       faults.push("{name}: the mean size is {mean.to_fixed(2)}, and not {expected}")
     }
@@ -184,4 +192,13 @@ fn faults_in_carrying_on() -> List<Text> {
     chances = chances_in(size_behind_size(pace), arrival_count, drop_requests_after_a_round)
     faults_in(chances).map(fault => "carrying on by {pace}, {fault}")
   })
+}
+
+// No chain leaves a bias behind it, whether all of its requests are dropped or only the first. What
+// remains is then a chain of two at most, and none of those is biased.
+fn faults_after_following() -> List<Text> {
+  all_dropped = chances_in(all_chains(), arrival_count, drop_requests_after_a_round)
+  first_dropped = chances_in(all_chains(), arrival_count, drop_first_links_after_a_round)
+  faults_in(all_dropped).map(fault => "with its requests dropped, {fault}")
+    + faults_in(first_dropped).map(fault => "with its first request dropped, {fault}")
 }

@@ -7,7 +7,7 @@ const lap = 1_000_000_000_000  // The circle's length, in its smallest steps.
 
 fn on_circle(steps: Int) -> Position { Fraction.units(steps.floor_mod(lap)) }
 
-// Where one survey's last arc began in every category, whether or not that was drawn.
+// One survey's last even start in every category, whether or not that was drawn.
 pub type Track { starts: Map<Text, Position>, has_been_drawn: Bool }
 
 pub fn Track.new(start: Position, categories: [Text]) -> Track {
@@ -43,10 +43,11 @@ fn expected_length(stratum: Stratum) -> (Int, Int) {
   }
 }
 
-pub fn Track.finish_round(edit self, design: Design, strata: [Stratum]) {
+// The even starts are by category, for those that were drawn.
+pub fn Track.finish_round(edit self, design: Design, even_starts: Map<Text, Position>) {
   for category, edit start in @starts {
-    if strata.first_where(stratum => stratum.category == category) is some(stratum) {
-      start = stratum.arc.start
+    if even_starts.get(category) is some(even) {
+      start = even
     } else if @has_been_drawn and design.rotation is :shift(distance) {
       start = on_circle(start.units + distance.units)
     }
@@ -55,27 +56,53 @@ pub fn Track.finish_round(edit self, design: Design, strata: [Stratum]) {
   @has_been_drawn = true
 }
 
-// Checks the start of a survey's arc if a request places it, and returns whether one does. The
-// strata are by survey, and they and the open members are all from one category.
+// The request that places a survey, and the survey that it's placed against. It's none if the
+// survey follows nobody. Here and below, the strata are by survey, and are all from one category.
+pub fn placement_of(
+  survey: Text,
+  requests: [Request],
+  strata: Map<Text, Stratum>,
+) -> (Request, Text)? {
+  request = try requests.first_where(each => each.surveys()[1..].has(survey))
+  if request is :apart(_) and takes_all_or_nothing(strata[survey]) { return none }
+  names = request.surveys()
+  earlier = names[..names.find(survey) else panic("it follows")]
+  (request, try earlier.last_where(name => not takes_all_or_nothing(strata[name])))
+}
+
+// Checks the start of a survey's arc if a request places it, and returns whether one does.
 pub fn check_placed_start(
   survey: Text,
   requests: [Request],
   strata: Map<Text, Stratum>,
   open: [Seat],
 ) -> Bool {
-  request = requests.first_where(each => each.surveys()[1..].has(survey)) else return false
-  names = request.surveys()
-  earlier = names[..names.find(survey) else panic("it follows")].map(name => strata[name])
-  ahead = earlier.last_where(stratum => not takes_all_or_nothing(stratum)) else return false
-  follower = strata[survey]
-
+  (request, ahead) = placement_of(survey, requests, strata) else return false
   match request {
-    :apart(_) if takes_all_or_nothing(follower) => return false
-    :apart(_) => expect follower.arc.start == next_start_after(ahead, open)
-    :overlap(_, _, share) => check_follower(ahead.arc, follower, share)
+    :apart(_) => expect strata[survey].arc.start == next_start_after(strata[ahead], open)
+    :overlap(_, _, share) => check_follower(strata[ahead].arc, strata[survey], share)
   }
 
   true
+}
+
+// Where a survey's arc would begin if every fixed size were a rate of its expected length.
+pub fn even_start(survey: Text, requests: [Request], strata: Map<Text, Stratum>) -> Position {
+  (request, ahead) = placement_of(survey, requests, strata) else return strata[survey].arc.start
+  offset = match request {
+    :apart(_) => even_length(strata[ahead])
+    :overlap(_, _, share) => {
+      length = even_length(strata[survey])
+      (length.mul_div(share.units, lap, :half_even) else panic("it's no more than a lap")) - length
+    }
+  }
+
+  on_circle(even_start(ahead, requests, strata).units + offset)
+}
+
+fn even_length(stratum: Stratum) -> Int {
+  (part, whole) = expected_length(stratum)
+  lap.mul_div(part, whole, :half_even) else panic("it's no more than a lap")
 }
 
 // The follower's share begins where the leader does, and the rest of it lies behind that.

@@ -253,10 +253,15 @@ fn Model.check_stratum(self, survey: Str, stratum: Stratum) {
   }
 }
 
-// Each arc is where a request puts it, or else where its own rotation does.
+// One category's strata, by survey.
+fn strata_at(round: Round, at: Size) -> Map<Text, Stratum> {
+  Map.of_pairs(round.samples.map((survey, sample) => (survey, sample.strata[at])))
+}
+
+// Each arc is where a request puts it, or else one step on from its last even start.
 fn Model.check_starts(self, round: Round) {
   for at, category in @categories_in_use() {
-    strata = Map.of(@surveys, survey => (survey, round.samples[survey].strata[at]))
+    strata = strata_at(round, at)
     open = @open_in(category).map(id => Seat { id, position: @businesses[id].position })
     for survey, stratum in strata {
       if arcs.check_placed_start(survey, @requests, strata, open) { continue }
@@ -416,18 +421,26 @@ fn draw_and_check(edit office: Office, edit model: Model) {
   model.check_members(office)
 
   model.businesses_last_round = model.businesses
-  for survey, sample in round.samples {
-    model.tracks[survey].finish_round(model.designs[survey], sample.strata)
+  for survey in round.samples.keys() {
+    var even_starts = Map<Text, Position>()
+    for at, category in model.categories_in_use() {
+      even_starts[category] = arcs.even_start(survey, model.requests, strata_at(round, at))
+    }
+
+    model.tracks[survey].finish_round(model.designs[survey], even_starts)
+  }
+}
+
+fn add_first_surveys(edit office: Office, edit model: Model, edit rng: Rng) {
+  for survey in surveys[..4] {
+    call = Call.add_survey(survey, random_position(edit rng), random_design(edit rng))
+    call_and_check(edit office, edit model, call)
   }
 }
 
 test "every rule holds in every round of a random history" {
   var rng = random.new(u64(each(0..300))), office = Office.new(), model = Model {}
-  for survey in surveys[..4] {
-    call = Call.add_survey(survey, random_position(edit rng), random_design(edit rng))
-    call_and_check(edit office, edit model, call)
-  }
-
+  add_first_surveys(edit office, edit model, edit rng)
   for _ in 0..15 {
     for _ in 0..rng.below(20) {
       call_and_check(edit office, edit model, random_call(edit rng, model.surveys))
@@ -438,5 +451,31 @@ test "every rule holds in every round of a random history" {
     expect restored == office
     if rng.below(2) == 0 { office = restored }
     draw_and_check(edit office, edit model)
+  }
+}
+
+// The twin has the same history, but each of its members sits somewhere else.
+test "where a survey that follows nobody starts never depends on the members' positions" {
+  var rng = random.new(u64(each(0..300))), office = Office.new(), model = Model {}
+  add_first_surveys(edit office, edit model, edit rng)
+  var twin = copy office, twin_model = copy model
+  for _ in 0..15 {
+    for _ in 0..rng.below(20) {
+      call = random_call(edit rng, model.surveys)
+      call_and_check(edit office, edit model, call)
+      call_and_check(edit twin, edit twin_model, match call {
+        :add_member(id, _, category) => :add_member(id, random_position(edit rng), category)
+        else => call
+      })
+    }
+
+    (round, twin_round) = (office.draw(), twin.draw())
+    for at in 0..model.categories_in_use().size {
+      (strata, twin_strata) = (strata_at(round, at), strata_at(twin_round, at))
+      for survey in model.surveys {
+        if arcs.placement_of(survey, model.requests, strata) is not none { continue }
+        expect strata[survey].arc.start == twin_strata[survey].arc.start
+      }
+    }
   }
 }
