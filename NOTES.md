@@ -5,7 +5,7 @@
   - A follower that's shorter than its leader's step. A size of 4 out of 100, following a rate of 0.5 with `:replace(1)`, only ever takes 8 members. It could wander inside or outside its leader's arc instead, but `:apart` lists would then have gaps.
   - A fixed size with a large step. A size of 30 out of 300 with `:replace(1)` never takes about 7%. It could step by members instead, but its start would then depend on their positions, which biases the chance of arrivals.
 - **Must a rate always be each member's chance, even under requests?** Taken as no. Where a fixed-size sample has placed a rate's arc, the expected size can be about one member too high or too low in each category, or more in a long chain (README.md, "A member's chance"). Ending that would mean refusing those requests, or giving less exact overlap, and would change the samples of offices that use them.
-- **When a survey stops following, which matters more: continuity, or equal chances?** Taken as continuity, which the spec asks for. It carries on from where it was put, and if a fixed size put it there, later arrivals have a different chance from earlier members. The alternative is to carry on from where it would have been if members were evenly spaced. That keeps the chances equal, but replaces some or all of the sample at that moment.
+- **Is an older office excused from equal chances (rule 8), as it is from rule 9?** Taken as yes. The starts that it holds count as even starts, and it doesn't record which of them a fixed size placed, so any bias in them stays. `move_survey` ends that.
 - **Is a fixed size per category, or for the whole population?** Taken as per category, as in a stratified survey. To sample the whole population at once, put everyone in one category.
 - **What if two members are given the same position?** Both are accepted, since short random numbers collide in any large register. The one with the lower id comes first, so fixed sizes favor it. With 10,000 members at three-place positions, a size of 10 chose the lower half of the ids 1.6 times as often as the upper, and missed an eighth of the members on a full turn. The alternatives are to refuse a position that's taken, or to break ties by a hash of the id, which evens out the chances but still misses members.
 - **Does every survey run in every round?** Yes. To rest one, give it a size of 0.
@@ -18,7 +18,8 @@
 5. Only open members are chosen, and only in their current category.
 6. The lists of who entered and left, and each member's history, agree with the samples that were drawn.
 7. A call that's refused changes nothing.
-8. With uniformly random positions, a category's open members all have the same chance of being chosen by a survey, and for a rate, that chance is the rate. README.md, "A member's chance", has the exceptions to both.
+8. With uniformly random positions that all differ, a category's open members have the same chance of being in a survey, whenever they arrived and whatever requests have come and gone.
+9. Where a survey that follows nobody begins its arc never depends on the members' positions, so if it has a rate, that's each member's chance. An office that was saved before there were even starts is excused for the starts that it held.
 
 ## Other rules
 - A rate whose arc starts where a fixed-size sample has split a tie skips the tied members that come before the split.
@@ -31,7 +32,7 @@
 - An `:overlap` request is in `unavoidable_overlaps` whenever its two surveys couldn't be disjoint, even if it asked for that much overlap.
 - Where rates and sizes are mixed, whether surveys could be disjoint, and the unavoidable repeats, are worked out from the sizes of the samples that were drawn.
 - An `:overlap` with a share of 0 is also reported whenever its surveys share a member. If a split tie has left members out of both, the report's `excess_rate` and `unavoidable_repeats` can both be 0.
-- A survey whose request is dropped carries on from where its arc was in each category.
+- A survey's even start (README.md, "When a survey stops following") uses the population of the round that it's for. Each size over that population is rounded to twelve places, half to even, as for `:replace`. A size of 0 counts as a rate of 0, and one that takes everyone as a rate of 1.
 - Entering and leaving compare a survey's whole sample with its sample in the round just before. A member that changes category and is still chosen does neither, but begins a new spell.
 - An ended survey is in no later round, so nobody is listed as leaving it. Its spells stay in the histories, and a new survey with the same name continues them.
 - Closing a closed member, or reopening an open one, does nothing. A closed member can change category.

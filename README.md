@@ -61,8 +61,13 @@ Where a survey takes all of a category or none of it, it leads nobody. There the
 
 A round of six surveys over a million members takes about a second.
 
+## When a survey stops following
+A survey stops following in a category when its request is dropped or replaced, when its leader comes to take all or nothing, or when it comes to do so itself in an `:apart` list. Unless something else now places it, it carries on by one step of its own rotation from its last *even start* there. That's where its arc would have begun if every fixed size in its chain of requests, including its own, were a rate of the size over that round's population. So the members' positions never steer a survey that follows nobody. While a survey follows, it's placed against its leader's real arc, and a `Round` always reports the real arcs.
+
+An office that was saved before this package had even starts still opens, and the starts that it holds count as even starts until its next draw. So draw once before you drop its requests. If a survey carries on from a start that a fixed size placed, later arrivals have a different chance from earlier members, until you call `move_survey`.
+
 ## A member's chance
-With uniformly random positions, a category's open members all have the same chance of being in a survey, apart from the two cases at the end of this section. For a rate, that chance is the rate, as long as no fixed-size sample has had a part in placing its arc. It's also the rate in an `:apart` list that has room to spare, if no fixed size has placed the list's leader.
+With uniformly random positions that all differ, a category's open members have the same chance of being in a survey, whenever they arrived and whatever requests have come and gone. For a rate, that chance is the rate, as long as no fixed size is placing its arc, as when it follows nobody. It's also the rate in an `:apart` list that has room to spare, if no fixed size is placing the list's leader.
 
 **Otherwise a rate's expected size can be too high or too low in each category, by about one member, or more in a long chain of requests,** since its arc has been placed by where members happen to sit. That matters where a stratum is small, so weight a stratum by its population over its size, and not by its rate. These are for 20 members, where a rate of 0.2 should take 4:
 
@@ -76,9 +81,7 @@ With uniformly random positions, a category's open members all have the same cha
 
 test/chances.stet lists the biased layouts of up to three surveys.
 
-No weight for a whole stratum corrects these two, since the chances differ within it:
-- **A survey that stops following carries on from where it was put,** whether its request was dropped or its leader has come to take all or nothing. If a fixed size had a part in putting it there, the bias stays, and later arrivals have a different chance from earlier members. In one layout, a size of 4 out of 20 takes 15% of the arrivals and 22% of the others. `move_survey` ends that.
-- **Among members at the same position, a fixed size favors the lower ids,** and may never reach the rest. So use all twelve places, and extend short random numbers with more random digits before you add them.
+**Members at the same position go by id, so a fixed size favors the lower ids,** and may never reach the rest. No weight for a whole stratum corrects that, so use all twelve places, and extend short random numbers with more random digits before you add them.
 
 ## What's proved
 These hold for every call that returns. None of them says that a call can't panic.
@@ -101,7 +104,8 @@ Of the other calls on an `Office`:
 
 ## What's only tested
 In each round of 300 random histories that are full of ties, in which members and surveys come and go:
-- Where each arc starts: how it moves, which survey leads, and that `:apart` leaves no gaps. Where a fixed-size arc ends, that it passes nobody over, how ties are split, and who's taken at an arc's very start.
+- Where each arc starts: how it moves, which survey leads, where one carries on from when it stops following, and that `:apart` leaves no gaps. Where a fixed-size arc ends, that it passes nobody over, how ties are split, and who's taken at an arc's very start.
+- That a survey which follows nobody starts at the same place when the members sit elsewhere.
 - The share that an `:overlap` request gives.
 - A report's `repeats`, and that it's listed once.
 - The causes of entering and leaving, each spell's category, `times_chosen()`, and the order of the lists.
@@ -109,9 +113,9 @@ In each round of 300 random histories that are full of ties, in which members an
 - That an empty category which a design names has a stratum.
 - That a saved office reads back, and carries on as the original would.
 
-By worked examples, as most of those are too: `shortfall()`, `overlaps`, `position_from_float`, and that a damaged office is refused.
+By worked examples, as most of those are too: `shortfall()`, `overlaps`, `position_from_float`, that a damaged office is refused, and that an older one carries on.
 
-By measuring: each member's chance, over 10,000 offices of 20 members, in every chain of up to three surveys, with and without arrivals, and in the other layouts above. No limit on the bias is proved.
+By measuring: each member's chance, over 10,000 offices of 20 members, in every chain of up to three surveys, with and without arrivals, after its requests are dropped, and in the other layouts above. No limit on the bias is proved.
 
 ## What's checked at run time
 `from_json` checks the requests, the histories and the counts that it reads. It can't notice damage that leaves a possible office, such as a changed position. Lookups and arithmetic that only a bug could break are checked on every call.

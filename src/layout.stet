@@ -5,6 +5,7 @@ import ./circle { Position }
 import ./requests { Request }
 import ./ring { Mark, Ring, Span, Target }
 import ./stratum { Stratum }
+import ./survey { expected_length }
 
 // What a survey would take if there were no requests.
 pub data Wish { start: Position, target: Target }
@@ -36,6 +37,25 @@ pub fn Layout.stratum_for(self, survey: Str) -> Stratum {
   claim @gives(survey, result)
 
   stratum.stratum_of(@category, @ring, @wishes[survey].target, @spans[survey])
+}
+
+// Where each survey's arc would begin if every fixed size were a rate of its expected length. The
+// members' positions play no part, so a survey can carry on from there without favoring anyone.
+pub fn even_starts(
+  wishes: Map<Text, Wish>,
+  population: Size,
+  asked: [Request],
+) -> Map<Text, Position> {
+  proved require requests.are_in_working_order(asked)
+
+  var as_rates = copy wishes
+  for _, edit wish in as_rates {
+    wish.target = :rate(expected_length(wish.target, population))
+  }
+
+  // A rate's arc lies in the same place whoever is on the ring, so an empty one will do.
+  spans = lay_out(Ring.new([]), as_rates, asked)
+  Map.of_pairs(spans.map((name, span) => (name, span.start.position)))
 }
 
 // The wishes and the result are by survey.

@@ -131,7 +131,8 @@ pub fn Office.end_survey(edit self, name: Str) fails Refusal {
   @surveys.retain((other, _) => other != name)
 }
 
-// Replaces all the requests. A survey that no longer follows another carries on from where it is.
+// Replaces all the requests. A survey that no longer follows another carries on from its even
+// start, which is where its last arc would have begun if every fixed size were a rate.
 pub fn Office.coordinate(edit self, wanted: [Request]) fails Refusal {
   claim if succeeds { is_permutation(@requests, wanted) }
 
@@ -163,16 +164,18 @@ pub fn Office.draw(edit self) -> Round {
     every _, b in result.samples { a.shares_nobody_on_disjoint_arcs(b) }
   }
 
-  drawn = round.round_of(@rounds_drawn + 1, @next_samples(), @requests)
+  layouts = @layouts()
+  drawn = round.round_of(@rounds_drawn + 1, @next_samples(layouts), @requests)
+  @keep_even_starts(layouts)
   @record(drawn)
   drawn
 }
 
-fn Office.next_samples(self) -> Map<Text, Sample> {
+fn Office.next_samples(self, layouts: [Layout]) -> Map<Text, Sample> {
+  proved require @is_laid_out_in(layouts)
   claim @is_drawn_in(result) and @keeps_apart_in(result) and @lists_turnover_in(result)
 
   before = @register.chosen_in(@rounds_drawn)
-  layouts = @layouts()
   var samples = Map<Text, Sample>()
   for name, _ in @surveys {
     // All the samples are cut from the same layouts, which is what keeps them apart.
@@ -224,6 +227,17 @@ fn Office.wishes_in(self, category: Str, population: Size) -> Map<Text, Wish> {
   wishes
 }
 
+// A real start can depend on where the members sit. If a survey carried on from there, their
+// chances would differ from a later arrival's.
+fn Office.keep_even_starts(edit self, layouts: [Layout]) {
+  starts = layouts.map(each => layout.even_starts(each.wishes, each.ring.seats.size, @requests))
+  for name, edit survey in @surveys {
+    survey.finish_round(
+      List.filled_by(layouts.size, at => (layouts[at].category, starts[at][name]))
+    )
+  }
+}
+
 fn Office.record(edit self, drawn: Round) {
   claim @rounds_drawn == drawn.number and @has_recorded(drawn, old @register)
 
@@ -240,7 +254,6 @@ fn Office.record(edit self, drawn: Round) {
       }
     }
 
-    @surveys[name].finish_round(sample.strata.map(each => (each.category, each.arc.start)))
     @register.record_all(sample.members(), name, drawn.number)
   }
 

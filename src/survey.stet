@@ -34,7 +34,8 @@ fn Design.step_in(self, category: Str, population: Size) -> Share {
   }
 }
 
-fn expected_length(target: Target, population: Size) -> Share {
+// How long the arc would be if the members were evenly spaced.
+pub fn expected_length(target: Target, population: Size) -> Share {
   match target {
     :rate(rate) => rate
     :size(0) => 0
@@ -47,8 +48,8 @@ pub type Survey {
   pub design: Design,
   has_been_drawn: Bool,
 
-  // Where the last arc began in each category that has been drawn, and where it would have begun in
-  // any other.
+  // The last even start in each category that has been drawn, and where the arc would have begun in
+  // any other. An office that an earlier version saved has real starts here, which count as even.
   category_starts: Map<Text, Position>,
   start: Position,
 }
@@ -59,21 +60,21 @@ pub fn Survey.new(start: Position, take design: Design) -> Survey {
   Survey { design, has_been_drawn: false, category_starts: Map(), start }
 }
 
-// Where the next arc begins in this category.
+// Where the next arc begins in this category, unless a request places it.
 pub fn Survey.next_start(self, category: Str, population: Size) -> Position {
   if not @has_been_drawn { return @start }
   last = @category_starts.get(category) else @start
   circle.forward(last, @design.step_in(category, population))
 }
 
-// Remembers where a round's arcs began, by category.
-pub fn Survey.finish_round(edit self, starts: [(Text, Position)]) {
+// Remembers a round's even starts, by category.
+pub fn Survey.finish_round(edit self, even_starts: [(Text, Position)]) {
   // Categories that are empty for now have to keep up with the others.
   if @has_been_drawn and @design.rotation is :shift(distance) {
     @start = circle.forward(@start, distance)
     for _, edit start in @category_starts { start = circle.forward(start, distance) }
   }
 
-  for (category, start) in starts { @category_starts[category] = start }
+  for (category, start) in even_starts { @category_starts[category] = start }
   @has_been_drawn = true
 }

@@ -89,7 +89,7 @@ test "naming a survey that takes nobody or everybody changes nobody's sample" (
   }
 }
 
-test "a survey carries on from where it is when its request is dropped" {
+test "a survey moves by its own rotation once its request is dropped" {
   var office = three_surveys(:size(2), :size(2), :size(1))
   office.coordinate([:apart(["a", "b"])])
   expect next_round(edit office) == "01 23 0"
