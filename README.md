@@ -64,6 +64,16 @@ A round of six surveys over a million members takes about a second.
 ## When a survey stops following
 A survey stops following in a category when its request is dropped or replaced, when its leader comes to take all or nothing, or when it comes to do so itself in an `:apart` list. Unless something else now places it, it carries on by one step of its own rotation from its last *even start* there. That's where its arc would have begun if every fixed size in its chain of requests, including its own, were a rate of the size over that round's population. So the members' positions never steer a survey that follows nobody. While a survey follows, it's placed against its leader's real arc, and a `Round` always reports the real arcs.
 
+**That keeps the chances equal, and costs some continuity in that one round.** Where a fixed size had a part in placing the arc, it jumps from its real start to its even one. That can replace some or all of the sample, on top of its rotation, and the surveys that still follow it jump too. A small follower of a large fixed size loses most:
+
+| A survey with `:shift(0)` and a size of | that was kept apart behind | in a category of | keeps on average |
+|-|-|-|-|
+| 100 | a size of 100 | 1,000 | 92% |
+| 4 | a size of 4 | 20 | 65% |
+| 10 | a size of 500 | 1,000 | 25% |
+
+Where no fixed size had a part, not even its own, the two starts are the same and nothing is lost.
+
 An office that was saved before this package had even starts still opens, and the starts that it holds count as even starts until its next draw. So draw once before you drop its requests. If a survey carries on from a start that a fixed size placed, later arrivals have a different chance from earlier members, until you call `move_survey`.
 
 ## A member's chance
@@ -115,7 +125,7 @@ In each round of 300 random histories that are full of ties, in which members an
 
 By worked examples, as most of those are too: `shortfall()`, `overlaps`, `position_from_float`, that a damaged office is refused, and that an older one carries on.
 
-By measuring: each member's chance, over 10,000 offices of 20 members, in every chain of up to three surveys, with and without arrivals, after its requests are dropped, and in the other layouts above. No limit on the bias is proved.
+By measuring: each member's chance, over 10,000 offices of 20 members, in every chain of up to three surveys, with and without arrivals, after its requests are dropped, and in the other layouts above. No limit on the bias is proved. The shares that a survey keeps when it stops following are measured too.
 
 ## What's checked at run time
 `from_json` checks the requests, the histories and the counts that it reads. It can't notice damage that leaves a possible office, such as a changed position. Lookups and arithmetic that only a bug could break are checked on every call.
