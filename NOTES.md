@@ -1,14 +1,7 @@
 # Notes
 
 ## Open questions about the spec
-- **Must every member get its turn?** Taken as no, since an arc's step doesn't look at who has been chosen. Two designs leave the burden uneven for as long as the population stays the same:
-  - A follower that's shorter than its leader's step. A size of 4 out of 100, following a rate of 0.5 with `:replace(1)`, only ever takes 8 members. It could wander inside or outside its leader's arc instead, but `:apart` lists would then have gaps.
-  - A fixed size with a large step. A size of 30 out of 300 with `:replace(1)` never takes about 7%. It could step by members instead, but its start would then depend on their positions, which biases the chance of arrivals.
-- **Must a rate always be each member's chance, even under requests?** Taken as no. Where a fixed-size sample has placed a rate's arc, the expected size can be about one member too high or too low in each category, or more in a long chain (README.md, "A member's chance"). Ending that would mean refusing those requests, or giving less exact overlap, and would change the samples of offices that use them.
 - **Is an older office excused from equal chances (rule 8), as it is from rule 9?** Taken as yes. The starts that it holds count as even starts, and it doesn't record which of them a fixed size placed, so any bias in them stays. `move_survey` ends that.
-- **Is a fixed size per category, or for the whole population?** Taken as per category, as in a stratified survey. To sample the whole population at once, put everyone in one category.
-- **What if two members are given the same position?** Both are accepted, since short random numbers collide in any large register. The one with the lower id comes first, so fixed sizes favor it. With 10,000 members at three-place positions, a size of 10 chose the lower half of the ids 1.6 times as often as the upper, and missed an eighth of the members on a full turn. The alternatives are to refuse a position that's taken, or to break ties by a hash of the id, which evens out the chances but still misses members.
-- **Does every survey run in every round?** Yes. To rest one, give it a size of 0.
 
 ## Rules that must always hold
 1. A member's position never changes, even if it closes, reopens or changes category.
@@ -22,6 +15,7 @@
 9. Where a survey that follows nobody begins its arc never depends on the members' positions, so if it has a rate, that's each member's chance. An office that was saved before there were even starts is excused for the starts that it held.
 
 ## Other rules
+- Two members can be given the same position, since short random numbers collide in any large register.
 - A rate whose arc starts where a fixed-size sample has split a tie skips the tied members that come before the split.
 - A fixed-size arc ends just after its last member, or is the whole circle if it takes everyone.
 - Under `:replace`, a size that takes everyone counts as the whole circle. An arc stands still while its category has no stratum, and a new category's first arc is one step on from the survey's start, unless the survey has just been added or moved. Under `:shift`, such arcs keep up with the others.

@@ -47,7 +47,9 @@ A call that's refused fails with a `Refusal`.
 
 **Positions** are yours to supply, uniformly at random from 0 up to 1. They and the rates are exact decimals with twelve places. `rotation.position_from_float` converts a float.
 
-**A `Design`** has a target `per_category`, and `exceptions` for categories that need another. `:rate(0.1)` takes everyone on a tenth of the circle, and `:size(30)` takes the next 30 members. Its `rotation` sets the overlap between rounds. `:shift(0.02)` moves the arcs by that much of the circle, and `:replace(0.25)` moves each by a quarter of its expected length, so that about a quarter of the sample is new. A fixed size's real length varies, so a large step doesn't reach everyone. With `:replace(1)`, a size of 4 out of 100 keeps about a fifth of its sample, and passes over a fifth of the members on each turn of the circle. With `:replace(0.25)` it passes over fewer than 1 in 100.
+**A `Design`** has a target `per_category`, and `exceptions` for categories that need another. `:rate(0.1)` takes everyone on a tenth of the circle, and `:size(30)` takes the next 30 members of each category. To sample the whole population at once, put everyone in one category. Every survey runs in every round, so to rest one, give it a size of 0.
+
+A design's `rotation` sets the overlap between rounds. `:shift(0.02)` moves the arcs by that much of the circle, and `:replace(0.25)` moves each by a quarter of its expected length, so that about a quarter of the sample is new. A fixed size's real length varies, so a large step doesn't reach everyone. With `:replace(1)`, a size of 4 out of 100 keeps about a fifth of its sample, and passes over a fifth of the members on each turn of the circle. With `:replace(0.25)` it passes over fewer than 1 in 100.
 
 **A `Request`** ties surveys together, in each category:
 - `:apart(["a", "b", "c"])` lays their arcs end to end. List all that have to be apart from each other in one request.
@@ -57,7 +59,7 @@ The first survey leads. **The others move at the leader's pace, and not by their
 
 Where a survey takes all of a category or none of it, it leads nobody. There the next in an `:apart` list leads, and an `:overlap` follower moves by its own rotation. So give every follower a rotation that suits it.
 
-**A `Round`** has a `Sample` for each survey, with its `members()`, and those who `entered` and `left`, each with a cause. Its `strata` give each category's population, arc, chosen members and `shortfall()`. `unavoidable_overlaps` lists each request and category where the rates add up to more than 1, or the samples to more than the population, with the excess and who bears it. It also lists any `:overlap` with a share of 0 whose surveys had to share a member. `overlaps(["a", "b"])` gives the same figures for any surveys.
+**A `Round`** has a `Sample` for each survey, with its `members()`, and those who `entered` and `left`, each with a cause. Its `strata` give each category's population, arc, chosen members and `shortfall()`. `unavoidable_overlaps` lists each request and category where the rates add up to more than 1, or the samples to more than the population, with the excess and who bears it. It also lists any `:overlap` with a share of 0 whose surveys had to share a member. Such a report's `is_unavoidable()` can be false, where a split tie has left members out of both samples, so go by the list. `overlaps(["a", "b"])` gives the same figures for any surveys.
 
 A round of six surveys over a million members takes about a second.
 
@@ -74,7 +76,7 @@ A survey stops following in a category when its request is dropped or replaced, 
 
 Where no fixed size had a part, not even its own, the two starts are the same and nothing is lost.
 
-An office that was saved before this package had even starts still opens, and the starts that it holds count as even starts until its next draw. So draw once before you drop its requests. If a survey carries on from a start that a fixed size placed, later arrivals have a different chance from earlier members, until you call `move_survey`.
+An office that was saved before this package had even starts still opens, and the starts that it holds count as even starts until its next draw. So draw once before you drop its requests. If a survey carries on from one of those old starts, and a fixed size placed it, the bias stays and the chances aren't equal until you call `move_survey`.
 
 ## A member's chance
 With uniformly random positions that all differ, a category's open members have the same chance of being in a survey, whenever they arrived and whatever requests have come and gone. For a rate, that chance is the rate, as long as no fixed size is placing its arc, as when it follows nobody. It's also the rate in an `:apart` list that has room to spare, if no fixed size is placing the list's leader.

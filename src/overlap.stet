@@ -22,7 +22,8 @@ pub data Overlap {
   shared: List<Text>,
 }
 
-// Whether the surveys ask for too much to be kept apart.
+// Whether the surveys ask for too much to be kept apart. It can be false for a share of 0 that's in
+// a round's `unavoidable_overlaps`, so go by that list.
 pub fn Overlap.is_unavoidable(self) -> Bool { @excess_rate > 0 or @unavoidable_repeats > 0 }
 
 // There's a stratum for each survey, and they're all from one category in one round.

@@ -79,6 +79,7 @@ test "a share of 0 that can't be met is reported, even if a split tie makes the 
   expect round.samples["c"].members() == ["grocer"]
   expect round.unavoidable_overlaps.map(found => (found.surveys, found.shared))
     == [(["b", "c"], ["grocer"])]
+  expect not round.unavoidable_overlaps[0].is_unavoidable()
 }
 
 test "any surveys can be compared, and an overlap that could be avoided is told apart" {
