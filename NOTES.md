@@ -1,25 +1,30 @@
 # Notes
 
 ## Open questions about the spec
-- **Is an older office excused from equal chances (rule 8), as it is from rule 9?** Taken as yes. The starts that it holds count as even starts, and it doesn't record which of them a fixed size placed, so any bias in them stays. `move_survey` ends that.
+- **How strictly must older programs "build unchanged"?** Taken to allow new fields that have defaults, since a design can't give a stretch without one. `Design`, `Arc` and `Spell` each have one, so a pattern that lists all their fields needs a `..`, and printing one whole shows the new field. `Refusal` has no new case, since that would break every full `match` on it. So a stretch in a request is refused as `:survey_in_request`, whose message has four more words, and `draw_only` fails with a type of its own.
 
 ## Rules that must always hold
 1. A member's position never changes, even if it closes, reopens or changes category.
-2. Surveys with disjoint arcs never share a member in that round.
+2. Surveys with disjoint arcs never share a member in that round. In a stretch, an arc is the pieces that it really covers.
 3. A fixed-size sample has exactly that many different members, or everyone if there are too few.
-4. Surveys that are kept apart share nobody while they fit. When they don't, they overlap no more than they must, and the round says so.
+4. Surveys that are kept apart, and are due, share nobody while they fit. When they don't, they overlap no more than they must, and the round says so.
 5. Only open members are chosen, and only in their current category.
 6. The lists of who entered and left, and each member's history, agree with the samples that were drawn.
 7. A call that's refused changes nothing.
-8. With uniformly random positions that all differ, a category's open members have the same chance of being in a survey, whenever they arrived and whatever requests have come and gone.
-9. Where a survey that follows nobody begins its arc never depends on the members' positions, so if it has a rate, that's each member's chance. An office that was saved before there were even starts is excused for the starts that it held.
+8. With uniformly random positions that all differ, a category's open members have the same chance of being in a survey, whenever they arrived and whatever requests have come and gone. An office that was saved before there were even starts is excused for the starts that it held.
+9. Where a survey that follows nobody begins its arc never depends on the members' positions, so if it has a rate, that's each member's chance. An older office is excused as in rule 8.
+10. A survey takes nobody from outside its stretch while the stretch has room, and the round lists everyone that it does take from there. So surveys whose stretches don't overlap share nobody else, in one round or across any two.
+11. A survey that no request has placed gets the same samples, entries, leavers and causes as if the rounds that it sat out had never been drawn.
+12. No request names a survey that has a stretch.
 
 ## Other rules
 - Two members can be given the same position, since short random numbers collide in any large register.
 - A rate whose arc starts where a fixed-size sample has split a tie skips the tied members that come before the split.
-- A fixed-size arc ends just after its last member, or is the whole circle if it takes everyone.
-- Under `:replace`, a size that takes everyone counts as the whole circle. An arc stands still while its category has no stratum, and a new category's first arc is one step on from the survey's start, unless the survey has just been added or moved. Under `:shift`, such arcs keep up with the others.
-- A round has a stratum for each category that has an open member, or that any design names.
+- A fixed-size arc ends just after its last member, or is the whole circle if it takes everyone, even in a stretch.
+- An arc's pieces are in order along it, and none is empty. A piece ends where the arc or its stretch does, and may cross 0.
+- Under `:replace`, a size that takes everyone counts as the whole circle. An arc stands still while its category has no stratum, and a new category's first arc is one step on from the survey's start, unless the survey has just been added or moved. Under `:shift`, such arcs keep up with the others, and so they go to the start of a stretch when the others do.
+- A step that's longer than its stretch goes round it as often as it takes.
+- A round has a stratum for each category that has an open member, or that any design names, even that of a survey which sits the round out.
 - A survey takes all or none of a category, and so leads nobody there, if its rate is 0 or 1, or its size is 0 or at least the population. A rate that just happens to take everyone still leads. In an `:apart` list such a survey keeps to its own arc, and the others lie as if it weren't listed.
 - Surveys that are kept apart have no gap between them, so a member can go straight from one into the one before it in the list.
 - A fixed-size follower shares the nearest whole number of members, with a half going up. For a rate, the share is of its arc. A follower shares less than was asked if the leader is too small, and more if the category is too crowded.
@@ -27,8 +32,9 @@
 - Where rates and sizes are mixed, whether surveys could be disjoint, and the unavoidable repeats, are worked out from the sizes of the samples that were drawn.
 - An `:overlap` with a share of 0 is also reported whenever its surveys share a member. If a split tie has left members out of both, the report's `excess_rate` and `unavoidable_repeats` can both be 0.
 - A survey's even start (README.md, "When a survey stops following") uses the population of the round that it's for. Each size over that population is rounded to twelve places, half to even, as for `:replace`. A size of 0 counts as a rate of 0, and one that takes everyone as a rate of 1.
-- Entering and leaving compare a survey's whole sample with its sample in the round just before. A member that changes category and is still chosen does neither, but begins a new spell.
-- An ended survey is in no later round, so nobody is listed as leaving it. Its spells stay in the histories, and a new survey with the same name continues them.
+- Entering and leaving compare a survey's whole sample with its sample in the last round that it didn't sit out. If it was added after that round, its sample there is empty. A member that changes category and is still chosen does neither, but begins a new spell.
+- An ended survey is in no later round, so nobody is listed as leaving it. Its spells stay in the histories, and a new survey with the same name continues them. If no round is drawn in between, the rounds that the old one had just sat out count as the new one's, as they do after `move_survey`.
+- A follower needs its leader to be due even where the leader takes all or nothing. A report on an `:apart` list names only the surveys that were due.
 - Closing a closed member, or reopening an open one, does nothing. A closed member can change category.
-- A saved office is refused if its requests have been put in an order that can't be applied, if a member's spells are out of order, count a survey twice in a round or reach a round that hasn't been drawn, or if it was chosen in the last round from a category that it wasn't open in. So is one with more than 10^15 rounds, or a member that's been chosen more often than that. Damage that leaves a possible office isn't noticed.
+- A saved office is refused if its requests have been put in an order that can't be applied, if a member's spells are out of order, count a survey twice in a round or reach a round that hasn't been drawn, or if it was chosen in a survey's last round from a category that it wasn't open in. So is one whose record of the rounds that were sat out doesn't fit its spells or its count of rounds, or in which a request names a survey with a stretch. So is one with more than 10^15 rounds, or a member that's been chosen more often than that. Damage that leaves a possible office isn't noticed.
 - Requests that name an unknown survey, have one follow twice or go around in a circle are refused. So is ending a survey that a request names.
