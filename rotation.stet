@@ -16,6 +16,7 @@ import ./src/survey
 // The members and the surveys. Start with `Office.new()`.
 pub type Office = office.Office
 pub type Refusal = refusal.Refusal
+pub type DrawRefusal = refusal.DrawRefusal
 pub type Member = register.Member
 pub type Spell = register.Spell
 

@@ -6,7 +6,7 @@ import json { Json }
 import ./apart
 import ./circle { Position }
 import ./layout { Layout, Wish }
-import ./refusal { Refusal }
+import ./refusal { DrawRefusal, Refusal }
 import ./register { Member, Register }
 import ./requests { Request }
 import ./ring { Ring, Seat }
@@ -32,7 +32,7 @@ pub type Office {
   claim every method { @register.keeps_positions_of(old @register) }
 
   // Only a draw changes the histories.
-  claim every method except [draw, record] {
+  claim every method except [draw, draw_only, draw_among, record] {
     @rounds_drawn == old @rounds_drawn and @register.has_histories_of(old @register)
   }
 
@@ -142,11 +142,11 @@ pub fn Office.coordinate(edit self, wanted: [Request]) fails Refusal {
 // Draws the next round of every survey.
 pub fn Office.draw(edit self) -> Round {
   // Every survey is drawn, in every category that has an open member, as its design says.
-  claim (old self).is_drawn_in(result.samples)
+  claim (old self).is_drawn_in(result.samples, (old @surveys).keys())
 
   // In each category, the surveys of an `:apart` request share nobody if they fit. If they don't,
   // they leave nobody out, so they overlap no more than they must.
-  claim (old self).keeps_apart_in(result.samples)
+  claim (old self).keeps_apart_in(result.samples, old @requests)
 
   // A request is reported in just those categories where its surveys ask for too much, or share a
   // member though it asked for a share of 0.
@@ -164,16 +164,57 @@ pub fn Office.draw(edit self) -> Round {
     every _, b in result.samples { a.shares_nobody_on_disjoint_arcs(b) }
   }
 
-  layouts = @layouts()
-  drawn = round.round_of(@rounds_drawn + 1, @next_samples(layouts), @requests)
-  @keep_even_starts(layouts)
+  @draw_among(@surveys.keys(), @requests)
+}
+
+// Draws the next round of the surveys that are due. The others sit it out, so they have no sample
+// in it, and their arcs stand still.
+pub fn Office.draw_only(edit self, due: [Text]) -> Round fails DrawRefusal {
+  claim succeeds
+    == (due.all(name => (old @surveys).has(name)) and requests.have_leaders(old @requests, due))
+
+  // All that `draw` claims holds of the surveys that are due, and of the requests among them.
+  claim if succeeds { (old self).is_drawn_in(result.samples, due) }
+  claim if succeeds {
+    asked = requests.among(old @requests, due)
+    (old self).keeps_apart_in(result.samples, asked) and result.reports_crowding(asked)
+  }
+
+  claim if succeeds {
+    result.number == old @rounds_drawn + 1 and @rounds_drawn == result.number
+  }
+
+  claim if succeeds { @has_recorded(result, old @register) }
+  claim if succeeds { (old self).lists_turnover_in(result.samples) }
+  claim if succeeds {
+    every _, a in result.samples {
+      every _, b in result.samples { a.shares_nobody_on_disjoint_arcs(b) }
+    }
+  }
+
+  if due.first_where(name => not @surveys.has(name)) is some(name) { fail :unknown_survey(name) }
+  requests.check_leaders(@requests, due)
+  @draw_among(due, requests.among(@requests, due))
+}
+
+fn Office.draw_among(edit self, due: [Text], asked: [Request]) -> Round {
+  proved require @can_draw(due, asked)
+
+  layouts = @layouts(asked)
+  drawn = round.round_of(@rounds_drawn + 1, @next_samples(layouts, due, asked), asked)
+  @keep_even_starts(layouts, due, asked)
   @record(drawn)
   drawn
 }
 
-fn Office.next_samples(self, layouts: [Layout]) -> Map<Text, Sample> {
-  proved require @is_laid_out_in(layouts)
-  claim @is_drawn_in(result) and @keeps_apart_in(result) and @lists_turnover_in(result)
+fn Office.next_samples(
+  self,
+  layouts: [Layout],
+  due: [Text],
+  asked: [Request],
+) -> Map<Text, Sample> {
+  proved require @can_draw(due, asked) and @is_laid_out_in(layouts) and keep_apart(layouts, asked)
+  claim @is_drawn_in(result, due) and @keeps_apart_in(result, asked) and @lists_turnover_in(result)
 
   before = @register.chosen_in(@rounds_drawn)
   var samples = Map<Text, Sample>()
@@ -181,11 +222,12 @@ fn Office.next_samples(self, layouts: [Layout]) -> Map<Text, Sample> {
     // All the samples are cut from the same layouts, which is what keeps them apart.
     invariant every other, sample in samples { are_given_by(layouts, other, sample.strata) }
 
+    if not due.has(name) { continue }
     samples[name] =
       round.sample_of(@strata_for(name, layouts), before.get(name) else Set(), @register)
   }
 
-  proof @layouts_keep_apart(layouts, samples)
+  proof @layouts_keep_apart(layouts, samples, asked)
   samples
 }
 
@@ -199,8 +241,9 @@ fn Office.strata_for(self, survey: Str, layouts: [Layout]) -> List<Stratum> {
 }
 
 // Where the next arcs lie in each category.
-fn Office.layouts(self) -> List<Layout> {
-  claim @is_laid_out_in(result)
+fn Office.layouts(self, asked: [Request]) -> List<Layout> {
+  proved require requests.are_in_working_order(asked)
+  claim @is_laid_out_in(result) and keep_apart(result, asked)
 
   rings = @rings()
   spec categories = rings.map(entry => entry.0)
@@ -209,7 +252,7 @@ fn Office.layouts(self) -> List<Layout> {
     invariant layouts.map(each => each.category) == categories[..at]
 
     wishes = @wishes_in(category, ring.seats.size)
-    layouts.push(Layout.new(category, ring, wishes, @requests))
+    layouts.push(Layout.new(category, ring, wishes, asked))
   }
 
   layouts
@@ -229,9 +272,12 @@ fn Office.wishes_in(self, category: Str, population: Size) -> Map<Text, Wish> {
 
 // A real start can depend on where the members sit. If a survey carried on from there, their
 // chances would differ from a later arrival's.
-fn Office.keep_even_starts(edit self, layouts: [Layout]) {
-  starts = layouts.map(each => layout.even_starts(each.wishes, each.ring.seats.size, @requests))
+fn Office.keep_even_starts(edit self, layouts: [Layout], due: [Text], asked: [Request]) {
+  proved require requests.are_in_working_order(asked)
+
+  starts = layouts.map(each => layout.even_starts(each.wishes, each.ring.seats.size, asked))
   for name, edit survey in @surveys {
+    if not due.has(name) { continue }
     survey.finish_round(
       List.filled_by(layouts.size, at => (layouts[at].category, starts[at][name]))
     )
@@ -300,6 +346,15 @@ pub fn Office.from_json(saved: [u8]) -> Office fails Refusal {
 
 // The terms that the claims use.
 
+// The surveys exist, and the requests can be applied among them.
+spec fn Office.can_draw(self, due: [Text], asked: [Request]) -> Bool {
+  (every name in due { @surveys.has(name) })
+    and requests.are_in_working_order(asked)
+    and every request in asked {
+      every name in request.surveys() { due.has(name) }
+    }
+}
+
 spec fn Office.lists_turnover_in(self, samples: Map<Text, Sample>) -> Bool {
   every name, sample in samples {
     every id: Text {
@@ -320,10 +375,10 @@ spec fn Office.has_recorded(self, drawn: Round, before: Register) -> Bool {
   }
 }
 
-spec fn Office.keeps_apart_in(self, samples: Map<Text, Sample>) -> Bool {
+spec fn Office.keeps_apart_in(self, samples: Map<Text, Sample>, asked: [Request]) -> Bool {
   opaque
 
-  every request in @requests {
+  every request in asked {
     every _, sample in samples {
       every at in 0..sample.strata.size { @keeps_apart_at(samples, request, at) }
     }
@@ -356,9 +411,11 @@ spec fn are_given_by(layouts: [Layout], survey: Str, strata: [Stratum]) -> Bool 
   strata.size == layouts.size and every at, each in strata { layouts[at].gives(survey, each) }
 }
 
-spec fn Office.is_drawn_in(self, samples: Map<Text, Sample>) -> Bool {
-  (every name, _ in @surveys { samples.has(name) }) and every name, sample in samples {
-    @surveys.get(name) is some(survey) and @is_sample_for(sample.strata, survey.design)
+spec fn Office.is_drawn_in(self, samples: Map<Text, Sample>, due: [Text]) -> Bool {
+  (every name in due { samples.has(name) }) and every name, sample in samples {
+    due.has(name)
+      and @surveys.get(name) is some(survey)
+      and @is_sample_for(sample.strata, survey.design)
   }
 }
 
@@ -390,8 +447,11 @@ spec fn Office.is_laid_out_in(self, layouts: [Layout]) -> Bool {
   @register.is_covered_by(layouts.map(each => each.category)) and every each in layouts {
     @register.is_population(each.ring.seats, each.category)
       and @is_wished_in(each.wishes, each.category)
-      and each.keeps_apart(@requests)
   }
+}
+
+spec fn keep_apart(layouts: [Layout], asked: [Request]) -> Bool {
+  every each in layouts { each.keeps_apart(asked) }
 }
 
 spec fn Office.is_wished_in(self, wishes: Map<Text, Wish>, category: Str) -> Bool {

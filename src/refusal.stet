@@ -23,3 +23,15 @@ pub Refusal is Shown {
     }
   }
 }
+
+// Why `draw_only` was refused. A new case in Refusal would break the programs that match on that.
+pub type DrawRefusal = unknown_survey(Text) | leader_not_due(follower: Text, leader: Text)
+
+pub DrawRefusal is Shown {
+  fn text(self) -> Text {
+    match self {
+      :unknown_survey(name) => Refusal.unknown_survey(name).text()
+      :leader_not_due(follower, leader) => "survey {follower} can't be drawn without {leader}"
+    }
+  }
+}

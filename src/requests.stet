@@ -5,7 +5,7 @@
 // that it takes all or none of.
 
 import ./circle { Share }
-import ./refusal { Refusal }
+import ./refusal { DrawRefusal, Refusal }
 
 // - `apart` lays the surveys end to end, in this order, so that they share nobody if they fit.
 // - `overlap` draws this share of the follower's sample from the leader's, as far as their sizes
@@ -99,7 +99,72 @@ fn add_followers(edit followers: Set<Text>, names: [Text], surveys: [Text]) fail
   }
 }
 
+// Refuses a follower that's due while a survey before it in its request isn't.
+pub fn check_leaders(requests: [Request], due: [Text]) fails DrawRefusal {
+  claim succeeds == have_leaders(requests, due)
+
+  for request in requests {
+    names = request.surveys()
+    count = count_due(names, due)
+    if names[count..].first_where(name => due.has(name)) is some(follower) {
+      fail :leader_not_due(follower, leader: names[count])
+    }
+  }
+}
+
+// What the requests ask of the surveys that are due.
+pub fn among(requests: [Request], due: [Text]) -> List<Request> {
+  proved require are_in_working_order(requests) and have_leaders(requests, due)
+  claim are_in_working_order(result) and are_due_parts(result, requests, due)
+
+  var parts = List<Request>()
+  for request in requests {
+    match request {
+      :apart(names) => parts.push(:apart(names[..count_due(names, due)]))
+      :overlap(_, follower, _) => if due.has(follower) { parts.push(request) }
+    }
+  }
+
+  parts
+}
+
+// How many are due before the first that isn't.
+fn count_due(names: [Text], due: [Text]) -> Size {
+  names.find_where(name => not due.has(name)) else names.size
+}
+
 // The terms that the claims use.
+
+// A survey is only due along with all those before it in a request.
+pub spec fn have_leaders(requests: [Request], due: [Text]) -> Bool {
+  every request in requests {
+    every j, later in request.surveys() {
+      every i in 0..j { due.has(request.surveys()[i]) or not due.has(later) }
+    }
+  }
+}
+
+// The parts are the requests, without the surveys that aren't due.
+pub spec fn are_due_parts(parts: [Request], requests: [Request], due: [Text]) -> Bool {
+  (every part in parts {
+    any request in requests { is_due_part(part, request, due) }
+  })
+    and every request in requests {
+      if request is :apart(_) or request.surveys().all(name => due.has(name)) {
+        any part in parts { is_due_part(part, request, due) }
+      }
+    }
+}
+
+spec fn is_due_part(part: Request, request: Request, due: [Text]) -> Bool {
+  match request {
+    :apart(names) => part is :apart(kept)
+      and kept.size <= names.size
+      and kept == names[..kept.size]
+      and every at, name in names { due.has(name) == (at < kept.size) }
+    :overlap(leader, follower, _) => part == request and due.has(leader) and due.has(follower)
+  }
+}
 
 // No request names a survey twice, or moves one that an earlier request has named.
 pub spec fn are_in_working_order(requests: [Request]) -> Bool {

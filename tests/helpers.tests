@@ -1,4 +1,4 @@
-import rotation { Design, Fraction, Office, Round, Target }
+import rotation { Change, Design, Fraction, Office, Round, Target }
 
 pub fn tenths(count: Int) -> Fraction { Fraction.units(count * 100_000_000_000) }
 
@@ -9,7 +9,28 @@ pub fn ten_shops() -> Office {
   office
 }
 
+// The same shops, whose ids are A to J.
+pub fn lettered_shops() -> Office {
+  var office = Office.new()
+  for at in 0..10 {
+    office.add_member("{Char(u8('A' + at))}", tenths(at) + 0.05, "shops")
+  }
+
+  office
+}
+
+pub fn shifting(target: Target) -> Design { Design { per_category: target, rotation: :shift(0.1) } }
+
 pub fn still(target: Target) -> Design { Design { per_category: target, rotation: :shift(0) } }
 
 // The ids in a survey's sample, run together.
 pub fn chosen(round: Round, survey: Str) -> Text { round.samples[survey].members().join("") }
+
+// Who entered a survey and who left it, each with the cause.
+pub fn turnover_in(round: Round, survey: Str) -> (Text, Text) {
+  (listed(round.samples[survey].entered), listed(round.samples[survey].left))
+}
+
+fn listed(changes: [Change]) -> Text {
+  changes.map(change => "{change.id} {change.cause.name}").join(", ")
+}

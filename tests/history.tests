@@ -1,15 +1,8 @@
-import rotation { Change, Design, Office, Spell }
-import ./helpers { still, ten_shops }
-
-fn listed(changes: [Change]) -> Text {
-  changes.map(change => "{change.id} {change.cause.name}").join(", ")
-}
+import rotation { Design, Office, Spell }
+import ./helpers { still, ten_shops, turnover_in }
 
 // Draws a round, and returns who entered and who left the survey called sales.
-fn turnover(edit office: Office) -> (Text, Text) {
-  round = office.draw()
-  (listed(round.samples["sales"].entered), listed(round.samples["sales"].left))
-}
+fn turnover(edit office: Office) -> (Text, Text) { turnover_in(office.draw(), "sales") }
 
 test "a moving arc lets members in at its front and out at its back" {
   var office = ten_shops()

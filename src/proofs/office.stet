@@ -2,25 +2,40 @@
 
 part of office
 
-proof fn Office.layouts_keep_apart(self, layouts: [Layout], samples: Map<Text, Sample>) {
-  require @is_laid_out_in(layouts) and every name, _ in @surveys { samples.has(name) }
-  require every name, sample in samples { are_given_by(layouts, name, sample.strata) }
-  claim @keeps_apart_in(samples)
+proof fn Office.layouts_keep_apart(
+  self,
+  layouts: [Layout],
+  samples: Map<Text, Sample>,
+  asked: [Request],
+) {
+  require @is_laid_out_in(layouts) and keep_apart(layouts, asked)
+  require every request in asked {
+    every name in request.surveys() { samples.has(name) }
+  }
 
-  prove every request in @requests {
+  require every name, sample in samples { are_given_by(layouts, name, sample.strata) }
+  claim @keeps_apart_in(samples, asked)
+
+  prove every request in asked {
     every at in 0..layouts.size { @keeps_apart_at(samples, request, at) }
   } by {
     if request is :apart(names) {
-      @layout_keeps_apart(layouts[at], names, round.strata_at(samples, names, at))
+      @layout_keeps_apart(layouts[at], asked, names, round.strata_at(samples, names, at))
     }
   }
 }
 
-proof fn Office.layout_keeps_apart(self, laid: Layout, names: List<Text>, strata: [Stratum]) {
+proof fn Office.layout_keeps_apart(
+  self,
+  laid: Layout,
+  asked: [Request],
+  names: List<Text>,
+  strata: [Stratum],
+) {
   require @register.is_population(laid.ring.seats, laid.category)
-  require laid.keeps_apart(@requests) and @requests.has(:apart(names))
+  require laid.keeps_apart(asked) and asked.has(:apart(names))
   require strata.size == names.size and every at, each in strata { laid.gives(names[at], each) }
   claim @are_spread(strata)
 
-  laid.gives_spread_strata(@requests, names, strata)
+  laid.gives_spread_strata(asked, names, strata)
 }
