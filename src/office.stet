@@ -20,6 +20,10 @@ pub type Office {
   surveys: Map<Text, Survey>,
   pub readonly requests: List<Request>,  // In the order that they're applied.
   pub readonly rounds_drawn: Size,
+
+  // For each survey that sat out the last round, the last one that it didn't. This goes by name, as
+  // the histories do, so it outlasts a survey that's moved, or ended and added again.
+  resting_since: Map<Text, Size> = Map(),
 }
   // The requests can be applied one by one, without any undoing another.
   // allow(slow-guard): It only grows with the number of surveys, as the work of `coordinate` does.
@@ -33,7 +37,9 @@ pub type Office {
 
   // Only a draw changes the histories.
   claim every method except [draw, draw_only, draw_among, record] {
-    @rounds_drawn == old @rounds_drawn and @register.has_histories_of(old @register)
+    @rounds_drawn == old @rounds_drawn
+      and @register.has_histories_of(old @register)
+      and identical(@resting_since, old @resting_since)
   }
 
   // A request stands until the next `coordinate`.
@@ -45,7 +51,7 @@ pub type Office {
   }
 
 // This isn't public, so that every office that's read goes through from_json's checks.
-Office is Json
+Office is Json { omits_defaults = true }
 
 pub fn Office.new() -> Office {
   Office { register: Register.new(), surveys: Map(), requests: [], rounds_drawn: 0 }
@@ -156,8 +162,10 @@ pub fn Office.draw(edit self) -> Round {
   claim result.number == old @rounds_drawn + 1 and @rounds_drawn == result.number
   claim @has_recorded(result, old @register)
 
-  // Those who entered and left are just the difference from the last round's sample.
+  // Those who entered and left are just the difference from the survey's sample in its last round,
+  // which is the last that it didn't sit out.
   claim (old self).lists_turnover_in(result.samples)
+  claim @knows_last_rounds(result, old self)
 
   // Surveys with disjoint arcs have no member in common, in the same category or in any two.
   claim every _, a in result.samples {
@@ -186,6 +194,7 @@ pub fn Office.draw_only(edit self, due: [Text]) -> Round fails DrawRefusal {
 
   claim if succeeds { @has_recorded(result, old @register) }
   claim if succeeds { (old self).lists_turnover_in(result.samples) }
+  claim if succeeds { @knows_last_rounds(result, old self) }
   claim if succeeds {
     every _, a in result.samples {
       every _, b in result.samples { a.shares_nobody_on_disjoint_arcs(b) }
@@ -216,20 +225,24 @@ fn Office.next_samples(
   proved require @can_draw(due, asked) and @is_laid_out_in(layouts) and keep_apart(layouts, asked)
   claim @is_drawn_in(result, due) and @keeps_apart_in(result, asked) and @lists_turnover_in(result)
 
-  before = @register.chosen_in(@rounds_drawn)
+  before = @register.chosen_in(Map.of(due, name => (name, @last_round_of(name))))
   var samples = Map<Text, Sample>()
   for name, _ in @surveys {
     // All the samples are cut from the same layouts, which is what keeps them apart.
     invariant every other, sample in samples { are_given_by(layouts, other, sample.strata) }
 
     if not due.has(name) { continue }
+    strata = @strata_for(name, layouts)
     samples[name] =
-      round.sample_of(@strata_for(name, layouts), before.get(name) else Set(), @register)
+      round.sample_of(strata, before.get(name) else Set(), @last_round_of(name), @register)
   }
 
   proof @layouts_keep_apart(layouts, samples, asked)
   samples
 }
+
+// The last round that the survey didn't sit out. It may have been added since.
+fn Office.last_round_of(self, survey: Str) -> Size { @resting_since.get(survey) else @rounds_drawn }
 
 fn Office.strata_for(self, survey: Str, layouts: [Layout]) -> List<Stratum> {
   proved require @surveys.has(survey) and @is_laid_out_in(layouts)
@@ -286,6 +299,7 @@ fn Office.keep_even_starts(edit self, layouts: [Layout], due: [Text], asked: [Re
 
 fn Office.record(edit self, drawn: Round) {
   claim @rounds_drawn == drawn.number and @has_recorded(drawn, old @register)
+  claim @knows_last_rounds(drawn, old self)
 
   for name, sample in drawn.samples {
     invariant every id: Text {
@@ -303,7 +317,9 @@ fn Office.record(edit self, drawn: Round) {
     @register.record_all(sample.members(), name, drawn.number)
   }
 
-  @register.finish_round()
+  resting = @surveys.keys().filter(name => not drawn.samples.has(name))
+  @resting_since = Map.of(resting, name => (name, @last_round_of(name)))
+  @register.finish_round(drawn.number, earliest: @resting_since.values().min() else drawn.number)
   @rounds_drawn = drawn.number
 }
 
@@ -358,8 +374,16 @@ spec fn Office.can_draw(self, due: [Text], asked: [Request]) -> Bool {
 spec fn Office.lists_turnover_in(self, samples: Map<Text, Sample>) -> Bool {
   every name, sample in samples {
     every id: Text {
-      sample.lists_turnover_of(id, @register.was_chosen(id, name, @rounds_drawn))
+      sample.lists_turnover_of(id, @register.was_chosen(id, name, @last_round_of(name)))
     }
+  }
+}
+
+// This round is now every survey's last, except for those that sat it out.
+spec fn Office.knows_last_rounds(self, drawn: Round, before: Office) -> Bool {
+  every name: Text {
+    has_sat_out = before.surveys.has(name) and not drawn.samples.has(name)
+    @last_round_of(name) == if has_sat_out { before.last_round_of(name) } else { drawn.number }
   }
 }
 

@@ -11,6 +11,18 @@ pub type Member {
   pub readonly is_open: Bool,
   pub readonly history: List<Spell>,  // In the order that they began.
   category_last_round: Text?,         // It's none if the member wasn't open then.
+
+  // How it stood before that, oldest first, as far back as any resting survey will look.
+  past: List<Standing> = [],
+}
+
+// The category that a member was open in, or none, until a change after this round.
+data Standing { last_round: Size, category: Text? }
+
+// The category that the member was open in. The round is the last one, or a resting survey's last.
+fn Member.category_in(self, round: Size) -> read Text? {
+  standing = @past.first_where(each => each.last_round >= round) else return @category_last_round
+  standing.category
 }
 
 // Consecutive rounds in which one survey chose a member from one category. Both ends are included.
@@ -53,10 +65,11 @@ internal fn Member.fault_in_history(self, rounds_drawn: Size) -> Text? {
 // is for a member that's as it was, when the arc has moved or changed its length.
 pub type Cause = arrived | closed | changed_category | arc_changed
 
-// This only makes sense during a draw, before the round is recorded.
-internal fn Member.cause_of_change(self) -> Cause {
+// What has changed since the survey's last round. This only makes sense during a draw, before the
+// round is recorded.
+internal fn Member.cause_of_change(self, since: Size) -> Cause {
   if not @is_open { return :closed }
-  category = @category_last_round else return :arrived
+  category = @category_in(since) else return :arrived
   if category == @category { :arc_changed } else { :changed_category }
 }
 
@@ -142,7 +155,7 @@ pub spec fn Register.has_gained(
 }
 
 pub Register is Json
-pub Member is Json
+pub Member is Json { omits_defaults = true }
 
 pub fn Register.new() -> Register { Register { members: Map() } }
 
@@ -221,28 +234,36 @@ fn Register.seats_by_category(self) -> Map<Text, List<Seat>> {
   seats_by_category
 }
 
-// The ids that each survey chose in a round, by the survey's name.
-pub fn Register.chosen_in(self, round: Size) -> Map<Text, Set<Text>> {
-  claim every survey: Text {
+// The ids that each survey chose in the round that's given for it. Both are by the survey's name.
+pub fn Register.chosen_in(self, rounds: Map<Text, Size>) -> Map<Text, Set<Text>> {
+  claim every survey, round in rounds {
     every id: Text { lists(result, survey, id) == @was_chosen(id, survey, round) }
   }
 
   var chosen = Map<Text, Set<Text>>()
+  earliest = rounds.values().min() else return chosen
   for id, member in @members {
-    invariant every survey: Text {
+    invariant every survey, round in rounds {
       every other: Text {
         lists(chosen, survey, other) == (not _rest.has(other) and @was_chosen(other, survey, round))
       }
     }
 
-    list_member(edit chosen, id, member.history, round)
+    list_member(edit chosen, id, member.history, rounds, earliest)
   }
 
   chosen
 }
 
-fn list_member(edit chosen: Map<Text, Set<Text>>, id: Text, history: [Spell], round: Size) {
-  claim every survey: Text {
+fn list_member(
+  edit chosen: Map<Text, Set<Text>>,
+  id: Text,
+  history: [Spell],
+  rounds: Map<Text, Size>,
+  earliest: Size,
+) {
+  proved require every _, round in rounds { earliest <= round }
+  claim every survey, round in rounds {
     every other: Text {
       lists(chosen, survey, other)
         == (lists(old chosen, survey, other) or (other == id and covers(history, survey, round)))
@@ -250,7 +271,9 @@ fn list_member(edit chosen: Map<Text, Set<Text>>, id: Text, history: [Spell], ro
   }
 
   for spell in history {
-    if spell.first_round <= round <= spell.last_round {
+    // Most spells ended long ago, and needn't be looked up.
+    if spell.last_round < earliest { continue }
+    if rounds.get(spell.survey) is some(round) and spell.first_round <= round <= spell.last_round {
       edit ids = chosen.get_or_insert(spell.survey, Set())
       ids.add(id)
     }
@@ -288,11 +311,18 @@ fn Register.record(edit self, id: Text, survey: Text, round: Size) {
   })
 }
 
-// Remembers how each member stands, so that the next round can say what has changed.
-pub fn Register.finish_round(edit self) {
+// Remembers how each member stands in this round, so that later ones can say what has changed. No
+// survey will look further back than `earliest`.
+pub fn Register.finish_round(edit self, round: Size, earliest: Size) {
   claim @has_histories_of(old self)
 
   for _, edit member in @members {
-    member.category_last_round = if member.is_open { member.category } else { none }
+    category: Text? = if member.is_open { member.category } else { none }
+    if earliest < round and category != member.category_last_round {
+      member.past.push(Standing { last_round: round - 1, category: member.category_last_round })
+    }
+
+    member.past.retain(standing => standing.last_round >= earliest)
+    member.category_last_round = category
   }
 }

@@ -75,30 +75,36 @@ fn overlaps_in(samples: Map<Text, Sample>, surveys: [Text]) -> List<Overlap> {
 pub data Sample {
   strata: List<Stratum>,  // In order of category.
 
-  // How it differs from the survey's sample in the round before, in order of id.
+  // How it differs from the survey's sample in the last round that it didn't sit out, in order of
+  // id.
   entered: List<Change>,
   left: List<Change>,
 }
 
 pub data Change { id: Text, cause: Cause }
 
-// `before` has the ids that the survey chose in the round before.
-pub fn sample_of(take strata: List<Stratum>, before: Set<Text>, register: Register) -> Sample {
+// `before` has the ids that the survey chose in its last round, which is `since`.
+pub fn sample_of(
+  take strata: List<Stratum>,
+  before: Set<Text>,
+  since: Size,
+  register: Register,
+) -> Sample {
   claim result.strata == old strata
   claim every id: Text { result.lists_turnover_of(id, before.has(id)) }
 
   now = Set.of(ids_in(strata))
   Sample {
     strata,
-    entered: changes(now.difference(before), register),
-    left: changes(before.difference(now), register),
+    entered: changes(now.difference(before), since, register),
+    left: changes(before.difference(now), since, register),
   }
 }
 
-fn changes(ids: Set<Text>, register: Register) -> List<Change> {
+fn changes(ids: Set<Text>, since: Size, register: Register) -> List<Change> {
   claim every id: Text { result.any(change => change.id == id) == ids.has(id) }
 
-  ids.keys().sorted().map(id => Change { id, cause: register.members[id].cause_of_change() })
+  ids.keys().sorted().map(id => Change { id, cause: register.members[id].cause_of_change(since) })
 }
 
 // The ids of those who were chosen, by category and then along the arc.

@@ -98,6 +98,10 @@ test "an office that's read back has its even starts" {
 // 2 that are kept apart.
 const saved_with_real_starts: Str = embed "saved_with_real_starts.json"
 
+test "an office with no rests and no stretches is saved as an older one was" {
+  expect Office.from_json(saved_with_real_starts).to_json() == saved_with_real_starts.trim_end()
+}
+
 test "the starts in an older office count as its even starts" {
   var office = Office.from_json(saved_with_real_starts)
   office.coordinate([])

@@ -1,7 +1,7 @@
 // Rounds in which only some of the surveys are due.
 
 import rotation { Design, DrawRefusal, Office }
-import ./helpers { chosen, lettered_shops, shifting, still }
+import ./helpers { chosen, lettered_shops, shifting, still, turnover_in }
 
 test "a survey that sits rounds out has no sample in them, and then takes one step" {
   var office = lettered_shops()
@@ -54,6 +54,8 @@ test "an apart list is applied and reported among the surveys that are due" {
 
   third = office.draw_only(["sales", "wages", "stocks"])
   expect chosen(third, "wages") == "HIJ"
+  expect turnover_in(third, "wages")
+    == ("I arc_changed, J arc_changed", "F arc_changed, G arc_changed")
   expect third.unavoidable_overlaps.map(found => (found.surveys, found.shared))
     == [(["sales", "wages", "stocks"], ["C", "D"])]
 
@@ -72,4 +74,78 @@ test "an overlap's leader can be drawn alone, and its follower can't" {
 
   second = office.draw_only(["sales", "prices"])
   expect chosen(second, "prices") == "BCD" and second.unavoidable_overlaps.size == 1
+}
+
+// Draws a round with nobody due, and carries on from the office that's read back.
+fn rest(edit office: Office) {
+  _ = office.draw_only([])
+  restored = Office.from_json(office.to_json())
+  expect restored == office
+  office = restored
+}
+
+test "a change that's made and undone while a survey sits out is no change" {
+  var office = lettered_shops()
+  office.add_survey("sales", 0.4, still(:rate(0.2)))
+  expect chosen(office.draw(), "sales") == "EF"
+  office.close_member("E")
+  office.change_category("F", "mills")
+  office.redesign_survey("sales", Design {
+    ..still(:rate(0.2)),
+    exceptions: Map.of_pairs([("mills", :size(0))]),
+  })
+
+  rest(edit office)
+  office.reopen_member("E")
+  rest(edit office)
+
+  fourth = office.draw()
+  expect chosen(fourth, "sales") == "E"
+  expect turnover_in(fourth, "sales") == ("", "F changed_category")
+}
+
+test "each survey's causes go back to its own last round" {
+  var office = lettered_shops()
+  for name in ["slow", "fast"] { office.add_survey(name, 0, still(:rate(0.1))) }
+  _ = office.draw()
+  office.add_member("K", 0.12, "shops")
+  _ = office.draw_only(["fast"])
+  rest(edit office)
+
+  for name in ["slow", "fast"] { office.move_survey(name, 0.1) }
+  fourth = office.draw()
+  expect turnover_in(fourth, "slow") == ("B arc_changed, K arrived", "A arc_changed")
+  expect turnover_in(fourth, "fast") == ("B arc_changed, K arc_changed", "A arc_changed")
+}
+
+test "a survey that sits out its first rounds looks back to when it was added" {
+  var office = lettered_shops()
+  _ = office.draw()
+  office.add_survey("sales", 0, still(:rate(0.1)))
+  office.add_member("K", 0.02, "shops")
+  rest(edit office)
+  expect turnover_in(office.draw(), "sales") == ("A arc_changed, K arrived", "")
+}
+
+test "a resting survey that's ended and added again carries on, unless a round comes between" {
+  var office = lettered_shops()
+  office.add_survey("sales", 0, still(:size(1)))
+  _ = office.draw()
+  rest(edit office)
+  office.end_survey("sales")
+  has_round_between = each(false, true)
+  if has_round_between { rest(edit office) }
+  office.add_survey("sales", 0, still(:size(1)))
+  expect turnover_in(office.draw(), "sales").0
+    == if has_round_between { "A arc_changed" } else { "" }
+}
+
+test "nothing about a rest is kept once every survey has been due" {
+  var office = lettered_shops()
+  office.add_survey("sales", 0, still(:size(0)))
+  var twin = copy office
+  rest(edit office)
+  _ = twin.draw()
+  expect office.to_json().contains(`"past"`)
+  expect office.draw().number == twin.draw().number and office.to_json() == twin.to_json()
 }
