@@ -19,6 +19,7 @@ pub type Refusal = refusal.Refusal
 pub type DrawRefusal = refusal.DrawRefusal
 pub type Member = register.Member
 pub type Spell = register.Spell
+pub type Gap = register.Gap
 
 // What to ask of a survey.
 pub type Design = survey.Design

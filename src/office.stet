@@ -314,7 +314,7 @@ fn Office.record(edit self, drawn: Round) {
       }
     }
 
-    @register.record_all(sample.members(), name, drawn.number)
+    @register.record_all(sample.members(), name, drawn.number, since: @last_round_of(name))
   }
 
   resting = @surveys.keys().filter(name => not drawn.samples.has(name))
@@ -351,8 +351,14 @@ pub fn Office.from_json(saved: [u8]) -> Office fails Refusal {
     fail :unreadable("it has more rounds than any office could have drawn")
   }
 
+  for name, since in office.resting_since {
+    if since >= office.rounds_drawn {
+      fail :unreadable("survey {name} sat out a round that hasn't been drawn")
+    }
+  }
+
   for id, member in office.register.members {
-    if member.fault_in_history(office.rounds_drawn) is some(fault) {
+    if member.fault_in_history(office.rounds_drawn, office.resting_since) is some(fault) {
       fail :unreadable("member {id} has {fault}")
     }
   }

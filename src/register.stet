@@ -25,14 +25,47 @@ fn Member.category_in(self, round: Size) -> read Text? {
   standing.category
 }
 
-// Consecutive rounds in which one survey chose a member from one category. Both ends are included.
-pub data Spell { survey: Text, category: Text, first_round: Size, last_round: Size }
-  where 1 <= first_round <= last_round
+// A run of one survey's rounds, in each of which it chose a member from one category. Both ends are
+// included.
+pub data Spell {
+  survey: Text,
+  category: Text,
+  first_round: Size,
+  last_round: Size,
+  sat_out: List<Gap> = [],  // The rounds in between that the survey sat out, in order.
+}
+  where 1 <= first_round <= last_round,
+    every gap in sat_out {
+      first_round < gap.first_round and gap.last_round < last_round
+    },
+    every at in 1..sat_out.size { sat_out[at - 1].last_round + 1 < sat_out[at].first_round }
+
+// Consecutive rounds that a survey sat out. Both ends are included.
+pub data Gap { first_round: Size, last_round: Size } where first_round <= last_round
+
+// The rounds that chose the member, in order.
+pub fn Spell.rounds(self) -> List<Size> {
+  var rounds = List<Size>(), next = @first_round
+  for gap in @sat_out {
+    for round in next..gap.first_round { rounds.push(round) }
+    next = gap.last_round + 1
+  }
+
+  for round in next..=@last_round { rounds.push(round) }
+  rounds
+}
+
+fn Spell.has_round(self, round: Size) -> Bool {
+  @first_round <= round <= @last_round
+    and not @sat_out.any(gap => gap.first_round <= round <= gap.last_round)
+}
+
+fn Spell.times_chosen(self) -> Int {
+  @last_round - @first_round + 1 - @sat_out.sum(gap => gap.last_round - gap.first_round + 1)
+}
 
 // The member's burden so far. Two surveys in the same round count as two.
-pub fn Member.times_chosen(self) -> Int {
-  @history.sum(spell => spell.last_round - spell.first_round + 1)
-}
+pub fn Member.times_chosen(self) -> Int { @history.sum(spell => spell.times_chosen()) }
 
 // The most rounds, or times that one member was chosen, that a saved office may have. These go up
 // one at a time, so a real office would take decades to get there at a million a second. Beyond it,
@@ -40,10 +73,19 @@ pub fn Member.times_chosen(self) -> Int {
 pub const max_saved_count = 1_000_000_000_000_000
 
 // Says what's wrong with a history that was read from outside, if later rounds couldn't rely on it.
-internal fn Member.fault_in_history(self, rounds_drawn: Size) -> Text? {
+internal fn Member.fault_in_history(
+  self,
+  rounds_drawn: Size,
+  resting_since: Map<Text, Size>,
+) -> Text? {
+  for at, standing in @past {
+    if standing.last_round >= rounds_drawn { return "a change in a round that hasn't been drawn" }
+    if at > 0 and standing.last_round <= @past[at - 1].last_round { return "changes out of order" }
+  }
+
   var times_chosen = 0
   for at, spell in @history {
-    times_chosen += spell.last_round - spell.first_round + 1
+    times_chosen += spell.times_chosen()
     if times_chosen > max_saved_count { return "been chosen more often than any member could be" }
     if spell.last_round > rounds_drawn { return "a spell in a round that hasn't been drawn" }
     if at > 0 and spell.first_round < @history[at - 1].first_round { return "spells out of order" }
@@ -52,8 +94,11 @@ internal fn Member.fault_in_history(self, rounds_drawn: Size) -> Text? {
       return "two spells in survey {spell.survey} in round {spell.first_round}"
     }
 
+    last_round = resting_since.get(spell.survey) else rounds_drawn
+    if spell.last_round > last_round { return "a spell in a round that its survey sat out" }
+
     // Otherwise it could be said to have left a sample because it arrived.
-    if spell.last_round == rounds_drawn and @category_last_round != spell.category {
+    if spell.last_round == last_round and @category_in(last_round) != spell.category {
       return "a spell in the last round, in a category that it wasn't open in"
     }
   }
@@ -127,7 +172,9 @@ pub spec fn Register.was_chosen(self, id: Text, survey: Text, round: Int) -> Boo
 
 spec fn covers(history: [Spell], survey: Text, round: Int) -> Bool {
   any spell in history {
-    spell.survey == survey and spell.first_round <= round <= spell.last_round
+    spell.survey == survey
+      and spell.first_round <= round <= spell.last_round
+      and every gap in spell.sat_out { round < gap.first_round or round > gap.last_round }
   }
 }
 
@@ -156,6 +203,7 @@ pub spec fn Register.has_gained(
 
 pub Register is Json
 pub Member is Json { omits_defaults = true }
+pub Spell is Json { omits_defaults = true }
 
 pub fn Register.new() -> Register { Register { members: Map() } }
 
@@ -273,7 +321,7 @@ fn list_member(
   for spell in history {
     // Most spells ended long ago, and needn't be looked up.
     if spell.last_round < earliest { continue }
-    if rounds.get(spell.survey) is some(round) and spell.first_round <= round <= spell.last_round {
+    if rounds.get(spell.survey) is some(round) and spell.has_round(round) {
       edit ids = chosen.get_or_insert(spell.survey, Set())
       ids.add(id)
     }
@@ -284,22 +332,27 @@ pub spec fn lists(chosen: Map<Text, Set<Text>>, survey: Text, id: Text) -> Bool 
   chosen.get(survey) is some(ids) and ids.has(id)
 }
 
-// Adds a round to the history of each member that a survey chose.
-pub fn Register.record_all(edit self, ids: [Text], survey: Text, round: Size) {
+// Adds a round to the history of each member that a survey chose. It sat out any rounds between
+// `since` and this one.
+pub fn Register.record_all(edit self, ids: [Text], survey: Text, round: Size, since: Size) {
   claim @has_gained(old self, ids, survey, round)
 
-  for id in ids { @record(id, survey, round) }
+  for id in ids { @record(id, survey, round, since) }
 }
 
-fn Register.record(edit self, id: Text, survey: Text, round: Size) {
-  require round >= 1
+fn Register.record(edit self, id: Text, survey: Text, round: Size, since: Size) {
+  require since < round
   claim @has_gained(old self, [id], survey, round)
 
   edit member = @members.get(id) else panic("only members are chosen")
   if edit member.history.last_where(spell => spell.survey == survey) is some(latest)
-      and latest.last_round == round - 1
+      and latest.last_round == since
       and latest.category == member.category {
     latest.last_round = round
+    if since + 1 < round {
+      latest.sat_out.push(Gap { first_round: since + 1, last_round: round - 1 })
+    }
+
     return
   }
 

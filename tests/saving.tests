@@ -126,6 +126,33 @@ test "an office that's accepted can carry on, however much it has counted" (
   expect i128(office.members()["baker"].times_chosen()) == i128(rounds) * survey_count + 3
 }
 
+test "a damaged record of the rounds that were sat out is refused" {
+  var office = Office.new()
+  office.add_member("baker", 0.5, "shops")
+  office.add_survey("sales", 0, still(:size(1)))
+  for number in 1..=7 {
+    if number == 7 { office.change_category("baker", "mills") }
+    _ = office.draw_only(if [1, 3, 5].has(number) { ["sales"] } else { [] })
+  }
+
+  saved = office.to_json()
+  (gap, past) = (`{"first_round":4,"last_round":4}`, `{"last_round":6,"category":"shops"}`)
+  (good, bad) = each(
+    (`{"sales":5}`, `{"sales":7}`),
+    (`{"sales":5}`, `{"sales":4}`),
+    (gap, `{"first_round":4,"last_round":5}`),
+    (gap, `{"first_round":4,"last_round":3}`),
+    (gap, `{"first_round":2,"last_round":4}`),
+    (`{"first_round":2,"last_round":2}`, `{"first_round":1,"last_round":2}`),
+    (past, `{"last_round":7,"category":"shops"}`),
+    (past, `{"last_round":6,"category":"mills"}`),
+    (past, `{"last_round":6,"category":"shops"},{"last_round":5}`),
+  )
+
+  expect saved.contains(good) and Office.from_json(saved) == office
+  expect Office.from_json(saved.replace(good, bad)) fails :unreadable(_)
+}
+
 test "an office that's cut short is refused" {
   saved = office_in_use().to_json()
   for size in 0..saved.size { expect Office.from_json(saved[..size]) fails :unreadable(_) }

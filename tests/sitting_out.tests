@@ -1,6 +1,6 @@
 // Rounds in which only some of the surveys are due.
 
-import rotation { Design, DrawRefusal, Office }
+import rotation { Design, DrawRefusal, Gap, Office, Spell }
 import ./helpers { chosen, lettered_shops, shifting, still, turnover_in }
 
 test "a survey that sits rounds out has no sample in them, and then takes one step" {
@@ -148,4 +148,33 @@ test "nothing about a rest is kept once every survey has been due" {
   _ = twin.draw()
   expect office.to_json().contains(`"past"`)
   expect office.draw().number == twin.draw().number and office.to_json() == twin.to_json()
+}
+
+test "a spell runs on through the rounds that its survey sat out, and only the others count" {
+  var office = lettered_shops()
+  office.add_survey("sales", 0, still(:size(1)))
+  for number in 1..=9 {
+    if [1, 4, 5, 7].has(number) { _ = office.draw() } else { rest(edit office) }
+  }
+
+  member = office.members()["A"]
+  sat_out: List<Gap> = [
+    Gap { first_round: 2, last_round: 3 },
+    Gap { first_round: 6, last_round: 6 },
+  ]
+  expect member.history
+    == [Spell { survey: "sales", category: "shops", first_round: 1, last_round: 7, sat_out }]
+  expect member.history[0].rounds() == [1, 4, 5, 7] and member.times_chosen() == 4
+}
+
+test "a spell ends in a round that its survey was due in, and didn't choose the member" {
+  var office = lettered_shops()
+  office.add_survey("sales", 0, still(:size(1)))
+  _ = office.draw()
+  office.close_member("A")
+  _ = office.draw()
+  office.reopen_member("A")
+  rest(edit office)
+  _ = office.draw()
+  expect office.members()["A"].history.map(spell => spell.rounds()) == [[1], [4]]
 }
