@@ -3,8 +3,8 @@
 
 import random { Rng }
 import rotation {
-  Cause, Change, Design, Fraction, Office, Position, Refusal, Request, Round, Seat, Share, Spell,
-  Stratum, Target,
+  Cause, Change, Design, DrawRefusal, Fraction, Office, Position, Refusal, Request, Round, Seat,
+  Share, Spell, Stratum, Target,
 }
 import ./arcs { Track }
 import ./helpers { tenths }
@@ -19,12 +19,14 @@ type Pick = (Int, Text, Text, Text)
 
 data Model {
   businesses: Map<Text, Business> = Map(),
-  businesses_last_round: Map<Text, Business> = Map(),
-  surveys: List<Text> = [],  // In the order that they were added.
+  businesses_in: Map<Int, Map<Text, Business>> = Map(),  // By round.
+  surveys: List<Text> = [],                              // In the order that they were added.
   designs: Map<Text, Design> = Map(),
   tracks: Map<Text, Track> = Map(),
   requests: List<Request> = [],
+  asked: List<Request> = [],  // The requests among the surveys that are due.
   picks: List<Pick> = [],
+  sat_out: Set<(Int, Text)> = Set(),  // Each has a round, and a survey that wasn't due in it.
   rounds: Int = 0,
 }
 
@@ -198,6 +200,62 @@ fn call_and_check(edit office: Office, edit model: Model, call: Call) {
   }
 }
 
+// Every reason that the office could give for refusing to draw these surveys.
+fn Model.draw_refusals(self, due: [Text]) -> List<DrawRefusal> {
+  var found =
+    due.filter(name => not @surveys.has(name)).map(name => DrawRefusal.unknown_survey(name))
+  for request in @requests {
+    names = request.surveys()
+    for at, name in names {
+      for earlier in names[..at] {
+        if due.has(name) and not due.has(earlier) { found.push(:leader_not_due(name, earlier)) }
+      }
+    }
+  }
+
+  found
+}
+
+// Tries random lists of names until one can be drawn, and checks that the others are refused.
+fn random_due(edit office: Office, model: Model, edit rng: Rng) -> List<Text> {
+  loop {
+    var due = List<Text>()
+    for _ in 0..rng.below(10) {
+      due.push(
+        one_of(
+          edit rng,
+          if model.surveys.is_empty() or rng.below(20) == 0 { surveys } else { model.surveys },
+        )
+      )
+    }
+
+    refusals = model.draw_refusals(due)
+    if refusals.is_empty() { return due }
+    before = copy office
+    expect office.draw_only(due) fails refusal and refusals.has(refusal)
+    expect office == before
+  }
+}
+
+fn Model.requests_among(self, due: [Text]) -> List<Request> {
+  var asked = List<Request>()
+  for request in @requests {
+    names = request.surveys().filter(name => due.has(name))
+    if names.size > 1 {
+      asked.push(if request is :apart(_) { :apart(names) } else { request })
+    }
+  }
+
+  asked
+}
+
+// The last round before this one that the survey didn't sit out.
+fn Model.round_before(self, round: Int, survey: Text) -> Int {
+  var earlier = round - 1
+  while @sat_out.has((earlier, survey)) { earlier -= 1 }
+  earlier
+}
+
 // Those that have an open member, or that a design names, in order.
 fn Model.categories_in_use(self) -> List<Text> {
   categories.filter(category => {
@@ -239,7 +297,7 @@ fn Model.check_stratum(self, survey: Str, stratum: Stratum) {
   }
 
   // Nobody in the arc is passed over, except where a fixed size has split a tie, by id.
-  follows = @requests.any(request => request.surveys()[1..].has(survey))
+  follows = @asked.any(request => request.surveys()[1..].has(survey))
   for id in open {
     position = @businesses[id].position
     if chosen.has(id) or not is_inside(stratum, position) { continue }
@@ -264,44 +322,51 @@ fn Model.check_starts(self, round: Round) {
     strata = strata_at(round, at)
     open = @open_in(category).map(id => Seat { id, position: @businesses[id].position })
     for survey, stratum in strata {
-      if arcs.check_placed_start(survey, @requests, strata, open) { continue }
+      if arcs.check_placed_start(survey, @asked, strata, open) { continue }
       @tracks[survey].check_own_start(@designs[survey], stratum)
     }
   }
 }
 
-fn Model.cause_for(self, id: Str) -> Cause {
+fn Model.cause_for(self, id: Str, since: Int) -> Cause {
   now = @businesses[id]
   if not now.is_open { return :closed }
-  match @businesses_last_round.get(id) {
+  if since == 0 { return :arrived }
+  match @businesses_in[since].get(id) {
     some(before) if before == now => :arc_changed
     some(before) if before.is_open => :changed_category
     else => :arrived
   }
 }
 
-fn Model.changes(self, ids: Set<Text>) -> List<Change> {
-  ids.keys().sorted().map(id => Change { id, cause: @cause_for(id) })
+fn Model.changes(self, ids: Set<Text>, since: Int) -> List<Change> {
+  ids.keys().sorted().map(id => Change { id, cause: @cause_for(id, since) })
 }
 
 fn Model.check_turnover(self, round: Round) {
   for survey, sample in round.samples {
-    before = @chosen(@rounds - 1, survey)
+    since = @round_before(@rounds, survey)
+    before = @chosen(since, survey)
     now = @chosen(@rounds, survey)
     expect sample.members().sorted() == now.keys().sorted()
-    expect sample.entered == @changes(now.difference(before))
-    expect sample.left == @changes(before.difference(now))
+    expect sample.entered == @changes(now.difference(before), since)
+    expect sample.left == @changes(before.difference(now), since)
   }
 }
 
-// Spells are in the order that they began, and none is just the rest of another.
-fn check_spells(history: [Spell]) {
+// Spells are in the order that they began, and none is just the rest of another. Each has all the
+// rounds between its ends, but for those that its survey sat out.
+fn Model.check_spells(self, history: [Spell]) {
   expect history.map(spell => spell.first_round).is_sorted()
   for spell in history {
     expect not history.any(next => {
-      (next.survey, next.category, next.first_round)
-        == (spell.survey, spell.category, spell.last_round + 1)
+      (next.survey, next.category, @round_before(next.first_round, next.survey))
+        == (spell.survey, spell.category, spell.last_round)
     })
+
+    for round in spell.first_round..=spell.last_round {
+      expect spell.rounds().has(round) != @sat_out.has((round, spell.survey))
+    }
   }
 }
 
@@ -311,11 +376,9 @@ fn Model.check_members(self, office: Office) {
     expect @businesses[id]
       == Business { position: member.position, category: member.category, is_open: member.is_open }
     expect member.times_chosen() == @picks.count(pick => pick.2 == id)
-    check_spells(member.history)
+    @check_spells(member.history)
     for spell in member.history {
-      for round in spell.first_round..=spell.last_round {
-        picks.push((round, spell.survey, id, spell.category))
-      }
+      for round in spell.rounds() { picks.push((round, spell.survey, id, spell.category)) }
     }
   }
 
@@ -387,7 +450,7 @@ fn Model.check_overlap(self, leader: Stratum, follower: Stratum, share: Share) {
 
 fn Model.check_requests(self, round: Round) {
   var crowded = 0
-  for request in @requests {
+  for request in @asked {
     for at in 0..@categories_in_use().size {
       strata = request.surveys().map(name => round.samples[name].strata[at])
       if @check_request(round, request, strata) { crowded += 1 }
@@ -397,10 +460,22 @@ fn Model.check_requests(self, round: Round) {
   expect round.unavoidable_overlaps.size == crowded
 }
 
-fn draw_and_check(edit office: Office, edit model: Model) {
-  round = office.draw()
+// If no surveys are named, all are due.
+fn draw(edit office: Office, named: List<Text>?) -> Round {
+  if named is some(due) { office.draw_only(due) } else { office.draw() }
+}
+
+fn draw_and_check(edit office: Office, edit model: Model, named: List<Text>?) {
+  round = draw(edit office, named)
+  due = named else model.surveys
   model.rounds += 1
-  expect round.number == model.rounds and round.samples.keys() == model.surveys
+  model.asked = model.requests_among(due)
+  for survey in model.surveys.filter(name => not due.has(name)) {
+    model.sat_out.add((model.rounds, survey))
+  }
+
+  expect round.number == model.rounds
+  expect round.samples.keys() == model.surveys.filter(name => due.has(name))
   expect office.designs() == model.designs and office.designs().keys() == model.surveys
   for survey, sample in round.samples {
     expect sample.strata.map(stratum => stratum.category) == model.categories_in_use()
@@ -420,11 +495,11 @@ fn draw_and_check(edit office: Office, edit model: Model) {
   model.check_turnover(round)
   model.check_members(office)
 
-  model.businesses_last_round = model.businesses
+  model.businesses_in[model.rounds] = model.businesses
   for survey in round.samples.keys() {
     var even_starts = Map<Text, Position>()
     for at, category in model.categories_in_use() {
-      even_starts[category] = arcs.even_start(survey, model.requests, strata_at(round, at))
+      even_starts[category] = arcs.even_start(survey, model.asked, strata_at(round, at))
     }
 
     model.tracks[survey].finish_round(model.designs[survey], even_starts)
@@ -438,8 +513,9 @@ fn add_first_surveys(edit office: Office, edit model: Model, edit rng: Rng) {
   }
 }
 
-test "every rule holds in every round of a random history" {
-  var rng = random.new(u64(each(0..300))), office = Office.new(), model = Model {}
+// Its surveys sit rounds out unless it's plain.
+fn check_random_history(seed: Int, is_plain: Bool) {
+  var rng = random.new(u64(seed)), office = Office.new(), model = Model {}
   add_first_surveys(edit office, edit model, edit rng)
   for _ in 0..15 {
     for _ in 0..rng.below(20) {
@@ -450,12 +526,56 @@ test "every rule holds in every round of a random history" {
     restored = Office.from_json(office.to_json())
     expect restored == office
     if rng.below(2) == 0 { office = restored }
-    draw_and_check(edit office, edit model)
+    named: List<Text>? = if is_plain or rng.below(6) == 0 {
+      none
+    } else {
+      random_due(edit office, model, edit rng)
+    }
+
+    draw_and_check(edit office, edit model, named)
   }
+}
+
+test "every rule holds in every round of a random history" {
+  check_random_history(each(0..300), is_plain: true)
+}
+
+test "every rule holds when surveys sit rounds out" {
+  check_random_history(each(0..300), is_plain: false)
+}
+
+// The twin has the same history, but never draws a round that survey a sits out.
+test "a survey that no request places is drawn as if the rounds that it sat out never were" {
+  var rng = random.new(u64(each(0..300))), office = Office.new(), model = Model {}
+  add_first_surveys(edit office, edit model, edit rng)
+  var twin = copy office, twin_model = copy model
+  for _ in 0..20 {
+    for _ in 0..rng.below(15) {
+      call = random_call(edit rng, model.surveys)
+      if call is :coordinate(requests) and not leaders_of("a", requests).is_empty() { continue }
+      call_and_check(edit office, edit model, call)
+      call_and_check(edit twin, edit twin_model, call)
+    }
+
+    due = random_due(edit office, model, edit rng)
+    round = office.draw_only(due)
+    if model.surveys.has("a") and not due.has("a") { continue }
+    twin_round = twin.draw()
+    if due.has("a") { expect round.samples["a"] == twin_round.samples["a"] }
+  }
+
+  for id, member in office.members() {
+    expect spell_lengths(member.history, "a") == spell_lengths(twin.members()[id].history, "a")
+  }
+}
+
+fn spell_lengths(history: [Spell], survey: Str) -> List<Int> {
+  history.filter(spell => spell.survey == survey).map(spell => spell.rounds().size)
 }
 
 // The twin has the same history, but each of its members sits somewhere else.
 test "where a survey that follows nobody starts never depends on the members' positions" {
+  is_plain = each(true, false)
   var rng = random.new(u64(each(0..300))), office = Office.new(), model = Model {}
   add_first_surveys(edit office, edit model, edit rng)
   var twin = copy office, twin_model = copy model
@@ -469,11 +589,13 @@ test "where a survey that follows nobody starts never depends on the members' po
       })
     }
 
-    (round, twin_round) = (office.draw(), twin.draw())
+    named: List<Text>? = if is_plain { none } else { random_due(edit office, model, edit rng) }
+    (round, twin_round) = (draw(edit office, named), draw(edit twin, named))
+    asked = model.requests_among(round.samples.keys())
     for at in 0..model.categories_in_use().size {
       (strata, twin_strata) = (strata_at(round, at), strata_at(twin_round, at))
-      for survey in model.surveys {
-        if arcs.placement_of(survey, model.requests, strata) is not none { continue }
+      for survey in round.samples.keys() {
+        if arcs.placement_of(survey, asked, strata) is not none { continue }
         expect strata[survey].arc.start == twin_strata[survey].arc.start
       }
     }
