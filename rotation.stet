@@ -41,6 +41,7 @@ pub type Fraction = circle.Fraction
 pub type Share = circle.Share
 pub type Position = circle.Position
 pub type Arc = circle.Arc
+pub type Stretch = circle.Stretch
 
 // Cuts a random number down to twelve places. Returns none unless 0 <= number < 1.
 pub fn position_from_float(number: F64) -> Position? { circle.position_from_float(number) }

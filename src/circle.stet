@@ -42,24 +42,91 @@ pub fn part_of_count(count: Size, share: Share) -> Size {
     else panic("a part is no more than the whole")
 }
 
-// An arc runs forward from its start, which it includes, to its end, which it doesn't.
-pub data Arc { start: Position, length: Share }
+// The part of the circle that a survey goes round. It includes its start and not its end, and may
+// cross 0.
+pub data Stretch { start: Position, length: Share } where length > 0
 
-pub fn Arc.contains(self, position: Position) -> Bool {
+pub fn Stretch.contains(self, position: Position) -> Bool {
   claim result == (@start <= position < @start + @length or position + 1 < @start + @length)
 
   distance(@start, position) < @length
+}
+
+fn Stretch.end(self) -> Position { forward(@start, @length) }
+
+// An arc runs forward from its start, which it includes, to its end, which it doesn't.
+//
+// One that reaches the end of its stretch carries on from the stretch's start. If it's longer than
+// the stretch, it goes round once, and then on from the stretch's end.
+pub data Arc { start: Position, length: Share, stretch: Stretch? = none }
+  where if stretch is some(within) { within.contains(start) } else { true }
+
+// How far the arc has to go to reach the position.
+internal fn Arc.distance_to(self, position: Position) -> Share {
+  stretch = @stretch else return distance(@start, position)
+  (from, to) = (distance(stretch.start, @start), distance(stretch.start, position))
+  if to >= stretch.length {
+    to
+  } else if to >= from {
+    to - from
+  } else {
+    to + stretch.length - from
+  }
+}
+
+pub fn Arc.contains(self, position: Position) -> Bool {
+  claim if @stretch is none {
+    result == (@start <= position < @start + @length or position + 1 < @start + @length)
+  }
+
+  @distance_to(position) < @length
+}
+
+// The plain arcs that it really covers, in order along it. There are up to three, and none is
+// empty.
+pub fn Arc.pieces(self) -> List<Arc> {
+  claim every position: Position {
+    result.count(piece => piece.contains(position)) == if @contains(position) { 1 } else { 0 }
+  }
+
+  claim every piece in result { piece.stretch is none and piece.length > 0 }
+
+  stretch = @stretch else Stretch { start: @start, length: 1 }
+  inside = min(@length, stretch.length)
+  ahead = min(inside, stretch.length - distance(stretch.start, @start))
+  var pieces = List<Arc>()
+  if ahead > 0 { pieces.push(Arc { start: @start, length: ahead }) }
+  if inside > ahead {
+    pieces.push(Arc { start: stretch.start, length: inside - ahead })
+  }
+
+  if @length > inside {
+    pieces.push(Arc { start: stretch.end(), length: @length - inside })
+  }
+
+  pieces
 }
 
 // Whether no position is in both arcs.
 pub fn Arc.is_disjoint_from(self, other: Arc) -> Bool {
   claim if result {
     every position: Position { not (@contains(position) and other.contains(position)) }
-  } else {
+  } else if @stretch is none and other.stretch is none {
     (@contains(@start) and other.contains(@start))
       or (@contains(other.start) and other.contains(other.start))
+  } else {
+    any position: Position { @contains(position) and other.contains(position) }
   }
 
-  if @length == 0 or other.length == 0 { return true }
-  not @contains(other.start) and not other.contains(@start)
+  not @begins_a_piece_in(other) and not other.begins_a_piece_in(self)
+}
+
+fn Arc.begins_a_piece_in(self, other: Arc) -> Bool {
+  starts = if @stretch is some(stretch) {
+    [@start, stretch.start, stretch.end()]
+  } else {
+    [@start; 3]
+  }
+
+  starts.any(start => @contains(start) and other.contains(start))
 }

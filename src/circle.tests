@@ -28,6 +28,58 @@ test "arcs are disjoint exactly when no position is in both" {
   }
 }
 
+test "an arc goes round its stretch, and then on from the stretch's end" {
+  stretch = Stretch { start: 0.8, length: 0.3 }
+  expect Arc { start: 0.9, length: 0, stretch }.pieces().is_empty()
+  expect Arc { start: 0.9, length: 0.2, stretch }.pieces() == [Arc { start: 0.9, length: 0.2 }]
+
+  arc = Arc { start: 0, length: 0.4, stretch }
+  expect arc.pieces() == [
+    Arc { start: 0, length: 0.1 },
+    Arc { start: 0.8, length: 0.2 },
+    Arc { start: 0.1, length: 0.1 },
+  ]
+
+  expect arc.contains(0.8) and arc.contains(0.199_999_999_999)
+  expect not arc.contains(0.2) and not arc.contains(0.799_999_999_999)
+}
+
+test "an arc with no stretch is its own piece" (start: Position, length: Share) {
+  arc = Arc { start, length }
+  expect arc.pieces() == if length == 0 { [] } else { [arc] }
+}
+
+// Every arc whose numbers are fifths, in every such stretch.
+fn arcs_in_stretches() -> List<Arc> {
+  var arcs = List<Arc>()
+  for start in 0..10 by 2 {
+    for length in 0..=10 by 2 {
+      for behind in 0..10 by 2 {
+        for room in behind + 2..=10 by 2 {
+          stretch = Stretch { start: tenths((start + 10 - behind) % 10), length: tenths(room) }
+          arcs.push(Arc { start: tenths(start), length: tenths(length), stretch })
+        }
+      }
+    }
+  }
+
+  arcs
+}
+
+test "arcs in stretches are disjoint exactly when no position is in a piece of each" {
+  arcs = arcs_in_stretches()
+  covered = arcs.map(arc => {
+    List.filled_by(10, at => at).filter(at => arc.pieces().any(piece => piece.contains(tenths(at))))
+  })
+
+  for i, a in arcs {
+    expect tenths(covered[i].size) == a.length
+    for j, b in arcs {
+      expect a.is_disjoint_from(b) != covered[i].any(at => covered[j].has(at))
+    }
+  }
+}
+
 test "going forward by the distance to a position reaches it" (from: Position, to: Position) {
   expect forward(from, distance(from, to)) == to
 }
