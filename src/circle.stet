@@ -54,6 +54,14 @@ pub fn Stretch.contains(self, position: Position) -> Bool {
 
 fn Stretch.end(self) -> Position { forward(@start, @length) }
 
+// Steps round the stretch. From a place outside it, this goes to its start and takes no step.
+internal fn Stretch.step(self, from: Position, step: Share) -> Position {
+  claim @contains(result)
+
+  if not @contains(from) { return @start }
+  forward(@start, Fraction.units((distance(@start, from).units + step.units) % @length.units))
+}
+
 // An arc runs forward from its start, which it includes, to its end, which it doesn't.
 //
 // One that reaches the end of its stretch carries on from the stretch's start. If it's longer than

@@ -1,16 +1,17 @@
 // Decides where each survey's arc lies in one category.
 
 import ./apart
-import ./circle { Position }
+import ./circle { Position, Stretch }
 import ./requests { Request }
 import ./ring { Mark, Ring, Span, Target }
 import ./stratum { Stratum }
 import ./survey { expected_length }
 
 // What a survey would take if there were no requests.
-pub data Wish { start: Position, target: Target }
+pub data Wish { start: Position, target: Target, stretch: Stretch? }
 
-// One category's part of a round. The wishes and the spans are by survey.
+// One category's part of a round. The wishes and the spans are by survey. Only the start of its
+// span means anything for a survey with a stretch.
 pub type Layout {
   pub readonly category: Text,
   pub readonly ring: Ring,
@@ -36,7 +37,12 @@ pub fn Layout.stratum_for(self, survey: Str) -> Stratum {
   claim result.is_taken_from(@ring)
   claim @gives(survey, result)
 
-  stratum.stratum_of(@category, @ring, @wishes[survey].target, @spans[survey])
+  wish = @wishes[survey]
+  if wish.stretch is some(stretch) {
+    return stratum.stratum_in_stretch(@category, @ring, wish.target, wish.start, stretch)
+  }
+
+  stratum.stratum_of(@category, @ring, wish.target, @spans[survey])
 }
 
 // Where each survey's arc would begin if every fixed size were a rate of its expected length. The
@@ -126,6 +132,7 @@ pub proof fn Layout.gives_spread_strata(
 ) {
   require @keeps_apart(asked) and asked.has(:apart(names))
   require strata.size == names.size and every at, each in strata { @gives(names[at], each) }
+  require every each in strata { each.arc.stretch is none }
   claim if apart.fit(strata, @ring.seats.size) { apart.share_nobody(strata) }
   claim if apart.total_size(strata) >= @ring.seats.size {
     every seat in @ring.seats { strata.any(each => each.seats.has(seat)) }
@@ -142,8 +149,10 @@ pub spec fn Layout.gives(self, survey: Str, drawn: Stratum) -> Bool {
   drawn.category == @category
     and @wishes.get(survey) is some(wish)
     and drawn.target == wish.target
-    and @spans.get(survey) is some(span)
-    and drawn.is_cut_by(@ring, span)
+    and drawn.arc.stretch == wish.stretch
+    and if wish.stretch is none {
+      @spans.get(survey) is some(span) and drawn.is_cut_by(@ring, span)
+    }
 }
 
 pub spec fn Layout.keeps_apart(self, asked: [Request]) -> Bool {

@@ -32,6 +32,11 @@ pub type Office {
     every name in request.surveys() { @surveys.has(name) }
   }
 
+  // No request names a survey that has a stretch.
+  claim every request in @requests {
+    every name in request.surveys() { @surveys.get(name)?.design.stretch is none }
+  }
+
   // A member's position never changes.
   claim every method { @register.keeps_positions_of(old @register) }
 
@@ -107,11 +112,16 @@ pub fn Office.designs(self) -> Map<Text, Design> {
   Map.of_pairs(@surveys.map((name, survey) => (name, survey.design)))
 }
 
-// Changes what a survey asks for. Its arcs carry on from where they are.
+// Changes what a survey asks for. Its arcs carry on from where they are, unless that's outside its
+// stretch. It can't be given a stretch while a request names it.
 pub fn Office.redesign_survey(edit self, name: Str, take design: Design) fails Refusal {
-  claim succeeds == (old @surveys).has(name)
+  claim succeeds
+    == ((old @surveys).has(name)
+      and ((old design).stretch is none
+        or not @requests.any(request => request.surveys().has(name))))
   claim if succeeds { @surveys[name].design == old design }
 
+  if design.stretch is not none and @is_in_a_request(name) { fail :survey_in_request(name) }
   edit survey = @surveys.get(name) else fail :unknown_survey(name)
   survey.design = design
 }
@@ -133,16 +143,28 @@ pub fn Office.end_survey(edit self, name: Str) fails Refusal {
   }
 
   if not @surveys.has(name) { fail :unknown_survey(name) }
-  if @requests.any(request => request.surveys().has(name)) { fail :survey_in_request(name) }
+  if @is_in_a_request(name) { fail :survey_in_request(name) }
   @surveys.retain((other, _) => other != name)
 }
 
+fn Office.is_in_a_request(self, name: Str) -> Bool {
+  @requests.any(request => request.surveys().has(name))
+}
+
 // Replaces all the requests. A survey that no longer follows another carries on from its even
-// start, which is where its last arc would have begun if every fixed size were a rate.
+// start, which is where its last arc would have begun if every fixed size were a rate. No
+// request can name a survey that has a stretch.
 pub fn Office.coordinate(edit self, wanted: [Request]) fails Refusal {
   claim if succeeds { is_permutation(@requests, wanted) }
 
-  @requests = requests.in_working_order(wanted, @surveys.keys())
+  ordered = requests.in_working_order(wanted, @surveys.keys())
+  for request in ordered {
+    for name in request.surveys() {
+      if @surveys[name].design.stretch is not none { fail :survey_in_request(name) }
+    }
+  }
+
+  @requests = ordered
 }
 
 // Draws the next round of every survey.
@@ -277,7 +299,8 @@ fn Office.wishes_in(self, category: Str, population: Size) -> Map<Text, Wish> {
   var wishes = Map<Text, Wish>()
   for name, survey in @surveys {
     start = survey.next_start(category, population)
-    wishes[name] = Wish { start, target: survey.design.target_in(category) }
+    target = survey.design.target_in(category)
+    wishes[name] = Wish { start, target, stretch: survey.design.stretch }
   }
 
   wishes
@@ -373,8 +396,12 @@ spec fn Office.can_draw(self, due: [Text], asked: [Request]) -> Bool {
   (every name in due { @surveys.has(name) })
     and requests.are_in_working_order(asked)
     and every request in asked {
-      every name in request.surveys() { due.has(name) }
+      every name in request.surveys() { due.has(name) and @can_be_requested(name) }
     }
+}
+
+spec fn Office.can_be_requested(self, name: Text) -> Bool {
+  @surveys.get(name) is some(survey) and survey.design.stretch is none
 }
 
 spec fn Office.lists_turnover_in(self, samples: Map<Text, Sample>) -> Bool {
@@ -461,6 +488,12 @@ spec fn Office.is_drawn_as_asked(self, drawn: Stratum, design: Design) -> Bool {
   drawn.target == design.asks_of(drawn.category)
     and drawn.population == population
     and @register.has_open(drawn.seats, drawn.category)
+    and drawn.arc.stretch == design.stretch
+    and (every id, member in @register.members {
+      if member.is_open_in(drawn.category) {
+        drawn.prefers_if_in_stretch(Seat { id, position: member.position })
+      }
+    })
     and match drawn.target {
       :size(size) => drawn.seats.size == min(size, population)
       :rate(rate) => drawn.arc.length == rate and every id, member in @register.members {
@@ -486,6 +519,8 @@ spec fn keep_apart(layouts: [Layout], asked: [Request]) -> Bool {
 
 spec fn Office.is_wished_in(self, wishes: Map<Text, Wish>, category: Str) -> Bool {
   every name, survey in @surveys {
-    wishes.get(name) is some(wish) and wish.target == survey.design.asks_of(category)
+    wishes.get(name) is some(wish)
+      and wish.target == survey.design.asks_of(category)
+      and wish.stretch == survey.design.stretch
   }
 }

@@ -16,7 +16,8 @@ pub Refusal is Shown {
       :unknown_member(id) => "there's no member {id}"
       :survey_exists(name) => "there's already a survey {name}"
       :unknown_survey(name) => "there's no survey {name}"
-      :survey_in_request(name) => "survey {name} can't end while a request names it"
+      :survey_in_request(name) =>
+        "survey {name} can't end while a request names it, nor have a stretch"
       :follows_twice(name) => "survey {name} is asked to follow twice"
       :circular_requests(name) => "the requests that place survey {name} go around in a circle"
       :unreadable(reason) => "the saved office can't be read: {reason}"

@@ -1,7 +1,8 @@
 // The part of a sample that comes from one category.
 
-import ./circle { Arc }
+import ./circle { Arc, Position, Stretch }
 import ./ring { Ring, Seat, Span, Target }
+import ./route
 
 pub type Stratum {
   pub readonly category: Text,
@@ -27,6 +28,7 @@ pub fn stratum_of(category: Str, ring: Ring, target: Target, span: Span) -> Stra
   proved require ring.has_span(span) and ring.meets(span, target)
   claim result.category == category and result.target == target
   claim result.is_taken_from(ring) and result.is_cut_by(ring, span)
+  claim result.arc.stretch is none
 
   Stratum {
     category,
@@ -35,6 +37,20 @@ pub fn stratum_of(category: Str, ring: Ring, target: Target, span: Span) -> Stra
     arc: span.arc(),
     seats: ring.seats_in(span),
   }
+}
+
+pub fn stratum_in_stretch(
+  category: Str,
+  ring: Ring,
+  target: Target,
+  start: Position,
+  stretch: Stretch,
+) -> Stratum {
+  claim result.category == category and result.target == target
+  claim result.is_taken_from(ring) and result.arc.stretch == stretch
+
+  (arc, seats) = route.follow(ring, start, stretch, target)
+  Stratum { category, population: ring.seats.size, target, arc, seats }
 }
 
 // How many members a fixed-size sample is short of, because the category has too few.
@@ -56,6 +72,7 @@ internal spec fn Stratum.shares_nobody_with(self, other: Stratum) -> Bool {
 internal spec fn Stratum.is_taken_from(self, ring: Ring) -> Bool {
   @population == ring.seats.size
     and (every seat in @seats { ring.seats.has(seat) })
+    and (every seat in ring.seats { @prefers_if_in_stretch(seat) })
     and if @target is :rate(_) {
       every seat in ring.seats { @has_if_on_arc(seat) }
     }
@@ -76,4 +93,13 @@ internal spec fn Stratum.is_cut_by(self, ring: Ring, span: Span) -> Bool {
 // The arc's very start is left out, since a fixed-size sample may have split a tie there.
 internal spec fn Stratum.has_if_on_arc(self, seat: Seat) -> Bool {
   if @arc.contains(seat.position) and seat.position != @arc.start { @seats.has(seat) }
+}
+
+// It only takes anyone from outside its stretch if it has this member of the stretch too, and if
+// it's a rate, only if that's more than the stretch's length.
+internal spec fn Stratum.prefers_if_in_stretch(self, seat: Seat) -> Bool {
+  if @arc.stretch is some(stretch) and @seats.any(each => not stretch.contains(each.position)) {
+    (if stretch.contains(seat.position) { @seats.has(seat) })
+      and if @target is :rate(rate) { rate > stretch.length }
+  }
 }

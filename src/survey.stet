@@ -1,13 +1,14 @@
 // What a survey asks for, and how its arcs move from round to round.
 
 import json { Json }
-import ./circle { Fraction, Position, Share }
+import ./circle { Fraction, Position, Share, Stretch }
 import ./ring { Target }
 
 pub data Design {
   per_category: Target,
   exceptions: Map<Text, Target> = Map(),  // The categories that have a target of their own.
   rotation: Rotation,
+  stretch: Stretch? = none,  // The part of the circle that it goes round, in every category.
 }
 
 // How far a survey's arcs move forward between rounds.
@@ -32,6 +33,11 @@ fn Design.step_in(self, category: Str, population: Size) -> Share {
     :shift(distance) => distance
     :replace(share) => circle.part_of(expected_length(@target_in(category), population), share)
   }
+}
+
+// Where an arc begins after a step, which goes round the stretch if there is one.
+fn Design.after_step(self, from: Position, step: Share) -> Position {
+  if @stretch is some(stretch) { stretch.step(from, step) } else { circle.forward(from, step) }
 }
 
 // How long the arc would be if the members were evenly spaced.
@@ -62,17 +68,19 @@ pub fn Survey.new(start: Position, take design: Design) -> Survey {
 
 // Where the next arc begins in this category, unless a request places it.
 pub fn Survey.next_start(self, category: Str, population: Size) -> Position {
-  if not @has_been_drawn { return @start }
+  if not @has_been_drawn { return @design.after_step(@start, 0) }
   last = @category_starts.get(category) else @start
-  circle.forward(last, @design.step_in(category, population))
+  @design.after_step(last, @design.step_in(category, population))
 }
 
 // Remembers a round's even starts, by category.
 pub fn Survey.finish_round(edit self, even_starts: [(Text, Position)]) {
-  // Categories that are empty for now have to keep up with the others.
-  if @has_been_drawn and @design.rotation is :shift(distance) {
-    @start = circle.forward(@start, distance)
-    for _, edit start in @category_starts { start = circle.forward(start, distance) }
+  // Categories that are empty for now have to keep up with the others. Even in the first round,
+  // those may have gone to the start of a stretch.
+  if @design.rotation is :shift(distance) {
+    step: Share = if @has_been_drawn { distance } else { 0 }
+    @start = @design.after_step(@start, step)
+    for _, edit start in @category_starts { start = @design.after_step(start, step) }
   }
 
   for (category, start) in even_starts { @category_starts[category] = start }

@@ -1,6 +1,6 @@
 // Rounds in which only some of the surveys are due.
 
-import rotation { Design, DrawRefusal, Gap, Office, Spell }
+import rotation { Design, DrawRefusal, Gap, Office, Spell, Stretch }
 import ./helpers { chosen, lettered_shops, shifting, still, turnover_in }
 
 test "a survey that sits rounds out has no sample in them, and then takes one step" {
@@ -40,6 +40,8 @@ test "a draw is refused if it names an unknown survey, or a follower without tho
   expect office.draw_only(["wages"]) fails :leader_not_due("wages", "sales")
   expect office.draw_only(["sales", "stocks"]) fails :leader_not_due("stocks", "wages")
   expect office.draw_only(["sales", "prices"]) fails :unknown_survey("prices")
+  stretched = Design { ..shifting(:rate(0.5)), stretch: Stretch { start: 0, length: 0.5 } }
+  expect office.redesign_survey("sales", stretched) fails :survey_in_request("sales")
   expect office == three_kept_apart()
   expect "{DrawRefusal.leader_not_due("wages", "sales")}"
     == "survey wages can't be drawn without sales"

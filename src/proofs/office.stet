@@ -10,7 +10,7 @@ proof fn Office.layouts_keep_apart(
 ) {
   require @is_laid_out_in(layouts) and keep_apart(layouts, asked)
   require every request in asked {
-    every name in request.surveys() { samples.has(name) }
+    every name in request.surveys() { samples.has(name) and @can_be_requested(name) }
   }
 
   require every name, sample in samples { are_given_by(layouts, name, sample.strata) }
@@ -35,6 +35,7 @@ proof fn Office.layout_keeps_apart(
   require @register.is_population(laid.ring.seats, laid.category)
   require laid.keeps_apart(asked) and asked.has(:apart(names))
   require strata.size == names.size and every at, each in strata { laid.gives(names[at], each) }
+  require every each in strata { each.arc.stretch is none }
   claim @are_spread(strata)
 
   laid.gives_spread_strata(asked, names, strata)
