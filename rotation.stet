@@ -35,6 +35,7 @@ pub type Seat = ring.Seat
 pub type Change = round.Change
 pub type Cause = register.Cause
 pub type Overlap = overlap.Overlap
+pub type Spill = round.Spill
 
 // The circle.
 pub type Fraction = circle.Fraction

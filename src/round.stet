@@ -71,6 +71,38 @@ fn overlaps_in(samples: Map<Text, Sample>, surveys: [Text]) -> List<Overlap> {
   })
 }
 
+// The members that a survey took from outside its stretch in one category, in order along its arc.
+pub data Spill { survey: Text, category: Text, members: List<Text> }
+
+// Each survey and category that took members from outside its stretch, for want of room in it.
+pub fn Round.spills(self) -> List<Spill> {
+  claim every name, sample in @samples {
+    every stratum in sample.strata {
+      if stratum.has_spilled() {
+        any spill in result { spill.describes(name, stratum) }
+      }
+    }
+  }
+
+  claim every spill in result {
+    @samples.get(spill.survey) is some(sample) and any stratum in sample.strata {
+      stratum.has_spilled() and spill.describes(spill.survey, stratum)
+    }
+  }
+
+  var spills = List<Spill>()
+  for survey, sample in @samples {
+    for stratum in sample.strata {
+      members = stratum.ids_outside_stretch()
+      if not members.is_empty() {
+        spills.push(Spill { survey, category: stratum.category, members })
+      }
+    }
+  }
+
+  spills
+}
+
 // One survey's sample in one round.
 pub data Sample {
   strata: List<Stratum>,  // In order of category.
@@ -120,6 +152,10 @@ fn ids_in(strata: [Stratum]) -> List<Text> {
 }
 
 // The terms that the claims use.
+
+spec fn Spill.describes(self, survey: Text, stratum: Stratum) -> Bool {
+  @survey == survey and @category == stratum.category and stratum.has_just_these_outside(@members)
+}
 
 internal spec fn Round.has_chosen(self, id: Text, survey: Text) -> Bool {
   @samples.get(survey) is some(sample) and sample.has(id)

@@ -61,7 +61,31 @@ pub fn Stratum.shortfall(self) -> Int {
   }
 }
 
+internal fn Stratum.ids_outside_stretch(self) -> List<Text> {
+  claim @has_just_these_outside(result) and result.is_empty() != @has_spilled()
+
+  stretch = @arc.stretch else return []
+  @seats.filter(seat => not stretch.contains(seat.position)).map(seat => seat.id)
+}
+
 // The terms that the claims use.
+
+internal spec fn Stratum.is_outside(self, seat: Seat) -> Bool {
+  @arc.stretch is some(stretch) and not stretch.contains(seat.position)
+}
+
+internal spec fn Stratum.has_spilled(self) -> Bool {
+  any seat in @seats { @is_outside(seat) }
+}
+
+internal spec fn Stratum.has_just_these_outside(self, ids: [Text]) -> Bool {
+  (every seat in @seats {
+    if @is_outside(seat) { ids.has(seat.id) }
+  })
+    and every id in ids {
+      any seat in @seats { seat.id == id and @is_outside(seat) }
+    }
+}
 
 internal spec fn Stratum.shares_nobody_with(self, other: Stratum) -> Bool {
   every mine in @seats {
@@ -98,7 +122,7 @@ internal spec fn Stratum.has_if_on_arc(self, seat: Seat) -> Bool {
 // It only takes anyone from outside its stretch if it has this member of the stretch too, and if
 // it's a rate, only if that's more than the stretch's length.
 internal spec fn Stratum.prefers_if_in_stretch(self, seat: Seat) -> Bool {
-  if @arc.stretch is some(stretch) and @seats.any(each => not stretch.contains(each.position)) {
+  if @arc.stretch is some(stretch) and @has_spilled() {
     (if stretch.contains(seat.position) { @seats.has(seat) })
       and if @target is :rate(rate) { rate > stretch.length }
   }

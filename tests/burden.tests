@@ -1,6 +1,6 @@
 // Where a turn of the circle doesn't reach everyone. README.md warns of each of these.
 
-import rotation { Design, Office }
+import rotation { Design, Office, Stretch }
 import ./helpers { ten_shops }
 
 // The ids of those whom the survey chooses in any of the next 20 rounds, run together.
@@ -32,4 +32,26 @@ test "a fixed size never reaches the end of a tie that's larger than it is" {
   for id in ["a", "b", "c"] { office.add_member(id, 0.5, "shops") }
   office.add_survey("sales", 0, Design { per_category: :size(2), rotation: :replace(0.25) })
   expect ever_chosen(edit office, "sales") == "ab"
+}
+
+test "a size with too few members in its stretch never rotates, even outside the stretch" {
+  var office = ten_shops()
+  office.add_survey("sales", 0, Design {
+    per_category: :size(3),
+    rotation: :replace(0.25),
+    stretch: Stretch { start: 0.4, length: 0.2 },
+  })
+
+  expect ever_chosen(edit office, "sales") == "456"
+}
+
+test "a step that's as long as its stretch leaves the arc where it was" {
+  var office = ten_shops()
+  office.add_survey("sales", 0, Design {
+    per_category: :rate(0.1),
+    rotation: :shift(0.3),
+    stretch: Stretch { start: 0.4, length: 0.3 },
+  })
+
+  expect ever_chosen(edit office, "sales") == "4"
 }

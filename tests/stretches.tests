@@ -1,6 +1,7 @@
 // Surveys that go round a stretch of the circle.
 
-import rotation { Arc, Design, Office, Position, Request, Round, Share, Stretch, Target }
+import random
+import rotation { Arc, Design, Office, Position, Request, Round, Share, Spill, Stretch, Target }
 import ./helpers { chosen, lettered_shops, shifting, still, turnover_in }
 
 fn within(start: Position, length: Share, design: Design) -> Design {
@@ -30,6 +31,7 @@ test "each survey goes round its own stretch" {
   for _ in 0..6 { rounds.push(office.draw()) }
   expect rounds.map(round => chosen(round, "sales")) == ["AB", "BC", "CD", "DA", "AB", "BC"]
   expect rounds.map(round => chosen(round, "wages")) == ["EF", "FG", "GH", "HI", "IJ", "JE"]
+  expect rounds.all(round => round.spills().is_empty())
 
   arc = arc_of(rounds[3], "sales")
   expect arc.start == 0.3 and arc.length == 0.2
@@ -76,6 +78,11 @@ test "an arc that's too long goes once round its stretch, and then on from the s
   expect chosen(first, "three") == "JAI" and chosen(second, "three") == "AIJ"
   for survey in ["four", "rate"] {
     expect chosen(first, survey) == "JAIB" and chosen(second, survey) == "AIJB"
+  }
+
+  for round in [first, second] {
+    expect round.spills()
+      == ["four", "rate"].map(survey => Spill { survey, category: "shops", members: ["B"] })
   }
 
   expect arc_of(second, "rate").start == 0
@@ -133,4 +140,57 @@ test "a saved office is refused if a stretch is empty, or a request names a surv
 
   expect saved.contains(good)
   expect Office.from_json(saved.replace(good, bad)) fails :unreadable(_)
+}
+
+test "a rate that's too long for its stretch isn't listed if nobody sits on the rest of its arc" {
+  var office = lettered_shops()
+  office.add_survey("sales", 0, within(0, 0.2, still(:rate(0.25))))
+  round = office.draw()
+  expect chosen(round, "sales") == "AB" and round.spills().is_empty()
+}
+
+test "monthly, quarterly and yearly surveys each keep their own pace, and never share a member" {
+  var office = Office.new(), rng = random.new(1)
+  for number in 0..5000 {
+    position = rotation.position_from_float(rng.float()) else panic("a random float is below 1")
+    office.add_member("{number}", position, "shops")
+  }
+
+  office.add_survey("monthly", 0, within(0, 0.4, Design {
+    per_category: :rate(0.1),
+    rotation: :replace(0.1),
+  }))
+
+  office.add_survey("quarterly", 0, within(0.4, 0.1, Design {
+    per_category: :rate(0.02),
+    rotation: :replace(0.25),
+  }))
+
+  office.add_survey("yearly", 0, within(0.5, 0.5, Design {
+    per_category: :rate(0.2),
+    rotation: :replace(0.25),
+  }))
+
+  calendar: List<(Text, Int, F64)> = [
+    ("monthly", 1, 0.9),
+    ("quarterly", 3, 0.75),
+    ("yearly", 12, 0.75),
+  ]
+
+  var kept = Map<Text, Int>(), left = Map<Text, Int>()
+  for month in 0..121 {
+    round = office.draw_only(calendar.filter(each => month % each.1 == 0).map(each => each.0))
+    expect round.spills().is_empty()
+    for name, sample in round.samples {
+      kept.get_or_insert(name, 0) += sample.members().size - sample.entered.size
+      left.get_or_insert(name, 0) += sample.left.size
+    }
+  }
+
+  for (name, _, share) in calendar {
+    expect (F64(kept[name]) / F64(kept[name] + left[name]) - share).abs() < 0.01
+  }
+
+  expect office.members()
+    .all((_, member) => Set.of(member.history.map(spell => spell.survey)).size == 1)
 }
