@@ -1,11 +1,26 @@
 // Where each arc has to lie, for the random histories. It's written from README.md and NOTES.md,
 // and shares no arithmetic with the package.
 
-import rotation { Arc, Design, Fraction, Position, Request, Seat, Share, Stratum, Target }
+import rotation { Arc, Design, Fraction, Position, Request, Seat, Share, Stratum, Stretch, Target }
 
 const lap = 1_000_000_000_000  // The circle's length, in its smallest steps.
 
 fn on_circle(steps: Int) -> Position { Fraction.units(steps.floor_mod(lap)) }
+
+// How far the position is past the stretch's start.
+fn offset_in(stretch: Stretch, position: Position) -> Int {
+  (position.units - stretch.start.units).floor_mod(lap)
+}
+
+pub fn is_in(stretch: Stretch, position: Position) -> Bool {
+  offset_in(stretch, position) < stretch.length.units
+}
+
+fn stepped(design: Design, from: Position, step: Int) -> Position {
+  stretch = design.stretch else return on_circle(from.units + step)
+  if not is_in(stretch, from) { return stretch.start }
+  on_circle(stretch.start.units + (offset_in(stretch, from) + step).floor_mod(stretch.length.units))
+}
 
 // One survey's last even start in every category, whether or not that was drawn.
 pub type Track { starts: Map<Text, Position>, has_been_drawn: Bool }
@@ -18,18 +33,18 @@ pub fn Track.new(start: Position, categories: [Text]) -> Track {
 pub fn Track.check_own_start(self, design: Design, stratum: Stratum) {
   last = @starts[stratum.category]
   if not @has_been_drawn {
-    expect stratum.arc.start == last
+    expect stratum.arc.start == stepped(design, last, 0)
     return
   }
 
   match design.rotation {
-    :shift(distance) => expect stratum.arc.start == on_circle(last.units + distance.units)
+    :shift(distance) => expect stratum.arc.start == stepped(design, last, distance.units)
     :replace(share) => {
       (part, whole) = expected_length(stratum)
       step = share.units.mul_div(part, whole, :down) else panic("it's no more than a lap")
 
       // Nothing says how the twelfth place is rounded.
-      expect [-1, 0, 1].any(error => stratum.arc.start == on_circle(last.units + step + error))
+      expect [-1, 0, 1].any(error => stratum.arc.start == stepped(design, last, step + error))
     }
   }
 }
@@ -48,8 +63,8 @@ pub fn Track.finish_round(edit self, design: Design, even_starts: Map<Text, Posi
   for category, edit start in @starts {
     if even_starts.get(category) is some(even) {
       start = even
-    } else if @has_been_drawn and design.rotation is :shift(distance) {
-      start = on_circle(start.units + distance.units)
+    } else if design.rotation is :shift(distance) {
+      start = stepped(design, start, if @has_been_drawn { distance.units } else { 0 })
     }
   }
 
@@ -164,4 +179,46 @@ pub fn check_fixed_size_length(stratum: Stratum, size: Size) {
     reach = on_circle(last.position.units - stratum.arc.start.units).units + 1
     expect stratum.arc.length.units == if has_lapped { lap } else { reach }
   }
+}
+
+// Checks the members, the length and the pieces of an arc in a stretch. It walks to the stretch's
+// end, then from the stretch's start, and then round the rest of the circle.
+pub fn check_walk(stratum: Stratum, stretch: Stretch, open: [Seat]) {
+  (start, end) = (offset_in(stretch, stratum.arc.start), stretch.length.units)
+  legs: List<(Int, Int)> = [(start, end), (0, start), (end, lap)]
+
+  // Each member, after how far the walk has gone to reach it.
+  var met = List<(Int, Seat)>(), walked = 0
+  for (from, to) in legs {
+    for seat in open.sorted_by(seat => (offset_in(stretch, seat.position), seat.id[..])) {
+      offset = offset_in(stretch, seat.position)
+      if from <= offset < to { met.push((walked + offset - from, seat)) }
+    }
+
+    walked += to - from
+  }
+
+  (count, length) = match stratum.target {
+    :rate(rate) => (met.count(each => each.0 < rate.units), rate.units)
+    :size(0) => (0, 0)
+    :size(size) if size >= met.size => (met.size, lap)
+    :size(size) => (size, met[size - 1].0 + 1)
+  }
+
+  expect stratum.seats == met[..count].map(each => each.1) and stratum.arc.length.units == length
+
+  var pieces = List<Arc>(), rest = length
+  for (from, to) in legs {
+    part = min(rest, to - from)
+    if part > 0 {
+      pieces.push(Arc {
+        start: on_circle(stretch.start.units + from),
+        length: Fraction.units(part),
+      })
+    }
+
+    rest -= part
+  }
+
+  expect stratum.arc.pieces() == pieces
 }

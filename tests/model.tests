@@ -4,7 +4,7 @@
 import random { Rng }
 import rotation {
   Cause, Change, Design, DrawRefusal, Fraction, Office, Position, Refusal, Request, Round, Seat,
-  Share, Spell, Stratum, Target,
+  Share, Spell, Spill, Stratum, Stretch, Target,
 }
 import ./arcs { Track }
 import ./helpers { tenths }
@@ -17,7 +17,11 @@ data Business { position: Position, category: Text, is_open: Bool }
 // One business being chosen: the round, the survey, the id and the category.
 type Pick = (Int, Text, Text, Text)
 
+// What a history uses. One with stretches sits rounds out too.
+type Features = plain | sitting_out | stretches
+
 data Model {
+  features: Features,
   businesses: Map<Text, Business> = Map(),
   businesses_in: Map<Int, Map<Text, Business>> = Map(),  // By round.
   surveys: List<Text> = [],                              // In the order that they were added.
@@ -66,7 +70,7 @@ fn random_target(edit rng: Rng) -> Target {
   :rate(min(random_share(edit rng), random_share(edit rng)))
 }
 
-fn random_design(edit rng: Rng) -> Design {
+fn Model.random_design(self, edit rng: Rng) -> Design {
   share = random_share(edit rng)
   var exceptions = Map<Text, Target>()
   for _ in 0..rng.below(3) {
@@ -77,10 +81,23 @@ fn random_design(edit rng: Rng) -> Design {
     per_category: random_target(edit rng),
     exceptions,
     rotation: if rng.below(2) == 0 { :shift(share) } else { :replace(share) },
+    stretch: if @features == :stretches and rng.below(2) == 0 {
+      random_stretch(edit rng)
+    } else {
+      none
+    },
   }
 }
 
-// It mostly names surveys that are running, so that it's often accepted.
+// A few are as short as they can be.
+fn random_stretch(edit rng: Rng) -> Stretch {
+  Stretch {
+    start: random_position(edit rng),
+    length: max(random_share(edit rng), 0.000_000_000_001),
+  }
+}
+
+// It mostly names surveys that are running with no stretch, so that it's often accepted.
 fn random_request(edit rng: Rng, running: [Text]) -> Request {
   var names: List<Text> = if running.size < 2 or rng.below(10) == 0 { surveys } else { running }
   rng.shuffle(edit names)
@@ -88,7 +105,7 @@ fn random_request(edit rng: Rng, running: [Text]) -> Request {
   :apart(names[..2 + rng.below(names.size - 1)])
 }
 
-fn random_call(edit rng: Rng, running: [Text]) -> Call {
+fn Model.random_call(self, edit rng: Rng) -> Call {
   id = "{rng.below(30)}"
   survey = one_of(edit rng, surveys)
   match rng.below(24) {
@@ -96,11 +113,12 @@ fn random_call(edit rng: Rng, running: [Text]) -> Call {
     8..=9 => :close_member(id)
     10..=11 => :reopen_member(id)
     12..=13 => :change_category(id, random_category(edit rng))
-    14..=15 => :add_survey(survey, random_position(edit rng), random_design(edit rng))
-    16..=17 => :redesign_survey(survey, random_design(edit rng))
+    14..=15 => :add_survey(survey, random_position(edit rng), @random_design(edit rng))
+    16..=17 => :redesign_survey(survey, @random_design(edit rng))
     18 => :move_survey(survey, random_position(edit rng))
     19 => :end_survey(survey)
     else => {
+      running = @surveys.filter(name => not @has_stretch(name))
       var requests = List<Request>()
       for _ in 0..rng.below(4) { requests.push(random_request(edit rng, running)) }
       :coordinate(requests)
@@ -153,15 +171,24 @@ fn Model.refusals(self, call: Call) -> List<Refusal> {
       if @businesses.has(id) { [] } else { [:unknown_member(id)] }
     }
     :add_survey(name, _, _) => if @surveys.has(name) { [:survey_exists(name)] } else { [] }
-    :redesign_survey(name, _) | :move_survey(name, _) => @unknown_among([name])
-    :end_survey(name) => {
+    :move_survey(name, _) => @unknown_among([name])
+    :redesign_survey(name, design) if design.stretch is none => @unknown_among([name])
+    :redesign_survey(name, _) | :end_survey(name) => {
       is_named = @requests.any(request => request.surveys().has(name))
       if is_named { [:survey_in_request(name)] } else { @unknown_among([name]) }
     }
     :coordinate(requests) => {
-      @unknown_among(requests.flat_map(request => request.surveys())) + tangles_in(requests)
+      names = requests.flat_map(request => request.surveys())
+      stretched = names.filter(name => @has_stretch(name))
+      @unknown_among(names)
+        + tangles_in(requests)
+        + stretched.map(name => Refusal.survey_in_request(name))
     }
   }
+}
+
+fn Model.has_stretch(self, name: Str) -> Bool {
+  @designs.get(name) is some(design) and design.stretch is not none
 }
 
 fn Model.unknown_among(self, names: [Text]) -> List<Refusal> {
@@ -268,6 +295,10 @@ fn Model.open_in(self, category: Str) -> List<Text> {
   @businesses.filter((_, business) => business.is_open and business.category == category).keys()
 }
 
+fn Model.seats_in(self, category: Str) -> List<Seat> {
+  @open_in(category).map(id => Seat { id, position: @businesses[id].position })
+}
+
 fn Model.chosen(self, round: Int, survey: Str) -> Set<Text> {
   Set.of(@picks.filter(pick => pick.0 == round and pick.1 == survey).map(pick => pick.2))
 }
@@ -286,6 +317,11 @@ fn Model.check_stratum(self, survey: Str, stratum: Stratum) {
   chosen = ids(stratum)
   expect stratum.target == (design.exceptions.get(stratum.category) else design.per_category)
   expect stratum.population == open.size and chosen.size == stratum.seats.size
+  expect stratum.arc.stretch == design.stretch
+  if design.stretch is some(stretch) {
+    return arcs.check_walk(stratum, stretch, @seats_in(stratum.category))
+  }
+
   expect chosen.all(id => open.has(id) and is_inside(stratum, @businesses[id].position))
 
   match stratum.target {
@@ -311,6 +347,31 @@ fn Model.check_stratum(self, survey: Str, stratum: Stratum) {
   }
 }
 
+// A survey only leaves its stretch for want of room, and everyone that it takes there is listed.
+fn Model.check_spills(self, round: Round) {
+  var spills = List<Spill>()
+  for survey, sample in round.samples {
+    stretch = @designs[survey].stretch else continue
+    for stratum in sample.strata {
+      outside = stratum.seats.filter(seat => not arcs.is_in(stretch, seat.position))
+      if outside.is_empty() { continue }
+      spills.push(Spill {
+        survey,
+        category: stratum.category,
+        members: outside.map(seat => seat.id),
+      })
+
+      expect match stratum.target {
+        :rate(rate) => rate > stretch.length
+        :size(size) =>
+          size > @seats_in(stratum.category).count(seat => arcs.is_in(stretch, seat.position))
+      }
+    }
+  }
+
+  expect round.spills() == spills
+}
+
 // One category's strata, by survey.
 fn strata_at(round: Round, at: Size) -> Map<Text, Stratum> {
   Map.of_pairs(round.samples.map((survey, sample) => (survey, sample.strata[at])))
@@ -320,7 +381,7 @@ fn strata_at(round: Round, at: Size) -> Map<Text, Stratum> {
 fn Model.check_starts(self, round: Round) {
   for at, category in @categories_in_use() {
     strata = strata_at(round, at)
-    open = @open_in(category).map(id => Seat { id, position: @businesses[id].position })
+    open = @seats_in(category)
     for survey, stratum in strata {
       if arcs.check_placed_start(survey, @asked, strata, open) { continue }
       @tracks[survey].check_own_start(@designs[survey], stratum)
@@ -491,6 +552,7 @@ fn draw_and_check(edit office: Office, edit model: Model, named: List<Text>?) {
 
   check_disjoint_arcs(round)
   model.check_starts(round)
+  model.check_spills(round)
   model.check_requests(round)
   model.check_turnover(round)
   model.check_members(office)
@@ -508,25 +570,24 @@ fn draw_and_check(edit office: Office, edit model: Model, named: List<Text>?) {
 
 fn add_first_surveys(edit office: Office, edit model: Model, edit rng: Rng) {
   for survey in surveys[..4] {
-    call = Call.add_survey(survey, random_position(edit rng), random_design(edit rng))
+    call = Call.add_survey(survey, random_position(edit rng), model.random_design(edit rng))
     call_and_check(edit office, edit model, call)
   }
 }
 
-// Its surveys sit rounds out unless it's plain.
-fn check_random_history(seed: Int, is_plain: Bool) {
-  var rng = random.new(u64(seed)), office = Office.new(), model = Model {}
+fn check_random_history(seed: Int, features: Features) {
+  var rng = random.new(u64(seed)), office = Office.new(), model = Model { features }
   add_first_surveys(edit office, edit model, edit rng)
   for _ in 0..15 {
     for _ in 0..rng.below(20) {
-      call_and_check(edit office, edit model, random_call(edit rng, model.surveys))
+      call_and_check(edit office, edit model, model.random_call(edit rng))
     }
 
     // Half of the time, the history carries on from the office that was read back.
     restored = Office.from_json(office.to_json())
     expect restored == office
     if rng.below(2) == 0 { office = restored }
-    named: List<Text>? = if is_plain or rng.below(6) == 0 {
+    named: List<Text>? = if features == :plain or rng.below(6) == 0 {
       none
     } else {
       random_due(edit office, model, edit rng)
@@ -537,21 +598,26 @@ fn check_random_history(seed: Int, is_plain: Bool) {
 }
 
 test "every rule holds in every round of a random history" {
-  check_random_history(each(0..300), is_plain: true)
+  check_random_history(each(0..300), :plain)
 }
 
 test "every rule holds when surveys sit rounds out" {
-  check_random_history(each(0..300), is_plain: false)
+  check_random_history(each(0..300), :sitting_out)
+}
+
+test "every rule holds when surveys have stretches too" {
+  check_random_history(each(0..300), :stretches)
 }
 
 // The twin has the same history, but never draws a round that survey a sits out.
 test "a survey that no request places is drawn as if the rounds that it sat out never were" {
-  var rng = random.new(u64(each(0..300))), office = Office.new(), model = Model {}
+  features = each(Features.sitting_out, Features.stretches)
+  var rng = random.new(u64(each(0..300))), office = Office.new(), model = Model { features }
   add_first_surveys(edit office, edit model, edit rng)
   var twin = copy office, twin_model = copy model
   for _ in 0..20 {
     for _ in 0..rng.below(15) {
-      call = random_call(edit rng, model.surveys)
+      call = model.random_call(edit rng)
       if call is :coordinate(requests) and not leaders_of("a", requests).is_empty() { continue }
       call_and_check(edit office, edit model, call)
       call_and_check(edit twin, edit twin_model, call)
@@ -575,13 +641,13 @@ fn spell_lengths(history: [Spell], survey: Str) -> List<Int> {
 
 // The twin has the same history, but each of its members sits somewhere else.
 test "where a survey that follows nobody starts never depends on the members' positions" {
-  is_plain = each(true, false)
-  var rng = random.new(u64(each(0..300))), office = Office.new(), model = Model {}
+  features = each(Features.all)
+  var rng = random.new(u64(each(0..300))), office = Office.new(), model = Model { features }
   add_first_surveys(edit office, edit model, edit rng)
   var twin = copy office, twin_model = copy model
   for _ in 0..15 {
     for _ in 0..rng.below(20) {
-      call = random_call(edit rng, model.surveys)
+      call = model.random_call(edit rng)
       call_and_check(edit office, edit model, call)
       call_and_check(edit twin, edit twin_model, match call {
         :add_member(id, _, category) => :add_member(id, random_position(edit rng), category)
@@ -589,7 +655,12 @@ test "where a survey that follows nobody starts never depends on the members' po
       })
     }
 
-    named: List<Text>? = if is_plain { none } else { random_due(edit office, model, edit rng) }
+    named: List<Text>? = if features == :plain {
+      none
+    } else {
+      random_due(edit office, model, edit rng)
+    }
+
     (round, twin_round) = (draw(edit office, named), draw(edit twin, named))
     asked = model.requests_among(round.samples.keys())
     for at in 0..model.categories_in_use().size {
