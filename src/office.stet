@@ -170,7 +170,7 @@ pub fn Office.coordinate(edit self, wanted: [Request]) fails Refusal {
 // Draws the next round of every survey.
 pub fn Office.draw(edit self) -> Round {
   // Every survey is drawn, in every category that has an open member, as its design says.
-  claim (old self).is_drawn_in(result.samples, (old @surveys).keys())
+  claim (old self).is_drawn_in(result.samples, Set.of((old @surveys).keys()))
 
   // In each category, the surveys of an `:apart` request share nobody if they fit. If they don't,
   // they leave nobody out, so they overlap no more than they must.
@@ -194,19 +194,20 @@ pub fn Office.draw(edit self) -> Round {
     every _, b in result.samples { a.shares_nobody_on_disjoint_arcs(b) }
   }
 
-  @draw_among(@surveys.keys(), @requests)
+  @draw_among(Set.of(@surveys.keys()), @requests)
 }
 
 // Draws the next round of the surveys that are due. The others sit it out, so they have no sample
 // in it, and their arcs stand still.
 pub fn Office.draw_only(edit self, due: [Text]) -> Round fails DrawRefusal {
   claim succeeds
-    == (due.all(name => (old @surveys).has(name)) and requests.have_leaders(old @requests, due))
+    == (due.all(name => (old @surveys).has(name))
+      and requests.have_leaders(old @requests, Set.of(due)))
 
   // All that `draw` claims holds of the surveys that are due, and of the requests among them.
-  claim if succeeds { (old self).is_drawn_in(result.samples, due) }
+  claim if succeeds { (old self).is_drawn_in(result.samples, Set.of(due)) }
   claim if succeeds {
-    asked = requests.among(old @requests, due)
+    asked = requests.among(old @requests, Set.of(due))
     (old self).keeps_apart_in(result.samples, asked) and result.reports_crowding(asked)
   }
 
@@ -224,11 +225,12 @@ pub fn Office.draw_only(edit self, due: [Text]) -> Round fails DrawRefusal {
   }
 
   if due.first_where(name => not @surveys.has(name)) is some(name) { fail :unknown_survey(name) }
-  requests.check_leaders(@requests, due)
-  @draw_among(due, requests.among(@requests, due))
+  names = Set.of(due)
+  requests.check_leaders(@requests, names)
+  @draw_among(names, requests.among(@requests, names))
 }
 
-fn Office.draw_among(edit self, due: [Text], asked: [Request]) -> Round {
+fn Office.draw_among(edit self, due: Set<Text>, asked: [Request]) -> Round {
   proved require @can_draw(due, asked)
 
   layouts = @layouts(asked)
@@ -241,13 +243,13 @@ fn Office.draw_among(edit self, due: [Text], asked: [Request]) -> Round {
 fn Office.next_samples(
   self,
   layouts: [Layout],
-  due: [Text],
+  due: Set<Text>,
   asked: [Request],
 ) -> Map<Text, Sample> {
   proved require @can_draw(due, asked) and @is_laid_out_in(layouts) and keep_apart(layouts, asked)
   claim @is_drawn_in(result, due) and @keeps_apart_in(result, asked) and @lists_turnover_in(result)
 
-  before = @register.chosen_in(Map.of(due, name => (name, @last_round_of(name))))
+  before = @register.chosen_in(Map.of(due.keys(), name => (name, @last_round_of(name))))
   var samples = Map<Text, Sample>()
   for name, _ in @surveys {
     // All the samples are cut from the same layouts, which is what keeps them apart.
@@ -308,7 +310,7 @@ fn Office.wishes_in(self, category: Str, population: Size) -> Map<Text, Wish> {
 
 // A real start can depend on where the members sit. If a survey carried on from there, their
 // chances would differ from a later arrival's.
-fn Office.keep_even_starts(edit self, layouts: [Layout], due: [Text], asked: [Request]) {
+fn Office.keep_even_starts(edit self, layouts: [Layout], due: Set<Text>, asked: [Request]) {
   proved require requests.are_in_working_order(asked)
 
   starts = layouts.map(each => layout.even_starts(each.wishes, each.ring.seats.size, asked))
@@ -392,7 +394,7 @@ pub fn Office.from_json(saved: [u8]) -> Office fails Refusal {
 // The terms that the claims use.
 
 // The surveys exist, and the requests can be applied among them.
-spec fn Office.can_draw(self, due: [Text], asked: [Request]) -> Bool {
+spec fn Office.can_draw(self, due: Set<Text>, asked: [Request]) -> Bool {
   (every name in due { @surveys.has(name) })
     and requests.are_in_working_order(asked)
     and every request in asked {
@@ -468,7 +470,7 @@ spec fn are_given_by(layouts: [Layout], survey: Str, strata: [Stratum]) -> Bool 
   strata.size == layouts.size and every at, each in strata { layouts[at].gives(survey, each) }
 }
 
-spec fn Office.is_drawn_in(self, samples: Map<Text, Sample>, due: [Text]) -> Bool {
+spec fn Office.is_drawn_in(self, samples: Map<Text, Sample>, due: Set<Text>) -> Bool {
   (every name in due { samples.has(name) }) and every name, sample in samples {
     due.has(name)
       and @surveys.get(name) is some(survey)

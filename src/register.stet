@@ -240,7 +240,7 @@ pub fn Register.rings(self) -> Map<Text, Ring> {
   claim every category, ring in result { @is_population(ring.seats, category) }
 
   var rings = Map<Text, Ring>()
-  for category, seats in @seats_by_category() { rings[category] = Ring.new(seats) }
+  for category, seats in take @seats_by_category() { rings[category] = Ring.new(seats) }
   rings
 }
 

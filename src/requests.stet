@@ -100,7 +100,7 @@ fn add_followers(edit followers: Set<Text>, names: [Text], surveys: [Text]) fail
 }
 
 // Refuses a follower that's due while a survey before it in its request isn't.
-pub fn check_leaders(requests: [Request], due: [Text]) fails DrawRefusal {
+pub fn check_leaders(requests: [Request], due: Set<Text>) fails DrawRefusal {
   claim succeeds == have_leaders(requests, due)
 
   for request in requests {
@@ -113,7 +113,7 @@ pub fn check_leaders(requests: [Request], due: [Text]) fails DrawRefusal {
 }
 
 // What the requests ask of the surveys that are due.
-pub fn among(requests: [Request], due: [Text]) -> List<Request> {
+pub fn among(requests: [Request], due: Set<Text>) -> List<Request> {
   proved require are_in_working_order(requests) and have_leaders(requests, due)
   claim are_in_working_order(result) and are_due_parts(result, requests, due)
 
@@ -129,14 +129,14 @@ pub fn among(requests: [Request], due: [Text]) -> List<Request> {
 }
 
 // How many are due before the first that isn't.
-fn count_due(names: [Text], due: [Text]) -> Size {
+fn count_due(names: [Text], due: Set<Text>) -> Size {
   names.find_where(name => not due.has(name)) else names.size
 }
 
 // The terms that the claims use.
 
 // A survey is only due along with all those before it in a request.
-pub spec fn have_leaders(requests: [Request], due: [Text]) -> Bool {
+pub spec fn have_leaders(requests: [Request], due: Set<Text>) -> Bool {
   every request in requests {
     every j, later in request.surveys() {
       every i in 0..j { due.has(request.surveys()[i]) or not due.has(later) }
@@ -145,7 +145,7 @@ pub spec fn have_leaders(requests: [Request], due: [Text]) -> Bool {
 }
 
 // The parts are the requests, without the surveys that aren't due.
-pub spec fn are_due_parts(parts: [Request], requests: [Request], due: [Text]) -> Bool {
+pub spec fn are_due_parts(parts: [Request], requests: [Request], due: Set<Text>) -> Bool {
   (every part in parts {
     any request in requests { is_due_part(part, request, due) }
   })
@@ -156,7 +156,7 @@ pub spec fn are_due_parts(parts: [Request], requests: [Request], due: [Text]) ->
     }
 }
 
-spec fn is_due_part(part: Request, request: Request, due: [Text]) -> Bool {
+spec fn is_due_part(part: Request, request: Request, due: Set<Text>) -> Bool {
   match request {
     :apart(names) => part is :apart(kept)
       and kept.size <= names.size
