@@ -224,6 +224,9 @@ pub fn Office.draw_only(edit self, due: [Text]) -> Round fails DrawRefusal {
     }
   }
 
+  // A survey that sits the round out is just as it was, so its arcs stand still.
+  claim @keeps_resting_surveys_of(old self, Set.of(due))
+
   if due.first_where(name => not @surveys.has(name)) is some(name) { fail :unknown_survey(name) }
   names = Set.of(due)
   requests.check_leaders(@requests, names)
@@ -232,9 +235,18 @@ pub fn Office.draw_only(edit self, due: [Text]) -> Round fails DrawRefusal {
 
 fn Office.draw_among(edit self, due: Set<Text>, asked: [Request]) -> Round {
   proved require @can_draw(due, asked)
+  claim (old self).is_drawn_in(result.samples, due) and (old self).lists_turnover_in(result.samples)
+  claim (old self).keeps_apart_in(result.samples, asked) and result.reports_crowding(asked)
+  claim result.number == old @rounds_drawn + 1 and @rounds_drawn == result.number
+  claim @has_recorded(result, old @register) and @knows_last_rounds(result, old self)
+  claim @keeps_resting_surveys_of(old self, due)
+  claim every _, a in result.samples {
+    every _, b in result.samples { a.shares_nobody_on_disjoint_arcs(b) }
+  }
 
   layouts = @layouts(asked)
   drawn = round.round_of(@rounds_drawn + 1, @next_samples(layouts, due, asked), asked)
+  proof @disjoint_arcs_share_nobody(drawn.samples, due)
   @keep_even_starts(layouts, due, asked)
   @record(drawn)
   drawn
@@ -249,11 +261,19 @@ fn Office.next_samples(
   proved require @can_draw(due, asked) and @is_laid_out_in(layouts) and keep_apart(layouts, asked)
   claim @is_drawn_in(result, due) and @keeps_apart_in(result, asked) and @lists_turnover_in(result)
 
-  before = @register.chosen_in(Map.of(due.keys(), name => (name, @last_round_of(name))))
+  before = @register.chosen_in(@last_rounds_of(due.keys()))
   var samples = Map<Text, Sample>()
   for name, _ in @surveys {
     // All the samples are cut from the same layouts, which is what keeps them apart.
     invariant every other, sample in samples { are_given_by(layouts, other, sample.strata) }
+    invariant every other: Text {
+      samples.has(other) == (due.has(other) and not _rest.has(other))
+    }
+
+    invariant @lists_turnover_in(samples)
+    invariant every other, sample in samples {
+      @surveys.get(other) is some(survey) and @is_sample_for(sample.strata, survey.design)
+    }
 
     if not due.has(name) { continue }
     strata = @strata_for(name, layouts)
@@ -267,6 +287,15 @@ fn Office.next_samples(
 
 // The last round that the survey didn't sit out. It may have been added since.
 fn Office.last_round_of(self, survey: Str) -> Size { @resting_since.get(survey) else @rounds_drawn }
+
+fn Office.last_rounds_of(self, surveys: [Text]) -> Map<Text, Size> {
+  claim every name: Text {
+    result.has(name) == surveys.has(name)
+      and if result.has(name) { result[name] == @last_round_of(name) }
+  }
+
+  Map.of(surveys, name => (name, @last_round_of(name)))
+}
 
 fn Office.strata_for(self, survey: Str, layouts: [Layout]) -> List<Stratum> {
   proved require @surveys.has(survey) and @is_laid_out_in(layouts)
@@ -343,7 +372,7 @@ fn Office.record(edit self, drawn: Round) {
   }
 
   resting = @surveys.keys().filter(name => not drawn.samples.has(name))
-  @resting_since = Map.of(resting, name => (name, @last_round_of(name)))
+  @resting_since = @last_rounds_of(resting)
   @register.finish_round(drawn.number, earliest: @resting_since.values().min() else drawn.number)
   @rounds_drawn = drawn.number
 }
@@ -411,6 +440,12 @@ spec fn Office.lists_turnover_in(self, samples: Map<Text, Sample>) -> Bool {
     every id: Text {
       sample.lists_turnover_of(id, @register.was_chosen(id, name, @last_round_of(name)))
     }
+  }
+}
+
+spec fn Office.keeps_resting_surveys_of(self, before: Office, due: Set<Text>) -> Bool {
+  every name, survey in before.surveys {
+    @surveys.get(name) is some(now) and (due.has(name) or identical(now, survey))
   }
 }
 

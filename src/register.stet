@@ -45,8 +45,16 @@ pub data Gap { first_round: Size, last_round: Size } where first_round <= last_r
 
 // The rounds that chose the member, in order.
 pub fn Spell.rounds(self) -> List<Size> {
+  claim every round: Size { result.has(round) == covers([self], @survey, round) }
+
   var rounds = List<Size>(), next = @first_round
-  for gap in @sat_out {
+  for at, gap in @sat_out {
+    invariant next == if at == 0 { @first_round } else { @sat_out[at - 1].last_round + 1 }
+    invariant every earlier in @sat_out[..at] { earlier.last_round < next }
+    invariant every round: Size {
+      rounds.has(round) == (@first_round <= round < next and is_in_no_gap(round, @sat_out[..at]))
+    }
+
     for round in next..gap.first_round { rounds.push(round) }
     next = gap.last_round + 1
   }
@@ -174,8 +182,12 @@ spec fn covers(history: [Spell], survey: Text, round: Int) -> Bool {
   any spell in history {
     spell.survey == survey
       and spell.first_round <= round <= spell.last_round
-      and every gap in spell.sat_out { round < gap.first_round or round > gap.last_round }
+      and is_in_no_gap(round, spell.sat_out)
   }
+}
+
+spec fn is_in_no_gap(round: Int, gaps: [Gap]) -> Bool {
+  every gap in gaps { round < gap.first_round or round > gap.last_round }
 }
 
 pub spec fn Register.has_histories_of(self, before: Register) -> Bool {
@@ -318,7 +330,15 @@ fn list_member(
     }
   }
 
-  for spell in history {
+  for at, spell in history {
+    invariant every survey, round in rounds {
+      every other: Text {
+        lists(chosen, survey, other)
+          == (lists(old chosen, survey, other)
+            or (other == id and covers(history[..at], survey, round)))
+      }
+    }
+
     // Most spells ended long ago, and needn't be looked up.
     if spell.last_round < earliest { continue }
     if rounds.get(spell.survey) is some(round) and spell.has_round(round) {

@@ -212,6 +212,8 @@ internal spec fn Sample.lists_turnover_of(self, id: Text, was_chosen: Bool) -> B
 }
 
 internal spec fn Sample.shares_nobody_on_disjoint_arcs(self, other: Sample) -> Bool {
+  opaque
+
   every mine in @strata {
     every theirs in other.strata {
       if mine.arc.is_disjoint_from(theirs.arc) { mine.shares_nobody_with(theirs) }

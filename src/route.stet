@@ -31,7 +31,7 @@ pub fn follow(ring: Ring, start: Position, stretch: Stretch, target: Target) -> 
     :size(size) => min(size, route.size)
   }
 
-  seats = List.filled_by(count, steps => ring.seats[route.index_at(steps)])
+  seats = route.first_seats(ring, count)
   length: Share = match target {
     :rate(rate) => rate
     :size(0) => 0
@@ -43,6 +43,9 @@ pub fn follow(ring: Ring, start: Position, stretch: Stretch, target: Target) -> 
 }
 
 fn Route.new(ring: Ring, start: Position, stretch: Stretch) -> Route {
+  proved require stretch.contains(start)
+  claim result.fits(ring) and result.follows(ring, Arc { start, length: 1, stretch })
+
   mark = ring.mark_at(stretch.start)
   Route {
     size: ring.seats.size,
@@ -62,8 +65,32 @@ fn wrapped(index: Size, size: Size) -> Size {
   if index < size { index } else { index - size }
 }
 
+fn Route.first_seats(self, ring: Ring, count: Size) -> List<Seat> {
+  proved require @fits(ring) and count <= @size
+  claim result.size == count and result.all_distinct(seat => seat.id)
+  claim every index, seat in ring.seats {
+    if @steps_to(index) < count { result[@steps_to(index)] == seat }
+  }
+
+  claim every steps, seat in result {
+    any index in 0..@size { @steps_to(index) == steps and ring.seats[index] == seat }
+  }
+
+  List.filled_by(count, steps => ring.seats[@index_at(steps)])
+}
+
 fn Route.count_within(self, ring: Ring, arc: Arc) -> Size {
+  proved require @fits(ring) and @follows(ring, arc)
+  claim result <= @size
+  claim every index, seat in ring.seats {
+    arc.contains(seat.position) == (@steps_to(index) < result)
+  }
+
   for steps in 0..@size {
+    invariant every index, seat in ring.seats {
+      if @steps_to(index) < steps { arc.contains(seat.position) }
+    }
+
     if not arc.contains(ring.seats[@index_at(steps)].position) { return steps }
   }
 
@@ -71,6 +98,33 @@ fn Route.count_within(self, ring: Ring, arc: Arc) -> Size {
 }
 
 // The terms that the claims use.
+
+spec fn Route.fits(self, ring: Ring) -> Bool {
+  @size == ring.seats.size and @first <= @size and @behind <= @inside <= @size
+}
+
+// How many seats are reached before the one at this index.
+spec fn Route.steps_to(self, index: Int) -> Int {
+  along = if index >= @first { index - @first } else { index + @size - @first }
+  if along >= @inside {
+    along
+  } else if along >= @behind {
+    along - @behind
+  } else {
+    along + @inside - @behind
+  }
+}
+
+// The route reaches the seats in the order that the arc does.
+spec fn Route.follows(self, ring: Ring, arc: Arc) -> Bool {
+  every i, one in ring.seats {
+    every j, other in ring.seats {
+      if @steps_to(i) <= @steps_to(j) {
+        arc.distance_to(one.position) <= arc.distance_to(other.position)
+      }
+    }
+  }
+}
 
 // They're different seats of the ring, on the arc, and it reaches none of the others before them.
 pub spec fn are_nearest(seats: [Seat], ring: Ring, arc: Arc) -> Bool {
