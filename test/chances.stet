@@ -5,7 +5,7 @@
 // that's kept apart from another size.
 
 import random { Rng }
-import rotation { Design, Office, Request, Rotation, Share, Target }
+import rotation { Design, Office, Request, Rotation, Share, Stretch, Target }
 
 const office_count = 10_000
 const member_count = 20
@@ -163,6 +163,7 @@ fn main() -> u8 {
   faults.append(faults_in(with_arrivals, biased_means).map(fault => "with arrivals, {fault}"))
   faults.append(faults_in_carrying_on())
   faults.append(faults_after_following())
+  faults.append(faults_in_stretches())
 
   for fault in faults { Console.print(fault) }
   Console.print("{chances.size} layouts, {faults.size} faults")
@@ -201,4 +202,21 @@ fn faults_after_following() -> List<Text> {
   first_dropped = chances_in(all_chains(), arrival_count, drop_first_links_after_a_round)
   faults_in(all_dropped).map(fault => "with its requests dropped, {fault}")
     + faults_in(first_dropped).map(fault => "with its first request dropped, {fault}")
+}
+
+// A stretch favors nobody, whether it has room or not, and nor does a round that's sat out.
+fn faults_in_stretches() -> List<Text> {
+  lengths: List<Share> = [0.1, 0.25, 0.7]
+  var office = Office.new()
+  for (kind, target) in kinds {
+    for length in lengths {
+      design = Design { ..design_of(target), stretch: Stretch { start: 0.85, length } }
+      office.add_survey("{kind} in a stretch of {length}", 0.9, design)
+    }
+  }
+
+  faults_in(chances_in(office, arrival_count, (edit each) => {
+    _ = each.draw()
+    _ = each.draw_only([]) catch _ { panic("a round with nobody due can always be drawn") }
+  }))
 }

@@ -1,7 +1,7 @@
 // Runs six surveys over a register of a national size, and prints how long each part takes.
 
 import random
-import rotation { Design, Office, Target }
+import rotation { Design, Office, Stretch, Target }
 
 const member_count = 1_000_000
 const category_count = 200
@@ -35,6 +35,29 @@ fn draw_and_check(edit office: Office) {
   if overlaps.any(overlap => overlap.repeats > 0) { panic("the surveys weren't kept apart") }
 }
 
+// Each survey gets a sixth of the circle, or nearly, and only the first is due in every round.
+fn draw_on_calendars(edit office: Office) {
+  office.coordinate([])
+  for at, name in surveys {
+    stretch = Stretch { start: rotation.Fraction(0.16) * at, length: 0.16 }
+    office.redesign_survey(name, Design { ..office.designs()[name], stretch })
+  }
+
+  _ = office.draw()
+  for number in 0..member_count by 10 { office.close_member("business-{number}") }
+  for _ in 0..2 { _ = office.draw_only(surveys[..1]) }
+  if Office.from_json(office.to_json()) != office { panic("the resting office didn't read back") }
+
+  round = office.draw()
+  closed = round.samples["b"].left.count(change => change.cause == :closed)
+  if (closed - 5000).abs() > 300 { panic("the closures are far from a tenth of the sample") }
+  if round.samples["b"].members().size != 250 * category_count { panic("a size isn't exact") }
+  overlaps = round.overlaps(surveys.map(name => name[..]))
+  if not round.spills().is_empty() or overlaps.any(overlap => overlap.repeats > 0) {
+    panic("the surveys left their stretches")
+  }
+}
+
 fn main() {
   started = Clock.monotonic()
   var office = national_office()
@@ -45,4 +68,8 @@ fn main() {
 
   Console.print("building: {built - started}, 8 rounds: {drawn - built}")
   Console.print("saving and reading: {Clock.monotonic() - drawn}")
+
+  read_back = Clock.monotonic()
+  draw_on_calendars(edit office)
+  Console.print("4 rounds in stretches, and saving and reading: {Clock.monotonic() - read_back}")
 }
