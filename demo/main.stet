@@ -1,8 +1,8 @@
 // An office runs three surveys of 1,000 businesses for eight rounds, while the businesses come, go
-// and grow.
+// and grow. Another runs a monthly and a yearly survey, each at its own pace.
 
 import random { Rng }
-import rotation { Design, Office, Position, Round }
+import rotation { Design, Office, Position, Round, Stretch }
 
 // A real office draws a member's position once, when it first hears of that member.
 fn random_position(edit rng: Rng) -> Position {
@@ -60,6 +60,12 @@ fn print_round(round: Round) {
     surveys = overlap.surveys.join(" and ")
     Console.print("  {surveys} have to share {overlap.shared.size} of the {overlap.category} ones")
   }
+
+  for spill in round.spills() {
+    Console.print(
+      "  {spill.survey} takes {spill.members.size} {spill.category} ones from outside its stretch"
+    )
+  }
 }
 
 fn print_burden(office: Office) {
@@ -71,13 +77,46 @@ fn print_burden(office: Office) {
   }
 }
 
-fn main() {
-  var office = Office.new(), rng = random.new(2027)
+fn thousand_businesses(edit rng: Rng) -> Office {
+  var office = Office.new()
   for number in 0..1000 {
     category = if number < 50 { "large" } else { "small" }
     office.add_member("B{number}", random_position(edit rng), category)
   }
 
+  office
+}
+
+// Each survey has its own stretch, so the two stay apart and neither sets the other's pace.
+fn run_monthly_and_yearly(edit rng: Rng) {
+  var office = thousand_businesses(edit rng)
+  office.add_survey("monthly", start: 0, design: Design {
+    per_category: :rate(0.1),
+    rotation: :replace(0.1),
+    stretch: Stretch { start: 0, length: 0.4 },
+  })
+
+  office.add_survey("yearly", start: 0.4, design: Design {
+    per_category: :rate(0.2),
+    exceptions: Map.of_pairs([("large", :size(35))]),
+    rotation: :replace(0.25),
+    stretch: Stretch { start: 0.4, length: 0.6 },
+  })
+
+  Console.print("A monthly and a yearly survey, each January")
+  for month in 0..=24 {
+    is_january = month % 12 == 0
+    round = office.draw_only(if is_january { ["monthly", "yearly"] } else { ["monthly"] })
+    if is_january { print_round(round) }
+  }
+
+  in_both = office.members()
+    .count((_, member) => Set.of(member.history.map(spell => spell.survey)).size > 1)
+  Console.print("{in_both} businesses were ever chosen by both.")
+}
+
+fn main() {
+  var rng = random.new(2027), office = thousand_businesses(edit rng)
   add_surveys(edit office)
   for _ in 0..8 {
     print_round(office.draw())
@@ -85,4 +124,5 @@ fn main() {
   }
 
   print_burden(office)
+  run_monthly_and_yearly(edit rng)
 }
