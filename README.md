@@ -31,7 +31,7 @@ fn main() {
 }
 ```
 
-demo/main.stet runs three surveys of 1,000 businesses for eight rounds.
+demo/main.stet runs three surveys of 1,000 businesses for eight rounds, and then a monthly and a yearly one.
 
 ## The calls
 | To | Call on an `Office` |
@@ -40,14 +40,15 @@ demo/main.stet runs three surveys of 1,000 businesses for eight rounds.
 | Set up surveys | `add_survey`, `redesign_survey`, `move_survey`, `end_survey`, `designs` |
 | Ask for more or less overlap | `coordinate`, which replaces all earlier requests |
 | Draw the next round of every survey | `draw` |
+| Draw only the surveys that are due | `draw_only` |
 | See anyone's history | `members()[id].history` and `times_chosen()` |
 | Carry on another day | `to_json`, and `Office.from_json` |
 
-A call that's refused fails with a `Refusal`.
+A call that's refused fails with a `Refusal`, or for `draw_only` a `DrawRefusal`.
 
 **Positions** are yours to supply, uniformly at random from 0 up to 1. They and the rates are exact decimals with twelve places. `rotation.position_from_float` converts a float.
 
-**A `Design`** has a target `per_category`, and `exceptions` for categories that need another. `:rate(0.1)` takes everyone on a tenth of the circle, and `:size(30)` takes the next 30 members of each category. To sample the whole population at once, put everyone in one category. Every survey runs in every round, so to rest one, give it a size of 0.
+**A `Design`** has a target `per_category`, and `exceptions` for categories that need another. `:rate(0.1)` takes everyone on a tenth of the circle, and `:size(30)` takes the next 30 members of each category. To sample the whole population at once, put everyone in one category.
 
 A design's `rotation` sets the overlap between rounds. `:shift(0.02)` moves the arcs by that much of the circle, and `:replace(0.25)` moves each by a quarter of its expected length, so that about a quarter of the sample is new. A fixed size's real length varies, so a large step doesn't reach everyone. With `:replace(1)`, a size of 4 out of 100 keeps about a fifth of its sample, and passes over a fifth of the members on each turn of the circle. With `:replace(0.25)` it passes over fewer than 1 in 100.
 
@@ -55,13 +56,53 @@ A design's `rotation` sets the overlap between rounds. `:shift(0.02)` moves the 
 - `:apart(["a", "b", "c"])` lays their arcs end to end. List all that have to be apart from each other in one request.
 - `:overlap(leader: "a", follower: "b", share: 0.5)` draws half of b's sample from a's. With a share of 1, the smaller sample is inside the larger.
 
-The first survey leads. **The others move at the leader's pace, and not by their own rotation,** or they would drift out of place. So a follower that's much smaller than its leader is renewed much faster. If it's shorter than the leader's step, it passes members over, and can keep returning to the same few. A survey can lead in any number of requests, and follow in one.
+The first survey leads. **The others move at the leader's pace, and not by their own rotation,** or they would drift out of place. So a follower that's much smaller than its leader is renewed much faster. To keep surveys apart at their own paces, give them stretches instead. If a follower is shorter than the leader's step, it passes members over, and can keep returning to the same few. A survey can lead in any number of requests, and follow in one.
 
 Where a survey takes all of a category or none of it, it leads nobody. There the next in an `:apart` list leads, and an `:overlap` follower moves by its own rotation. So give every follower a rotation that suits it.
 
 **A `Round`** has a `Sample` for each survey, with its `members()`, and those who `entered` and `left`, each with a cause. Its `strata` give each category's population, arc, chosen members and `shortfall()`. `unavoidable_overlaps` lists each request and category where the rates add up to more than 1, or the samples to more than the population, with the excess and who bears it. It also lists any `:overlap` with a share of 0 whose surveys had to share a member. Such a report's `is_unavoidable()` can be false, where a split tie has left members out of both samples, so go by the list. `overlaps(["a", "b"])` gives the same figures for any surveys.
 
 A round of six surveys over a million members takes about a second.
+
+## Calendars and stretches
+Here a monthly survey keeps 90% of its sample from month to month, a yearly one keeps 75% from year to year, and nobody is ever in both. `Stretch` is imported as `Design` is.
+
+```stet
+office.add_survey("monthly", start: 0, design: Design {
+  per_category: :rate(0.1),
+  rotation: :replace(0.1),
+  stretch: Stretch { start: 0, length: 0.4 },
+})
+
+office.add_survey("yearly", start: 0.4, design: Design {
+  per_category: :rate(0.2),
+  rotation: :replace(0.25),
+  stretch: Stretch { start: 0.4, length: 0.6 },
+})
+
+for month in 0..36 {
+  round = office.draw_only(if month % 12 == 0 { ["monthly", "yearly"] } else { ["monthly"] })
+  for spill in round.spills() { Console.print("{spill.survey} is short of room in {spill.category}") }
+}
+```
+
+**A survey that isn't due sits the round out.** It has no sample in that round, and its arcs stand still. When it's next due it takes one step, and who entered and left, and why, is judged as if those rounds had never been drawn. A name that's given twice counts once, and an empty list still counts as a round.
+
+A `Spell` runs on through such rounds, and lists them in `sat_out`. So use its `rounds()` for those that chose the member, and not every round from its first to its last. `times_chosen()` counts only those.
+
+A draw is refused if it names an unknown survey, or a follower without its leader. In an `:apart` list a survey needs all those before it, so list the most frequent first. Requests are applied and reported among the surveys that are due.
+
+**A survey with a `stretch` goes round that part of the circle,** in every category. A stretch includes its start, has a length above 0 and up to 1, and may cross 0. Steps are as long as they'd be without it, and steps and arcs that reach its end carry on from its start. If the place that a survey would begin at or step from is outside its stretch, it begins at the stretch's start, with no step. Otherwise it carries on from where it is when a stretch is given, changed or removed.
+
+If the stretch is too short for a rate, or has too few members for a size, the arc goes once round it and then on from its end. A round's `spills()` lists each survey and category that took members from outside, and who they are. Surveys whose stretches don't overlap share nobody else, in one round or across any two.
+
+A stratum's `arc` has its `start`, its total `length`, and the `pieces()` of the circle that it really covers, which `contains` and `is_disjoint_from` go by. Members are in order along it, with ties by id.
+
+Stretches may overlap. But no request can name a survey that has one, so `coordinate` and `redesign_survey` refuse that with `:survey_in_request`.
+
+**To choose stretches,** lay them side by side, and share out the circle in proportion to each survey's largest rate, counting a size as the size over its category's population. Each should be well above that rate, since the rate over the length is the share of the survey's rounds that a member of the stretch spends in its sample. Above, that's a quarter of the months and a third of the years. To lengthen the rest between turns, lengthen the stretch. Keep a `:shift` well below the stretch's length, since a step of exactly that length leaves the arc where it was.
+
+**A small category may have too few members in a stretch to rotate.** Of 20 members, a stretch of 0.2 holds 4 on average, and often fewer. A size of 4 then takes all of them every time, and makes up any lack with the same few just past the stretch's end, who may be in the next survey's stretch. If there are exactly enough, nothing is listed, but the sample still never changes. Give such a category a smaller size, or the survey a longer stretch.
 
 ## When a survey stops following
 A survey stops following in a category when its request is dropped or replaced, when its leader comes to take all or nothing, or when it comes to do so itself in an `:apart` list. Unless something else now places it, it carries on by one step of its own rotation from its last *even start* there. That's where its arc would have begun if every fixed size in its chain of requests, including its own, were a rate of the size over that round's population. So the members' positions never steer a survey that follows nobody. While a survey follows, it's placed against its leader's real arc, and a `Round` always reports the real arcs.
@@ -79,7 +120,7 @@ Where no fixed size had a part, not even its own, the two starts are the same an
 An office that was saved before this package had even starts still opens, and the starts that it holds count as even starts until its next draw. So draw once before you drop its requests. If a survey carries on from one of those old starts, and a fixed size placed it, the bias stays and the chances aren't equal until you call `move_survey`.
 
 ## A member's chance
-With uniformly random positions that all differ, a category's open members have the same chance of being in a survey, whenever they arrived and whatever requests have come and gone. For a rate, that chance is the rate, as long as no fixed size is placing its arc, as when it follows nobody. It's also the rate in an `:apart` list that has room to spare, if no fixed size is placing the list's leader.
+With uniformly random positions that all differ, a category's open members have the same chance of being in a survey, whenever they arrived and whatever requests have come and gone. That holds with stretches too, since it's a matter of chance which members sit in one. For a rate, that chance is the rate, as long as no fixed size is placing its arc, as when it follows nobody. It's also the rate in an `:apart` list that has room to spare, if no fixed size is placing the list's leader.
 
 **Otherwise a rate's expected size can be too high or too low in each category, by about one member, or more in a long chain of requests,** since its arc has been placed by where members happen to sit. That matters where a stratum is small, so weight a stratum by its population over its size, and not by its rate. These are for 20 members, where a rate of 0.2 should take 4:
 
@@ -98,36 +139,41 @@ test/chances.stet lists the biased layouts of up to three surveys.
 ## What's proved
 These hold for every call that returns. None of them says that a call can't panic.
 
-Of the round that `draw` returns:
-- Every survey has a sample, with exactly one stratum for each category that has an open member. The stratum has the design's target, and its population counts the category's open members.
+Of the round that `draw` or `draw_only` returns, where the requests are those among the surveys that are due:
+- Just the surveys that are due have a sample, each with exactly one stratum for each category that has an open member. The stratum has the design's target, and its population counts the category's open members.
 - Everyone who's drawn is an open member of that category, lies on the arc that's reported, and appears once in that stratum.
 - A fixed size is exact, or takes everyone if there are too few.
 - A rate has an arc of that length, and takes every open member on it. The proof leaves out members at the arc's very start, where a tie may have been split.
-- Surveys with disjoint arcs share no member.
+- Surveys with disjoint arcs share no member. An arc's `pieces()` cover just what it contains, and don't overlap.
+- A stratum's arc has the design's stretch. It takes nobody from outside that unless it has every open member of the category who's inside, and for a rate, unless the rate is more than the stretch's length. `spills()` lists just those who are taken from outside, by survey and category.
 - In each category, the surveys of an `:apart` request share no member if their samples add up to no more than the population, or if they're all rates that add up to no more than 1. If the samples add up to more, every open member is in one of them, so there are no more repeats than there must be.
 - `unavoidable_overlaps` lists the requests and categories described above, and no others, with the right `excess_rate`, `unavoidable_repeats` and `shared` members.
-- The histories gain just this round's samples, and lose nothing. That's about which survey chose whom in which round.
-- Those who entered and left are just the difference between a sample and what the histories have for the round before.
+- The histories gain just this round's samples, and lose nothing. That's about which survey chose whom in which round, and a spell's `rounds()` has just those rounds.
+- Those who entered and left are just the difference between a sample and what the histories have for the last round that its survey didn't sit out.
+- A survey that sits the round out keeps its design and the places of its arcs.
 
 Of the other calls on an `Office`:
 - No call changes a member's position or forgets a member, and a call that's refused changes nothing.
-- Only `draw` changes the histories, and only `coordinate` changes the requests, which are then the ones that it was given.
+- `draw_only` is refused just when it names an unknown survey, or one without all those before it in a request.
+- No request ever names a survey that has a stretch.
+- Only a draw changes the histories, and only `coordinate` changes the requests, which are then the ones that it was given.
 - A call about one member or survey is refused just when it should be. Otherwise that member or survey has the state, category or design that was asked for, or has ended.
 
 ## What's only tested
-In each round of 300 random histories that are full of ties, in which members and surveys come and go:
-- Where each arc starts: how it moves, which survey leads, where one carries on from when it stops following, and that `:apart` leaves no gaps. Where a fixed-size arc ends, that it passes nobody over, how ties are split, and who's taken at an arc's very start.
+In each round of 900 random histories that are full of ties, in which members and surveys come and go. In 600 of them surveys sit rounds out, and in 300 of those they have stretches:
+- Where each arc starts: how it moves, in a stretch too, which survey leads, where one carries on from when it stops following, and that `:apart` leaves no gaps. Where a fixed-size arc ends, that it passes nobody over, how ties are split, and who's taken at an arc's very start.
 - That a survey which follows nobody starts at the same place when the members sit elsewhere.
+- That a survey which no request places gets the same samples, entries, leavers and causes in an office that never draws the rounds that it sits out.
 - The share that an `:overlap` request gives.
 - A report's `repeats`, and that it's listed once.
-- The causes of entering and leaving, each spell's category, `times_chosen()`, and the order of the lists.
+- The causes of entering and leaving, each spell's category, that a spell runs on through rounds that are sat out, `times_chosen()`, and the order of the lists, including an arc's members and pieces.
 - That a call changes no state, category or design beyond what it was asked to, that `designs()` returns the designs, and which requests `coordinate` refuses.
 - That an empty category which a design names has a stratum.
 - That a saved office reads back, and carries on as the original would.
 
 By worked examples, as most of those are too: `shortfall()`, `overlaps`, `position_from_float`, that a damaged office is refused, and that an older one carries on.
 
-By measuring: each member's chance, over 10,000 offices of 20 members, in every chain of up to three surveys, with and without arrivals, after its requests are dropped, and in the other layouts above. No limit on the bias is proved. The shares that a survey keeps when it stops following are measured too.
+By measuring: each member's chance, over 10,000 offices of 20 members, in every chain of up to three surveys, with and without arrivals, after its requests are dropped, in stretches, and in the other layouts above. No limit on the bias is proved. The shares that a survey keeps when it stops following are measured too, as are those of a monthly, a quarterly and a yearly survey in stretches.
 
 ## What's checked at run time
-`from_json` checks the requests, the histories and the counts that it reads. It can't notice damage that leaves a possible office, such as a changed position. Lookups and arithmetic that only a bug could break are checked on every call.
+`from_json` checks the requests, the stretches, the histories, the rounds that were sat out and the counts that it reads. It can't notice damage that leaves a possible office, such as a changed position. A `Stretch` with a length of 0, or an `Arc` that starts outside its stretch, can't be built: the compiler refuses it where it can tell, and otherwise it panics. Lookups and arithmetic that only a bug could break are checked on every call.
