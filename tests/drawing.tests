@@ -1,4 +1,4 @@
-import rotation { Design, Office }
+import rotation { Design, Office, Refusal }
 import ./helpers { chosen, still, ten_shops }
 
 test "each survey takes from its own arc" {
@@ -56,4 +56,21 @@ test "a survey's name has to be new to add it, and known to change it" {
   expect office.redesign_survey("wages", design) fails :unknown_survey("wages")
   expect office.move_survey("wages", 0) fails :unknown_survey("wages")
   expect office.end_survey("wages") fails :unknown_survey("wages")
+}
+
+// Programs match on every case of a Refusal, so a new case would stop them building.
+fn at_fault(refusal: Refusal) -> Text {
+  match refusal {
+    :member_exists(id) | :unknown_member(id) => id
+    :survey_exists(name) | :unknown_survey(name) | :survey_in_request(name) => name
+    :follows_twice(name) | :circular_requests(name) => name
+    :unreadable(reason) => reason
+  }
+}
+
+test "a program that matches on every refusal still builds" {
+  var office = Office.new()
+  expect office.redesign_survey("wages", still(:size(1))) fails refusal
+    and at_fault(refusal) == "wages"
+  expect office.coordinate([:apart(["sales"])]) fails other and at_fault(other) == "sales"
 }
