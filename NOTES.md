@@ -32,7 +32,7 @@
 - Where rates and sizes are mixed, whether surveys could be disjoint, and the unavoidable repeats, are worked out from the sizes of the samples that were drawn.
 - An `:overlap` with a share of 0 is also reported whenever its surveys share a member. If a split tie has left members out of both, the report's `excess_rate` and `unavoidable_repeats` can both be 0.
 - A survey's even start (README.md, "When a survey stops following") uses the population of the round that it's for. Each size over that population is rounded to twelve places, half to even, as for `:replace`. A size of 0 counts as a rate of 0, and one that takes everyone as a rate of 1.
-- Entering and leaving compare a survey's whole sample with its sample in the last round that it didn't sit out. If it was added after that round, its sample there is empty. A member that changes category and is still chosen does neither, but begins a new spell.
+- Entering and leaving compare a survey's whole sample with its sample in the last round that it didn't sit out. That sample is empty if no survey of its name was in that round. A member that changes category and is still chosen does neither, but begins a new spell.
 - An ended survey is in no later round, so nobody is listed as leaving it. Its spells stay in the histories, and a new survey with the same name continues them. If no round is drawn in between, the rounds that the old one had just sat out count as the new one's, as they do after `move_survey`.
 - A follower needs its leader to be due even where the leader takes all or nothing. A report on an `:apart` list names only the surveys that were due.
 - Closing a closed member, or reopening an open one, does nothing. A closed member can change category.
