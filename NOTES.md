@@ -1,7 +1,7 @@
 # Notes
 
 ## Open questions about the spec
-- **How strictly must older programs "build unchanged"?** Taken to allow new fields that have defaults, since a design can't give a stretch without one. `Design`, `Arc` and `Spell` each have one, so a pattern that lists all their fields needs a `..`, and printing one whole shows the new field. `Refusal` has no new case, since that would break every full `match` on it. So a stretch in a request is refused as `:survey_in_request`, whose message has four more words, and `draw_only` fails with a type of its own.
+- **How close to the share must `:replace` come where a minimum only applies in some rounds?** Whether it applies depends on the members' positions, so by rule 9 the step can't go by that. It goes by the larger of the rate and the minimum over the population. Where those two are about equal, somewhat less than the share is new (README.md has figures).
 
 ## Rules that must always hold
 1. A member's position never changes, even if it closes, reopens or changes category.
@@ -12,26 +12,31 @@
 6. The lists of who entered and left, and each member's history, agree with the samples that were drawn.
 7. A call that's refused changes nothing.
 8. With uniformly random positions that all differ, a category's open members have the same chance of being in a survey, whenever they arrived and whatever requests have come and gone. An office that was saved before there were even starts is excused for the starts that it held.
-9. Where a survey that follows nobody begins its arc never depends on the members' positions, so if it has a rate, that's each member's chance. An older office is excused as in rule 8.
+9. Where a survey that follows nobody begins its arc never depends on the members' positions, not even through whether a minimum applied. So if it has a rate and no minimum, that's each member's chance. An older office is excused as in rule 8.
 10. A survey takes nobody from outside its stretch while the stretch has room, and the round lists everyone that it does take from there. So surveys whose stretches don't overlap share nobody else, in one round or across any two.
 11. A survey that no request has placed gets the same samples, entries, leavers and causes as if the rounds that it sat out had never been drawn.
 12. No request names a survey that has a stretch.
+13. A rate above 0 never takes fewer than its minimum, unless the category has too few, and then it takes them all.
+14. Where the minimum applies, the survey takes no more than that, and counts as that fixed size in the rules above.
 
 ## Other rules
 - Two members can be given the same position, since short random numbers collide in any large register.
-- A rate whose arc starts where a fixed-size sample has split a tie skips the tied members that come before the split.
+- A rate whose arc starts where a fixed-size sample has split a tie skips the tied members that come before the split. They don't count toward its minimum.
+- A follower's rate is tried where its request would place that rate, and a rate in a stretch on the pieces that it would cover.
+- A minimum above 0 counts as applied in a category with no more members than that, even if the rate is 1, its arc holds them all or the category is empty. A minimum of 0 never applies.
 - A fixed-size arc ends just after its last member, or is the whole circle if it takes everyone, even in a stretch.
 - An arc's pieces are in order along it, and none is empty. A piece ends where the arc or its stretch does, and may cross 0.
 - Under `:replace`, a size that takes everyone counts as the whole circle. An arc stands still while its category has no stratum, and a new category's first arc is one step on from the survey's start, unless the survey has just been added or moved. Under `:shift`, such arcs keep up with the others, and so they go to the start of a stretch when the others do.
 - A step that's longer than its stretch goes round it as often as it takes.
 - A round has a stratum for each category that has an open member, or that any design names, even that of a survey which sits the round out.
-- A survey takes all or none of a category, and so leads nobody there, if its rate is 0 or 1, or its size is 0 or at least the population. A rate that just happens to take everyone still leads. In an `:apart` list such a survey keeps to its own arc, and the others lie as if it weren't listed.
+- A survey takes all or none of a category, and so leads nobody there, if its rate is 0 or 1, its size is 0, or its size or its rate's minimum is at least the population. A rate that just happens to take everyone still leads. In an `:apart` list such a survey keeps to its own arc, and the others lie as if it weren't listed.
 - Surveys that are kept apart have no gap between them, so a member can go straight from one into the one before it in the list.
 - A fixed-size follower shares the nearest whole number of members, with a half going up. For a rate, the share is of its arc. A follower shares less than was asked if the leader is too small, and more if the category is too crowded.
 - An `:overlap` request is in `unavoidable_overlaps` whenever its two surveys couldn't be disjoint, even if it asked for that much overlap.
 - Where rates and sizes are mixed, whether surveys could be disjoint, and the unavoidable repeats, are worked out from the sizes of the samples that were drawn.
 - An `:overlap` with a share of 0 is also reported whenever its surveys share a member. If a split tie has left members out of both, the report's `excess_rate` and `unavoidable_repeats` can both be 0.
 - A survey's even start (README.md, "When a survey stops following") uses the population of the round that it's for. Each size over that population is rounded to twelve places, half to even, as for `:replace`. A size of 0 counts as a rate of 0, and one that takes everyone as a rate of 1.
+- For even starts and for `:replace`, a rate above 0 counts as the larger of that rate and what a size of its minimum would count as, whether or not the minimum applied.
 - Entering and leaving compare a survey's whole sample with its sample in the last round that it didn't sit out. That sample is empty if no survey of its name was in that round. A member that changes category and is still chosen does neither, but begins a new spell.
 - An ended survey is in no later round, so nobody is listed as leaving it. Its spells stay in the histories, and a new survey with the same name continues them. If no round is drawn in between, the rounds that the old one had just sat out count as the new one's, as they do after `move_survey`.
 - A follower needs its leader to be due even where the leader takes all or nothing. A report on an `:apart` list names only the surveys that were due.
