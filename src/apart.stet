@@ -10,7 +10,7 @@ import ./stratum { Stratum }
 pub fn end_to_end(ring: Ring, own: [Span], targets: [Target]) -> List<Span> {
   proved require meet_targets(ring, own, targets)
   claim meet_targets(ring, result, targets) and result.first() == own.first()
-  claim are_spread(ring, result, targets)
+  claim are_spread(ring, result)
 
   leader = targets.find_where(target => not ring.is_all_or_nothing(target)) else return own
   start = own[leader].start
@@ -20,7 +20,7 @@ pub fn end_to_end(ring: Ring, own: [Span], targets: [Target]) -> List<Span> {
     invariant (at == 0 or spans[0] == own[0]) and (at > leader or next == start)
     invariant lie_by_count(ring, spans, start, next)
     invariant leave_no_gap(ring, spans, start)
-    invariant if are_rates(targets[..at]) { lie_by_length(ring, spans, start, next) }
+    invariant if are_rates(spans) { lie_by_length(ring, spans, start, next) }
 
     stays = ring.is_all_or_nothing(target)
     span = if stays or at == leader { own[at] } else { ring.span(next, target) }
@@ -34,7 +34,7 @@ pub fn end_to_end(ring: Ring, own: [Span], targets: [Target]) -> List<Span> {
 // What's true of the spans is true of the strata that are cut by them.
 pub proof fn spread_spans_give_spread_strata(ring: Ring, spans: [Span], strata: [Stratum]) {
   require spans.size == strata.size and every at, each in strata { each.is_cut_by(ring, spans[at]) }
-  require are_spread(ring, spans, strata.map(each => each.target))
+  require are_spread(ring, spans)
   claim if fit(strata, ring.seats.size) { share_nobody(strata) }
   claim if total_size(strata) >= ring.seats.size {
     every seat in ring.seats { strata.any(each => each.seats.has(seat)) }
@@ -62,23 +62,24 @@ pub spec fn share_nobody(strata: [Stratum]) -> Bool {
 }
 
 pub spec fn meet_targets(ring: Ring, spans: [Span], targets: [Target]) -> Bool {
-  spans.size == targets.size
-    and every at, span in spans { ring.has_span(span) and ring.meets(span, targets[at]) }
+  spans.size == targets.size and every at, span in spans {
+    ring.has_span(span) and ring.meets_target(span) and span.target == targets[at]
+  }
 }
 
 // Spans that fit have no seat in common, and those that don't fit leave no seat out.
-pub spec fn are_spread(ring: Ring, spans: [Span], targets: [Target]) -> Bool {
+pub spec fn are_spread(ring: Ring, spans: [Span]) -> Bool {
   opaque
 
   taken = total_count(spans)
-  rates_fit = are_rates(targets) and total_length(spans) <= circle.ticks_per_lap
+  rates_fit = are_rates(spans) and total_length(spans) <= circle.ticks_per_lap
   (if taken <= ring.seats.size or rates_fit { are_apart(ring, spans) })
     and if taken >= ring.seats.size {
       every index in 0..ring.seats.size { spans.any(span => ring.takes(span, index)) }
     }
 }
 
-spec fn are_rates(targets: [Target]) -> Bool { targets.all(target => target is :rate(_)) }
+spec fn are_rates(spans: [Span]) -> Bool { spans.all(span => span.target is :rate(_)) }
 spec fn total_count(spans: [Span]) -> Int { spans.sum(span => span.count) }
 spec fn total_length(spans: [Span]) -> Int { spans.sum(span => span.length.units) }
 

@@ -42,7 +42,7 @@ pub fn Layout.stratum_for(self, survey: Str) -> Stratum {
     return stratum.stratum_in_stretch(@category, @ring, wish.target, wish.start, stretch)
   }
 
-  stratum.stratum_of(@category, @ring, wish.target, @spans[survey])
+  stratum.stratum_of(@category, @ring, @spans[survey])
 }
 
 // Where each survey's arc would begin if every fixed size were a rate of its expected length. The
@@ -70,7 +70,7 @@ pub fn even_starts(
 // move, and would hold its followers on the same members for good.
 fn lay_out(ring: Ring, wishes: Map<Text, Wish>, asked: [Request]) -> Map<Text, Span> {
   proved require requests.are_in_working_order(asked)
-  claim meets_wishes(ring, wishes, result) and keeps_apart(ring, wishes, result, asked)
+  claim meets_wishes(ring, wishes, result) and keeps_apart(ring, result, asked)
 
   var spans = Map<Text, Span>()
   for name, wish in wishes {
@@ -78,7 +78,7 @@ fn lay_out(ring: Ring, wishes: Map<Text, Wish>, asked: [Request]) -> Map<Text, S
   }
 
   for done, request in asked {
-    invariant meets_wishes(ring, wishes, spans) and keeps_apart(ring, wishes, spans, asked[..done])
+    invariant meets_wishes(ring, wishes, spans) and keeps_apart(ring, spans, asked[..done])
 
     spec before = spans
     apply(edit spans, request, ring, wishes)
@@ -97,9 +97,7 @@ fn apply(edit spans: Map<Text, Span>, request: Request, ring: Ring, wishes: Map<
   proved require requests.have_no_repeats_from(request.surveys(), 0)
   claim meets_wishes(ring, wishes, spans)
     and only_followers_move(old spans, spans, request.surveys())
-  claim if request is :apart(names) {
-    apart.are_spread(ring, spans_of(spans, names), targets_of(wishes, names))
-  }
+  claim if request is :apart(names) { apart.are_spread(ring, spans_of(spans, names)) }
 
   match request {
     :apart(names) => {
@@ -112,7 +110,6 @@ fn apply(edit spans: Map<Text, Span>, request: Request, ring: Ring, wishes: Map<
         spans[names[at]] = span
       }
 
-      prove targets == targets_of(wishes, names)
       prove line == spans_of(spans, names)
     }
     :overlap(leader, follower, share) => {
@@ -138,8 +135,6 @@ pub proof fn Layout.gives_spread_strata(
     every seat in @ring.seats { strata.any(each => each.seats.has(seat)) }
   }
 
-  prove strata.map(each => each.target) == targets_of(@wishes, names)
-
   apart.spread_spans_give_spread_strata(@ring, spans_of(@spans, names), strata)
 }
 
@@ -158,26 +153,22 @@ pub spec fn Layout.gives(self, survey: Str, drawn: Stratum) -> Bool {
 pub spec fn Layout.keeps_apart(self, asked: [Request]) -> Bool {
   opaque
 
-  keeps_apart(@ring, @wishes, @spans, asked)
+  keeps_apart(@ring, @spans, asked)
 }
 
 // Each span is what its survey wished for, wherever it starts.
 spec fn meets_wishes(ring: Ring, wishes: Map<Text, Wish>, spans: Map<Text, Span>) -> Bool {
   every name, span in spans {
-    ring.has_span(span) and wishes.get(name) is some(wish) and ring.meets(span, wish.target)
+    ring.has_span(span)
+      and ring.meets_target(span)
+      and wishes.get(name) is some(wish)
+      and span.target == wish.target
   }
 }
 
-spec fn keeps_apart(
-  ring: Ring,
-  wishes: Map<Text, Wish>,
-  spans: Map<Text, Span>,
-  asked: [Request],
-) -> Bool {
+spec fn keeps_apart(ring: Ring, spans: Map<Text, Span>, asked: [Request]) -> Bool {
   every request in asked {
-    if request is :apart(names) {
-      apart.are_spread(ring, spans_of(spans, names), targets_of(wishes, names))
-    }
+    if request is :apart(names) { apart.are_spread(ring, spans_of(spans, names)) }
   }
 }
 
@@ -191,12 +182,9 @@ spec fn only_followers_move(
   }
 }
 
-// In these two, an unknown survey counts as taking nothing.
+// An unknown survey counts as taking nothing.
 spec fn spans_of(spans: Map<Text, Span>, names: [Text]) -> [Span] {
   zero = Mark { position: 0, rank: 0 }
-  names.map(name => spans.get(name) else Span { start: zero, end: zero, length: 0, count: 0 })
-}
-
-spec fn targets_of(wishes: Map<Text, Wish>, names: [Text]) -> [Target] {
-  names.map(name => wishes.get(name)?.target else :size(0))
+  names.map(name => spans.get(name)
+    else Span { target: :size(0), start: zero, end: zero, length: 0, count: 0 })
 }

@@ -18,8 +18,8 @@ pub type Ring { pub readonly seats: List<Seat> }
 // sample can end between two members who have the same one.
 pub data Mark { position: Position, rank: Size }
 
-// What a survey takes from a ring: the `count` seats that follow `start`.
-pub data Span { start: Mark, end: Mark, length: Share, count: Size }
+// What a target takes from a ring: the `count` seats that follow `start`.
+pub data Span { target: Target, start: Mark, end: Mark, length: Share, count: Size }
 
 pub fn Span.arc(self) -> Arc { Arc { start: @start.position, length: @length } }
 
@@ -71,7 +71,8 @@ pub fn Ring.mark_behind(self, mark: Mark, target: Target, share: Share) -> Mark 
 
 pub fn Ring.span(self, start: Mark, target: Target) -> Span {
   proved require @has_mark(start)
-  claim result.start == start and @has_span(result) and @meets(result, target)
+  claim result.target == target and result.start == start
+  claim @has_span(result) and @meets_target(result)
 
   match target {
     :rate(rate) => @span_of_rate(start, rate)
@@ -91,13 +92,14 @@ fn Ring.span_of_rate(self, start: Mark, rate: Share) -> Span {
     }
   }
 
-  if rate == 0 { return empty_span(start) }
-  if rate == 1 { return @full_span(start) }
+  target = Target.rate(rate)
+  if rate == 0 { return empty_span(start, target) }
+  if rate == 1 { return @full_span(start, target) }
 
   end = @mark_at(circle.forward(start.position, rate))
   passes_zero = end.position < start.position
   count = if passes_zero { @seats.size - start.rank + end.rank } else { end.rank - start.rank }
-  Span { start, end, length: rate, count }
+  Span { target, start, end, length: rate, count }
 }
 
 // The arc stops just after its last member, or is the whole circle if it takes everyone.
@@ -105,8 +107,9 @@ fn Ring.span_of_size(self, start: Mark, size: Size) -> Span {
   proved require @has_mark(start)
   claim result.start == start and @has_span(result) and result.count == min(size, @seats.size)
 
-  if size == 0 { return empty_span(start) }
-  if size >= @seats.size { return @full_span(start) }
+  target = Target.size(size)
+  if size == 0 { return empty_span(start, target) }
+  if size >= @seats.size { return @full_span(start, target) }
 
   last = @index_after(start, size - 1)
   position = @seats[last].position
@@ -120,13 +123,15 @@ fn Ring.span_of_size(self, start: Mark, size: Size) -> Span {
   // If the start splits a tie, the span can go all the way around to that same position.
   laps = last < start.rank and position == start.position
   length: Share = if laps { 1 } else { circle.distance(start.position, position) + circle.tick }
-  Span { start, end, length, count: size }
+  Span { target, start, end, length, count: size }
 }
 
-fn empty_span(start: Mark) -> Span { Span { start, end: start, length: 0, count: 0 } }
+fn empty_span(start: Mark, target: Target) -> Span {
+  Span { target, start, end: start, length: 0, count: 0 }
+}
 
-fn Ring.full_span(self, start: Mark) -> Span {
-  Span { start, end: start, length: 1, count: @seats.size }
+fn Ring.full_span(self, start: Mark, target: Target) -> Span {
+  Span { target, start, end: start, length: 1, count: @seats.size }
 }
 
 // The members of a span, in order along its arc.
@@ -185,8 +190,8 @@ pub spec fn Ring.takes(self, span: Span, index: Int) -> Bool {
   @is_among(index, span.start, span.count)
 }
 
-pub spec fn Ring.meets(self, span: Span, target: Target) -> Bool {
-  match target {
+pub spec fn Ring.meets_target(self, span: Span) -> Bool {
+  match span.target {
     :rate(rate) => @meets_rate(span, rate)
     :size(size) => span.count == min(size, @seats.size)
   }

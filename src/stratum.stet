@@ -24,16 +24,16 @@ pub proof fn disjoint_arcs_share_nobody(a: Stratum, b: Stratum) {
   }
 }
 
-pub fn stratum_of(category: Str, ring: Ring, target: Target, span: Span) -> Stratum {
-  proved require ring.has_span(span) and ring.meets(span, target)
-  claim result.category == category and result.target == target
+pub fn stratum_of(category: Str, ring: Ring, span: Span) -> Stratum {
+  proved require ring.has_span(span) and ring.meets_target(span)
+  claim result.category == category
   claim result.is_taken_from(ring) and result.is_cut_by(ring, span)
   claim result.arc.stretch is none
 
   Stratum {
     category,
     population: ring.seats.size,
-    target,
+    target: span.target,
     arc: span.arc(),
     seats: ring.seats_in(span),
   }
@@ -104,7 +104,8 @@ internal spec fn Stratum.is_taken_from(self, ring: Ring) -> Bool {
 
 // Its members are exactly those of the span.
 internal spec fn Stratum.is_cut_by(self, ring: Ring, span: Span) -> Bool {
-  @seats.size == span.count
+  @target == span.target
+    and @seats.size == span.count
     and @arc.length == span.length
     and (every seat in @seats {
       any i in 0..ring.seats.size { ring.takes(span, i) and ring.seats[i] == seat }
