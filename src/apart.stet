@@ -2,28 +2,29 @@
 // everybody has been taken once.
 
 import ./circle
-import ./ring { Mark, Ring, Span, Target }
+import ./quota { Quota }
+import ./ring { Mark, Ring, Span }
 import ./stratum { Stratum }
 
 // Moves the spans to follow the first. One that takes all or nothing stays where it is, and the
 // others pass over it.
-pub fn end_to_end(ring: Ring, own: [Span], targets: [Target]) -> List<Span> {
-  proved require meet_targets(ring, own, targets)
-  claim meet_targets(ring, result, targets) and result.first() == own.first()
+pub fn end_to_end(ring: Ring, own: [Span], quotas: [Quota]) -> List<Span> {
+  proved require meet_quotas(ring, own, quotas)
+  claim meet_quotas(ring, result, quotas) and result.first() == own.first()
   claim are_spread(ring, result)
 
-  leader = targets.find_where(target => not ring.is_all_or_nothing(target)) else return own
+  leader = quotas.find_where(quota => not quota.is_all_or_nothing(ring)) else return own
   start = own[leader].start
   var spans = List<Span>(), next = start
-  for at, target in targets {
-    invariant meet_targets(ring, spans, targets[..at]) and ring.has_mark(next)
+  for at, quota in quotas {
+    invariant meet_quotas(ring, spans, quotas[..at]) and ring.has_mark(next)
     invariant (at == 0 or spans[0] == own[0]) and (at > leader or next == start)
     invariant lie_by_count(ring, spans, start, next)
     invariant leave_no_gap(ring, spans, start)
     invariant if are_rates(spans) { lie_by_length(ring, spans, start, next) }
 
-    stays = ring.is_all_or_nothing(target)
-    span = if stays or at == leader { own[at] } else { ring.span(next, target) }
+    stays = quota.is_all_or_nothing(ring)
+    span = if stays or at == leader { own[at] } else { quota.span_from(ring, next) }
     if not stays { next = span.end }
     spans.push(span)
   }
@@ -61,10 +62,8 @@ pub spec fn share_nobody(strata: [Stratum]) -> Bool {
   }
 }
 
-pub spec fn meet_targets(ring: Ring, spans: [Span], targets: [Target]) -> Bool {
-  spans.size == targets.size and every at, span in spans {
-    ring.has_span(span) and ring.meets_target(span) and span.target == targets[at]
-  }
+pub spec fn meet_quotas(ring: Ring, spans: [Span], quotas: [Quota]) -> Bool {
+  spans.size == quotas.size and every at, span in spans { quotas[at].is_met_by(ring, span) }
 }
 
 // Spans that fit have no seat in common, and those that don't fit leave no seat out.

@@ -2,13 +2,14 @@
 
 import ./apart
 import ./circle { Position, Stretch }
+import ./quota { Quota }
 import ./requests { Request }
-import ./ring { Mark, Ring, Span, Target }
+import ./ring { Mark, Ring, Span }
 import ./stratum { Stratum }
 import ./survey { expected_length }
 
 // What a survey would take if there were no requests.
-pub data Wish { start: Position, target: Target, stretch: Stretch? }
+pub data Wish { start: Position, quota: Quota, stretch: Stretch? }
 
 // One category's part of a round. The wishes and the spans are by survey. Only the start of its
 // span means anything for a survey with a stretch.
@@ -39,10 +40,10 @@ pub fn Layout.stratum_for(self, survey: Str) -> Stratum {
 
   wish = @wishes[survey]
   if wish.stretch is some(stretch) {
-    return stratum.stratum_in_stretch(@category, @ring, wish.target, wish.start, stretch)
+    return stratum.stratum_in_stretch(@category, @ring, wish.quota, wish.start, stretch)
   }
 
-  stratum.stratum_of(@category, @ring, @spans[survey])
+  stratum.stratum_of(@category, @ring, wish.quota, @spans[survey])
 }
 
 // Where each survey's arc would begin if every fixed size were a rate of its expected length. The
@@ -56,7 +57,7 @@ pub fn even_starts(
 
   var as_rates = copy wishes
   for _, edit wish in as_rates {
-    wish.target = :rate(expected_length(wish.target, population))
+    wish.quota = Quota { target: :rate(expected_length(wish.quota.target, population)) }
   }
 
   // A rate's arc lies in the same place whoever is on the ring, so an empty one will do.
@@ -74,7 +75,7 @@ fn lay_out(ring: Ring, wishes: Map<Text, Wish>, asked: [Request]) -> Map<Text, S
 
   var spans = Map<Text, Span>()
   for name, wish in wishes {
-    spans[name] = ring.span(ring.mark_at(wish.start), wish.target)
+    spans[name] = wish.quota.span_from(ring, ring.mark_at(wish.start))
   }
 
   for done, request in asked {
@@ -101,8 +102,8 @@ fn apply(edit spans: Map<Text, Span>, request: Request, ring: Ring, wishes: Map<
 
   match request {
     :apart(names) => {
-      targets = names.map(name => wishes[name].target)
-      line = apart.end_to_end(ring, names.map(name => spans[name]), targets)
+      quotas = names.map(name => wishes[name].quota)
+      line = apart.end_to_end(ring, names.map(name => spans[name]), quotas)
       for at, span in line {
         invariant meets_wishes(ring, wishes, spans) and only_followers_move(old spans, spans, names)
         invariant every i in 0..at { spans.get(names[i]) == line[i] }
@@ -113,9 +114,8 @@ fn apply(edit spans: Map<Text, Span>, request: Request, ring: Ring, wishes: Map<
       prove line == spans_of(spans, names)
     }
     :overlap(leader, follower, share) => {
-      if ring.is_all_or_nothing(wishes[leader].target) { return }
-      target = wishes[follower].target
-      spans[follower] = ring.span(ring.mark_behind(spans[leader].start, target, share), target)
+      if wishes[leader].quota.is_all_or_nothing(ring) { return }
+      spans[follower] = wishes[follower].quota.span_across(ring, spans[leader].start, share)
     }
   }
 }
@@ -143,7 +143,7 @@ pub proof fn Layout.gives_spread_strata(
 pub spec fn Layout.gives(self, survey: Str, drawn: Stratum) -> Bool {
   drawn.category == @category
     and @wishes.get(survey) is some(wish)
-    and drawn.target == wish.target
+    and drawn.meets(wish.quota)
     and drawn.arc.stretch == wish.stretch
     and if wish.stretch is none {
       @spans.get(survey) is some(span) and drawn.is_cut_by(@ring, span)
@@ -159,10 +159,7 @@ pub spec fn Layout.keeps_apart(self, asked: [Request]) -> Bool {
 // Each span is what its survey wished for, wherever it starts.
 spec fn meets_wishes(ring: Ring, wishes: Map<Text, Wish>, spans: Map<Text, Span>) -> Bool {
   every name, span in spans {
-    ring.has_span(span)
-      and ring.meets_target(span)
-      and wishes.get(name) is some(wish)
-      and span.target == wish.target
+    wishes.get(name) is some(wish) and wish.quota.is_met_by(ring, span)
   }
 }
 

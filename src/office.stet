@@ -330,8 +330,8 @@ fn Office.wishes_in(self, category: Str, population: Size) -> Map<Text, Wish> {
   var wishes = Map<Text, Wish>()
   for name, survey in @surveys {
     start = survey.next_start(category, population)
-    target = survey.design.target_in(category)
-    wishes[name] = Wish { start, target, stretch: survey.design.stretch }
+    quota = survey.design.quota_in(category)
+    wishes[name] = Wish { start, quota, stretch: survey.design.stretch }
   }
 
   wishes
@@ -522,7 +522,7 @@ spec fn Office.is_sample_for(self, strata: [Stratum], design: Design) -> Bool {
 
 spec fn Office.is_drawn_as_asked(self, drawn: Stratum, design: Design) -> Bool {
   population = @register.open_count(drawn.category)
-  drawn.target == design.asks_of(drawn.category)
+  drawn.meets(design.asks_of(drawn.category))
     and drawn.population == population
     and @register.has_open(drawn.seats, drawn.category)
     and drawn.arc.stretch == design.stretch
@@ -557,7 +557,7 @@ spec fn keep_apart(layouts: [Layout], asked: [Request]) -> Bool {
 spec fn Office.is_wished_in(self, wishes: Map<Text, Wish>, category: Str) -> Bool {
   every name, survey in @surveys {
     wishes.get(name) is some(wish)
-      and wish.target == survey.design.asks_of(category)
+      and wish.quota == survey.design.asks_of(category)
       and wish.stretch == survey.design.stretch
   }
 }

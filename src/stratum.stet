@@ -1,13 +1,18 @@
 // The part of a sample that comes from one category.
 
 import ./circle { Arc, Position, Stretch }
+import ./quota { Quota }
 import ./ring { Ring, Seat, Span, Target }
 import ./route
 
 pub type Stratum {
   pub readonly category: Text,
   pub readonly population: Size,  // How many open members the category has.
+
+  // The design's target, or where its minimum applied, a size of that minimum.
   pub readonly target: Target,
+  pub readonly minimum_applied: Bool = false,
+
   pub readonly arc: Arc,
   pub readonly seats: List<Seat>,  // Those who were chosen, in order along the arc.
 }
@@ -24,9 +29,9 @@ pub proof fn disjoint_arcs_share_nobody(a: Stratum, b: Stratum) {
   }
 }
 
-pub fn stratum_of(category: Str, ring: Ring, span: Span) -> Stratum {
-  proved require ring.has_span(span) and ring.meets_target(span)
-  claim result.category == category
+pub fn stratum_of(category: Str, ring: Ring, quota: Quota, span: Span) -> Stratum {
+  proved require quota.is_met_by(ring, span)
+  claim result.category == category and result.meets(quota)
   claim result.is_taken_from(ring) and result.is_cut_by(ring, span)
   claim result.arc.stretch is none
 
@@ -34,6 +39,7 @@ pub fn stratum_of(category: Str, ring: Ring, span: Span) -> Stratum {
     category,
     population: ring.seats.size,
     target: span.target,
+    minimum_applied: span.target != quota.target,
     arc: span.arc(),
     seats: ring.seats_in(span),
   }
@@ -42,18 +48,25 @@ pub fn stratum_of(category: Str, ring: Ring, span: Span) -> Stratum {
 pub fn stratum_in_stretch(
   category: Str,
   ring: Ring,
-  target: Target,
+  quota: Quota,
   start: Position,
   stretch: Stretch,
 ) -> Stratum {
-  claim result.category == category and result.target == target
+  claim result.category == category and result.meets(quota)
   claim result.is_taken_from(ring) and result.arc.stretch == stretch
 
-  (arc, seats) = route.follow(ring, start, stretch, target)
-  Stratum { category, population: ring.seats.size, target, arc, seats }
+  population = ring.seats.size
+  tried = route.follow(ring, start, stretch, quota.target)
+  size = quota.fallback(tried.1.size, population) else {
+    (arc, seats) = take tried
+    return Stratum { category, population, target: quota.target, arc, seats }
+  }
+
+  (arc, seats) = route.follow(ring, start, stretch, size)
+  Stratum { category, population, target: size, minimum_applied: true, arc, seats }
 }
 
-// How many members a fixed-size sample is short of, because the category has too few.
+// How many members a fixed size or a minimum is short of, because the category has too few.
 pub fn Stratum.shortfall(self) -> Int {
   match @target {
     :rate(_) => 0
@@ -69,6 +82,10 @@ internal fn Stratum.ids_outside_stretch(self) -> List<Text> {
 }
 
 // The terms that the claims use.
+
+internal spec fn Stratum.meets(self, quota: Quota) -> Bool {
+  quota.allows(@target, @seats.size, @population) and @minimum_applied == (@target != quota.target)
+}
 
 internal spec fn Stratum.is_outside(self, seat: Seat) -> Bool {
   @arc.stretch is some(stretch) and not stretch.contains(seat.position)

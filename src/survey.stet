@@ -1,7 +1,9 @@
 // What a survey asks for, and how its arcs move from round to round.
 
-import json { Json }
+part saved_survey
+
 import ./circle { Fraction, Position, Share, Stretch }
+import ./quota { Quota }
 import ./ring { Target }
 
 pub data Design {
@@ -9,6 +11,7 @@ pub data Design {
   exceptions: Map<Text, Target> = Map(),  // The categories that have a target of their own.
   rotation: Rotation,
   stretch: Stretch? = none,  // The part of the circle that it goes round, in every category.
+  minimum: Size = 0,         // The fewest members that a rate above 0 takes from a category.
 }
 
 // How far a survey's arcs move forward between rounds.
@@ -21,9 +24,14 @@ pub fn Design.target_in(self, category: Str) -> Target {
   @exceptions.get(category) else @per_category
 }
 
-// The claims use this in place of target_in, so that one slip can't change both.
-internal spec fn Design.asks_of(self, category: Str) -> Target {
-  if @exceptions.has(category) { @exceptions[category] } else { @per_category }
+internal fn Design.quota_in(self, category: Str) -> Quota {
+  Quota { target: @target_in(category), minimum: @minimum }
+}
+
+// The claims use this in place of quota_in, so that one slip can't change both.
+internal spec fn Design.asks_of(self, category: Str) -> Quota {
+  target = if @exceptions.has(category) { @exceptions[category] } else { @per_category }
+  Quota { target, minimum: @minimum }
 }
 
 // How far the arc moves in a category with this many members. It doesn't depend on their positions,
@@ -59,8 +67,6 @@ pub type Survey {
   category_starts: Map<Text, Position>,
   start: Position,
 }
-
-pub Survey is Json
 
 pub fn Survey.new(start: Position, take design: Design) -> Survey {
   Survey { design, has_been_drawn: false, category_starts: Map(), start }

@@ -1,0 +1,62 @@
+// What a design asks of one category, and when a rate gives way to its minimum.
+
+import ./circle { Share }
+import ./ring { Mark, Ring, Span, Target }
+
+pub data Quota { target: Target, minimum: Size = 0 }
+
+// Fixed sizes and rates of 0 ignore the minimum.
+fn Quota.has_minimum(self) -> Bool { @minimum > 0 and @target is :rate(rate) and rate > 0 }
+
+// Whether the minimum takes the whole category, whatever the rate's arc holds.
+fn Quota.minimum_takes_all(self, population: Size) -> Bool {
+  @has_minimum() and population <= @minimum
+}
+
+// The fixed size to take instead, if the minimum applies where the target would take `count`.
+pub fn Quota.fallback(self, count: Size, population: Size) -> Target? {
+  is_short = @has_minimum() and count < @minimum
+  if is_short or @minimum_takes_all(population) { :size(@minimum) } else { none }
+}
+
+// This doesn't depend on whether the rate's arc holds enough, and so not on where members sit.
+pub fn Quota.is_all_or_nothing(self, ring: Ring) -> Bool {
+  ring.is_all_or_nothing(@target) or @minimum_takes_all(ring.seats.size)
+}
+
+pub fn Quota.span_from(self, ring: Ring, start: Mark) -> Span {
+  proved require ring.has_mark(start)
+  claim result.start == start and @is_met_by(ring, result)
+
+  tried = ring.span(start, @target)
+  size = @fallback(tried.count, ring.seats.size) else return tried
+  ring.span(start, size)
+}
+
+// A span with `share` of it after the mark. The rate and the size each have their own start.
+pub fn Quota.span_across(self, ring: Ring, mark: Mark, share: Share) -> Span {
+  proved require ring.has_mark(mark)
+  claim @is_met_by(ring, result)
+
+  tried = ring.span(ring.mark_behind(mark, @target, share), @target)
+  size = @fallback(tried.count, ring.seats.size) else return tried
+  ring.span(ring.mark_behind(mark, size, share), size)
+}
+
+// The terms that the claims use.
+
+pub spec fn Quota.is_met_by(self, ring: Ring, span: Span) -> Bool {
+  ring.has_span(span)
+    and ring.meets_target(span)
+    and @allows(span.target, span.count, ring.seats.size)
+}
+
+// A rate with a minimum only stands if it takes that many, from a category that has more. Nothing
+// else ever gives way, and it only does so to a size of the minimum.
+pub spec fn Quota.allows(self, drawn: Target, count: Int, population: Int) -> Bool {
+  if @target is :rate(rate) and rate > 0 and @minimum > 0 {
+    drawn == :size(@minimum) or (drawn == @target and count >= @minimum and population > @minimum)
+  } else {
+    drawn == @target
+  }
+}
