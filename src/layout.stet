@@ -6,7 +6,6 @@ import ./quota { Quota }
 import ./requests { Request }
 import ./ring { Mark, Ring, Span }
 import ./stratum { Stratum }
-import ./survey { expected_length }
 
 // What a survey would take if there were no requests.
 pub data Wish { start: Position, quota: Quota, stretch: Stretch? }
@@ -46,7 +45,7 @@ pub fn Layout.stratum_for(self, survey: Str) -> Stratum {
   stratum.stratum_of(@category, @ring, wish.quota, @spans[survey])
 }
 
-// Where each survey's arc would begin if every fixed size were a rate of its expected length. The
+// Where each survey's arc would begin if every quota were a plain rate of its expected length. The
 // members' positions play no part, so a survey can carry on from there without favoring anyone.
 pub fn even_starts(
   wishes: Map<Text, Wish>,
@@ -57,7 +56,7 @@ pub fn even_starts(
 
   var as_rates = copy wishes
   for _, edit wish in as_rates {
-    wish.quota = Quota { target: :rate(expected_length(wish.quota.target, population)) }
+    wish.quota = Quota { target: :rate(wish.quota.expected_length(population)) }
   }
 
   // A rate's arc lies in the same place whoever is on the ring, so an empty one will do.

@@ -152,8 +152,8 @@ fn Office.is_in_a_request(self, name: Str) -> Bool {
 }
 
 // Replaces all the requests. A survey that no longer follows another carries on from its even
-// start, which is where its last arc would have begun if every fixed size were a rate. No
-// request can name a survey that has a stretch.
+// start, which is where its last arc would have begun if every fixed size and minimum were a rate.
+// No request can name a survey that has a stretch.
 pub fn Office.coordinate(edit self, wanted: [Request]) fails Refusal {
   claim if succeeds { is_permutation(@requests, wanted) }
 

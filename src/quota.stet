@@ -1,6 +1,6 @@
 // What a design asks of one category, and when a rate gives way to its minimum.
 
-import ./circle { Share }
+import ./circle { Fraction, Share }
 import ./ring { Mark, Ring, Span, Target }
 
 pub data Quota { target: Target, minimum: Size = 0 }
@@ -22,6 +22,22 @@ pub fn Quota.fallback(self, count: Size, population: Size) -> Target? {
 // This doesn't depend on whether the rate's arc holds enough, and so not on where members sit.
 pub fn Quota.is_all_or_nothing(self, ring: Ring) -> Bool {
   ring.is_all_or_nothing(@target) or @minimum_takes_all(ring.seats.size)
+}
+
+// How long the arc would be if the members were evenly spaced. Whether the minimum really applied
+// plays no part, since that would let their positions steer the survey.
+pub fn Quota.expected_length(self, population: Size) -> Share {
+  match @target {
+    :rate(rate) if @has_minimum() => max(rate, length_of_size(@minimum, population))
+    :rate(rate) => rate
+    :size(size) => length_of_size(size, population)
+  }
+}
+
+fn length_of_size(size: Size, population: Size) -> Share {
+  if size == 0 { return 0 }
+  if size >= population { return 1 }
+  Fraction.from_ratio(size, population, :half_even) else panic("it's below 1")
 }
 
 pub fn Quota.span_from(self, ring: Ring, start: Mark) -> Span {

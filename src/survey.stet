@@ -2,7 +2,7 @@
 
 part saved_survey
 
-import ./circle { Fraction, Position, Share, Stretch }
+import ./circle { Position, Share, Stretch }
 import ./quota { Quota }
 import ./ring { Target }
 
@@ -39,23 +39,13 @@ internal spec fn Design.asks_of(self, category: Str) -> Quota {
 fn Design.step_in(self, category: Str, population: Size) -> Share {
   match @rotation {
     :shift(distance) => distance
-    :replace(share) => circle.part_of(expected_length(@target_in(category), population), share)
+    :replace(share) => circle.part_of(@quota_in(category).expected_length(population), share)
   }
 }
 
 // Where an arc begins after a step, which goes round the stretch if there is one.
 fn Design.after_step(self, from: Position, step: Share) -> Position {
   if @stretch is some(stretch) { stretch.step(from, step) } else { circle.forward(from, step) }
-}
-
-// How long the arc would be if the members were evenly spaced.
-pub fn expected_length(target: Target, population: Size) -> Share {
-  match target {
-    :rate(rate) => rate
-    :size(0) => 0
-    :size(size) if size >= population => 1
-    :size(size) => Fraction.from_ratio(size, population, :half_even) else panic("it's below 1")
-  }
 }
 
 pub type Survey {

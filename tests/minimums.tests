@@ -1,6 +1,7 @@
 // Rates that have a minimum number of members.
 
-import rotation { Design, Office, Round, Share, Spill, Stratum, Stretch, Target }
+import random
+import rotation { Design, Office, Position, Round, Share, Spill, Stratum, Stretch, Target }
 import ./helpers { chosen, lettered_shops, shifting, still, turnover_in }
 
 fn at_least(minimum: Size, design: Design) -> Design { Design { ..design, minimum } }
@@ -163,4 +164,74 @@ test "a minimum goes round its stretch before it leaves it" {
   office.add_survey("sales", 0.9, design)
   round = office.draw()
   expect chosen(round, "sales") == members and round.spills() == spills
+}
+
+test "replace renews its share of a minimum, or of the rate if that's more" {
+  (rate, minimum) = each<(Share, Size)>((0.01, 4), (0.4, 2))
+  var office = lettered_shops()
+  office.add_survey("sales", 0, Design {
+    per_category: :rate(rate),
+    rotation: :replace(0.25),
+    minimum,
+  })
+
+  for members in ["ABCD", "BCDE", "CDEF"] { expect chosen(office.draw(), "sales") == members }
+}
+
+test "a step is the same whether or not the minimum applied" {
+  (start, applied) = each<(Position, Bool)>((0, true), (0.04, false))
+  var office = lettered_shops()
+  office.add_survey("sales", start, Design {
+    per_category: :rate(0.25),
+    rotation: :replace(0.5),
+    minimum: 3,
+  })
+
+  expect first_stratum(office.draw(), "sales").minimum_applied == applied
+  expect first_stratum(office.draw(), "sales").arc.start == start + 0.15
+}
+
+test "an even start is the same whether or not the leader's minimum applied" {
+  (start, applied) = each<(Position, Bool)>((0, true), (0.04, false))
+  var office = kept_apart(at_least(3, still(:rate(0.25))), still(:rate(0.2)))
+  office.move_survey("sales", start)
+  expect first_stratum(office.draw(), "sales").minimum_applied == applied
+  office.coordinate([])
+  expect first_stratum(office.draw(), "wages").arc.start == start + 0.3
+}
+
+// The share of a sample that's new under `:replace(0.25)`, in categories of 20 at random positions.
+fn share_renewed(rate: Share, minimum: Size) -> F64 {
+  design = Design { per_category: :rate(rate), rotation: :replace(0.25), minimum }
+  var rng = random.new(1), entered = 0, taken = 0
+  for _ in 0..400 {
+    var office = Office.new()
+    for id in 0..20 {
+      position = rotation.position_from_float(rng.float()) else panic("a random float is below 1")
+      office.add_member("{id}", position, "shops")
+    }
+
+    office.add_survey("sales", 0, design)
+    _ = office.draw()
+    for _ in 0..40 {
+      round = office.draw()
+      entered += round.samples["sales"].entered.size
+      taken += round.samples["sales"].members().size
+    }
+  }
+
+  F64(entered) / F64(taken)
+}
+
+// README.md gives these.
+test "replace renews about its share, and less where the rate expects just the minimum" {
+  (rate, minimum, share) = each<(Share, Size, F64)>(
+    (0.05, 3, 0.25),
+    (0.05, 2, 0.24),
+    (0.05, 1, 0.18),
+    (0.2, 4, 0.21),
+    (0.4, 4, 0.25),
+  )
+
+  expect (share_renewed(rate, minimum) - share).abs() < 0.01
 }
