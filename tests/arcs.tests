@@ -40,7 +40,7 @@ pub fn Track.check_own_start(self, design: Design, stratum: Stratum) {
   match design.rotation {
     :shift(distance) => expect stratum.arc.start == stepped(design, last, distance.units)
     :replace(share) => {
-      (part, whole) = expected_length(stratum)
+      (part, whole) = expected_length(design, stratum)
       step = share.units.mul_div(part, whole, :down) else panic("it's no more than a lap")
 
       // Nothing says how the twelfth place is rounded.
@@ -49,12 +49,53 @@ pub fn Track.check_own_start(self, design: Design, stratum: Stratum) {
   }
 }
 
-// The length as a ratio. A size that takes everyone has the whole circle, even if that's empty.
-fn expected_length(stratum: Stratum) -> (Int, Int) {
-  match stratum.target {
-    :rate(rate) => (rate.units, lap)
-    :size(size) if stratum.population == 0 => (min(size, 1), 1)
-    :size(size) => (min(size, stratum.population), stratum.population)
+fn asked_of(design: Design, stratum: Stratum) -> Target {
+  design.exceptions.get(stratum.category) else design.per_category
+}
+
+// The length as a ratio. It goes by what was asked, and not by whether a minimum applied.
+fn expected_length(design: Design, stratum: Stratum) -> (Int, Int) {
+  match asked_of(design, stratum) {
+    :rate(rate) => {
+      (part, whole) = ratio_of(design.minimum, stratum.population)
+      if rate > 0 and part * lap > rate.units * whole { (part, whole) } else { (rate.units, lap) }
+    }
+    :size(size) => ratio_of(size, stratum.population)
+  }
+}
+
+// A size that takes everyone has the whole circle, even if that's empty.
+fn ratio_of(size: Int, population: Int) -> (Int, Int) {
+  if population == 0 { (min(size, 1), 1) } else { (min(size, population), population) }
+}
+
+// Checks that the minimum applied just where it should, and that the stratum has the right target.
+pub fn check_minimum(
+  survey: Text,
+  design: Design,
+  requests: [Request],
+  strata: Map<Text, Stratum>,
+  open: [Seat],
+) {
+  stratum = strata[survey]
+  asked = asked_of(design, stratum)
+  expect stratum.target == if stratum.minimum_applied { :size(design.minimum) } else { asked }
+
+  rate: Share = if asked is :rate(given) { given } else { 0 }
+  if rate == 0 or design.minimum == 0 {
+    expect not stratum.minimum_applied
+  } else if open.size <= design.minimum {
+    expect stratum.minimum_applied and stratum.shortfall() == design.minimum - open.size
+  } else if not stratum.minimum_applied {
+    expect stratum.seats.size >= design.minimum
+  } else if placement_of(survey, requests, strata) is some((:overlap(_, _, share), leader))
+      and share < 1 {
+    ahead = rate.units.mul_div(share.units, lap, :half_even) else panic("it's no more than a lap")
+    start = strata[leader].arc.start.units + ahead - rate.units
+    expect open.count(seat => on_circle(seat.position.units - start) < rate) < design.minimum
+  } else {
+    // From the same start, the minimum's last member is past the end of the rate's arc.
+    expect stratum.arc.length > rate
   }
 }
 
@@ -101,22 +142,27 @@ pub fn check_placed_start(
   true
 }
 
-// Where a survey's arc would begin if every fixed size were a rate of its expected length.
-pub fn even_start(survey: Text, requests: [Request], strata: Map<Text, Stratum>) -> Position {
+// Where a survey's arc would begin if every survey were a plain rate of its expected length.
+pub fn even_start(
+  survey: Text,
+  designs: Map<Text, Design>,
+  requests: [Request],
+  strata: Map<Text, Stratum>,
+) -> Position {
   (request, ahead) = placement_of(survey, requests, strata) else return strata[survey].arc.start
   offset = match request {
-    :apart(_) => even_length(strata[ahead])
+    :apart(_) => even_length(designs[ahead], strata[ahead])
     :overlap(_, _, share) => {
-      length = even_length(strata[survey])
+      length = even_length(designs[survey], strata[survey])
       (length.mul_div(share.units, lap, :half_even) else panic("it's no more than a lap")) - length
     }
   }
 
-  on_circle(even_start(ahead, requests, strata).units + offset)
+  on_circle(even_start(ahead, designs, requests, strata).units + offset)
 }
 
-fn even_length(stratum: Stratum) -> Int {
-  (part, whole) = expected_length(stratum)
+fn even_length(design: Design, stratum: Stratum) -> Int {
+  (part, whole) = expected_length(design, stratum)
   lap.mul_div(part, whole, :half_even) else panic("it's no more than a lap")
 }
 

@@ -17,8 +17,8 @@ data Business { position: Position, category: Text, is_open: Bool }
 // One business being chosen: the round, the survey, the id and the category.
 type Pick = (Int, Text, Text, Text)
 
-// What a history uses. One with stretches sits rounds out too.
-type Features = plain | sitting_out | stretches
+// What a history uses. Each includes those before it.
+type Features = plain | sitting_out | stretches | minimums
 
 data Model {
   features: Features,
@@ -81,11 +81,12 @@ fn Model.random_design(self, edit rng: Rng) -> Design {
     per_category: random_target(edit rng),
     exceptions,
     rotation: if rng.below(2) == 0 { :shift(share) } else { :replace(share) },
-    stretch: if @features == :stretches and rng.below(2) == 0 {
+    stretch: if @features is :stretches | :minimums and rng.below(2) == 0 {
       random_stretch(edit rng)
     } else {
       none
     },
+    minimum: if @features == :minimums { rng.below(6) } else { 0 },
   }
 }
 
@@ -315,7 +316,6 @@ fn Model.check_stratum(self, survey: Str, stratum: Stratum) {
   design = @designs[survey]
   open = @open_in(stratum.category)
   chosen = ids(stratum)
-  expect stratum.target == (design.exceptions.get(stratum.category) else design.per_category)
   expect stratum.population == open.size and chosen.size == stratum.seats.size
   expect stratum.arc.stretch == design.stretch
   if design.stretch is some(stretch) {
@@ -385,6 +385,15 @@ fn Model.check_starts(self, round: Round) {
     for survey, stratum in strata {
       if arcs.check_placed_start(survey, @asked, strata, open) { continue }
       @tracks[survey].check_own_start(@designs[survey], stratum)
+    }
+  }
+}
+
+fn Model.check_minimums(self, round: Round) {
+  for at, category in @categories_in_use() {
+    (strata, open) = (strata_at(round, at), @seats_in(category))
+    for survey in strata.keys() {
+      arcs.check_minimum(survey, @designs[survey], @asked, strata, open)
     }
   }
 }
@@ -551,6 +560,7 @@ fn draw_and_check(edit office: Office, edit model: Model, named: List<Text>?) {
   }
 
   check_disjoint_arcs(round)
+  model.check_minimums(round)
   model.check_starts(round)
   model.check_spills(round)
   model.check_requests(round)
@@ -561,7 +571,8 @@ fn draw_and_check(edit office: Office, edit model: Model, named: List<Text>?) {
   for survey in round.samples.keys() {
     var even_starts = Map<Text, Position>()
     for at, category in model.categories_in_use() {
-      even_starts[category] = arcs.even_start(survey, model.asked, strata_at(round, at))
+      even_starts[category] =
+        arcs.even_start(survey, model.designs, model.asked, strata_at(round, at))
     }
 
     model.tracks[survey].finish_round(model.designs[survey], even_starts)
@@ -609,9 +620,13 @@ test "every rule holds when surveys have stretches too" {
   check_random_history(each(0..300), :stretches)
 }
 
+test "every rule holds when rates have minimums too" {
+  check_random_history(each(0..300), :minimums)
+}
+
 // The twin has the same history, but never draws a round that survey a sits out.
 test "a survey that no request places is drawn as if the rounds that it sat out never were" {
-  features = each(Features.sitting_out, Features.stretches)
+  features = each(Features.sitting_out, Features.stretches, Features.minimums)
   var rng = random.new(u64(each(0..300))), office = Office.new(), model = Model { features }
   add_first_surveys(edit office, edit model, edit rng)
   var twin = copy office, twin_model = copy model
