@@ -524,6 +524,7 @@ spec fn Office.is_drawn_as_asked(self, drawn: Stratum, design: Design) -> Bool {
   population = @register.open_count(drawn.category)
   drawn.meets(design.asks_of(drawn.category))
     and drawn.population == population
+    and keeps_to_minimum(drawn, design, population)
     and @register.has_open(drawn.seats, drawn.category)
     and drawn.arc.stretch == design.stretch
     and (every id, member in @register.members {
@@ -539,6 +540,14 @@ spec fn Office.is_drawn_as_asked(self, drawn: Stratum, design: Design) -> Bool {
         }
       }
     }
+}
+
+// A rate above 0 takes at least its minimum, or everyone, and no more where the minimum applied.
+spec fn keeps_to_minimum(drawn: Stratum, design: Design, population: Int) -> Bool {
+  least = min(design.minimum, population)
+  (if design.asks_of(drawn.category).target is :rate(rate) and rate > 0 {
+    drawn.seats.size >= least
+  }) and if drawn.minimum_applied { drawn.seats.size == least }
 }
 
 spec fn Office.is_laid_out_in(self, layouts: [Layout]) -> Bool {

@@ -65,6 +65,7 @@ pub spec fn Quota.is_met_by(self, ring: Ring, span: Span) -> Bool {
   ring.has_span(span)
     and ring.meets_target(span)
     and @allows(span.target, span.count, ring.seats.size)
+    and if @target == :rate(1) { span.count == ring.seats.size }
 }
 
 // A rate with a minimum only stands if it takes that many, from a category that has more. Nothing
