@@ -1,4 +1,5 @@
-// Measures each member's chance once a survey has stopped following, and in a stretch.
+// Measures each member's chance once a survey has stopped following, in a stretch, and with a
+// minimum.
 
 import rotation { Design, Office, Rotation, Share, Stretch }
 import ./support/measuring {
@@ -58,8 +59,26 @@ fn faults_in_stretches() -> List<Text> {
   }))
 }
 
+// The minimum applies about two times in five. The larger of 4 and what a rate of 0.2 takes from 20
+// members has a mean of 4.7.
+fn faults_with_minimums() -> List<Text> {
+  design = Design { per_category: :rate(0.2), rotation: :replace(0.5), minimum: 4 }
+  var office = Office.new()
+  for name in ["leader", "kept apart", "overlapping"] { office.add_survey(name, 0.3, design) }
+  stretch = Stretch { start: 0.85, length: 0.25 }
+  office.add_survey("in a stretch", 0.9, Design { ..design, stretch })
+  office.coordinate([:apart(["leader", "kept apart"]), :overlap("kept apart", "overlapping", 0.5)])
+
+  chances = chances_in(office, arrival_count, drop_requests_after_a_round)
+  means = Map.of(chances.keys(), name => (name, 4.7))
+  faults_in(chances, means).map(fault => "with a minimum, {fault}")
+}
+
 fn main() -> u8 {
-  faults = faults_in_carrying_on() + faults_after_following() + faults_in_stretches()
+  faults = faults_in_carrying_on()
+    + faults_after_following()
+    + faults_in_stretches()
+    + faults_with_minimums()
   for fault in faults { Console.print(fault) }
   Console.print("{faults.size} faults")
   if faults.is_empty() { 0 } else { 1 }

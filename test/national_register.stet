@@ -58,6 +58,20 @@ fn draw_on_calendars(edit office: Office) {
   }
 }
 
+// A rate of 0.05 now expects 225 from a category, so this minimum applies in most of them.
+fn draw_with_minimums(edit office: Office) {
+  for name in surveys {
+    office.redesign_survey(name, Design { ..office.designs()[name], minimum: 250 })
+  }
+
+  round = office.draw()
+  strata = round.samples["a"].strata
+  if strata.any(stratum => stratum.seats.size < 250) { panic("a rate is short of its minimum") }
+  raised = strata.filter(stratum => stratum.minimum_applied)
+  if raised.is_empty() { panic("the minimum never applied") }
+  if raised.any(stratum => stratum.seats.size > 250) { panic("a minimum took too many") }
+}
+
 fn main() {
   started = Clock.monotonic()
   var office = national_office()
@@ -72,4 +86,8 @@ fn main() {
   read_back = Clock.monotonic()
   draw_on_calendars(edit office)
   Console.print("4 rounds in stretches, and saving and reading: {Clock.monotonic() - read_back}")
+
+  stretched = Clock.monotonic()
+  draw_with_minimums(edit office)
+  Console.print("a round with minimums: {Clock.monotonic() - stretched}")
 }
