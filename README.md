@@ -64,6 +64,39 @@ Where a survey takes all of a category or none of it, it leads nobody. There the
 
 A round of six surveys over a million members takes about a second.
 
+## A rate with a minimum
+A rate of 0.05 often takes nobody from a category of 20. This survey takes at least 3 from each category that has that many:
+
+```stet
+office.add_survey("stocks", start: 0, design: Design {
+  per_category: :rate(0.05),
+  minimum: 3,
+  rotation: :replace(0.25),
+})
+
+for stratum in office.draw().samples["stocks"].strata {
+  if stratum.minimum_applied { Console.print("{stratum.category} needed the minimum") }
+}
+```
+
+The `minimum` is 0 unless it's given. It holds in every category whose target is a rate above 0, including exceptions. Fixed sizes and rates of 0 ignore it.
+
+If the rate's arc holds at least the minimum, the survey takes just those members. Otherwise it takes a fixed size of the minimum in that round, from the same start, or from where its request would place that size. A category with no more members than the minimum is always taken whole by that size, with any `shortfall()`.
+
+Where that happens, the stratum's `minimum_applied` is true and its `target` is the size. What this page says of a fixed size's arc, stretch, requests and reports then holds for it, so its rate adds nothing to an `excess_rate`. The design keeps its rate, which is tried afresh in each round.
+
+**A rate with a minimum can take more than the rate, so weight each of its strata by its population over its size,** which is `population` over `seats.size`. Do that even where the minimum didn't apply.
+
+`:replace` steps by its share of the rate, or of the minimum over the population if that's more, whether or not the minimum applied. Where those two are close, the sample is on average larger than either, so somewhat less than the share is new. These are for `:replace(0.25)` in a category of 20:
+
+| A rate of | with a minimum of | renews on average |
+|-|-|-|
+| 0.05 | 3 | 25% |
+| 0.05 | 2 | 24% |
+| 0.05 | 1 | 18% |
+| 0.2 | 4 | 21% |
+| 0.4 | 4 | 25% |
+
 ## Calendars and stretches
 Here a monthly survey keeps 90% of its sample from month to month, a yearly one keeps 75% from year to year, and nobody is ever in both. `Stretch` is imported as `Design` is.
 
@@ -100,12 +133,12 @@ A stratum's `arc` has its `start`, its total `length`, and the `pieces()` of the
 
 Stretches may overlap. But no request can name a survey that has one, so `coordinate` and `redesign_survey` refuse that with `:survey_in_request`.
 
-**To choose stretches,** lay them side by side, and share out the circle in proportion to each survey's largest rate, counting a size as the size over its category's population. Each should be well above that rate, since the rate over the length is the share of the survey's rounds that a member of the stretch spends in its sample. Above, that's a quarter of the months and a third of the years. To lengthen the rest between turns, lengthen the stretch. Keep a `:shift` well below the stretch's length, since a step of exactly that length leaves the arc where it was.
+**To choose stretches,** lay them side by side, and share out the circle in proportion to each survey's largest rate, counting a size or a minimum as that number over its category's population. Each should be well above that rate, since the rate over the length is the share of the survey's rounds that a member of the stretch spends in its sample. Above, that's a quarter of the months and a third of the years. To lengthen the rest between turns, lengthen the stretch. Keep a `:shift` well below the stretch's length, since a step of exactly that length leaves the arc where it was.
 
 **A small category may have too few members in a stretch to rotate.** Of 20 members, a stretch of 0.2 holds 4 on average, and often fewer. A size of 4 then takes all of them every time, and makes up any lack with the same few just past the stretch's end, who may be in the next survey's stretch. If there are exactly enough, nothing is listed, but the sample still never changes. Give such a category a smaller size, or the survey a longer stretch.
 
 ## When a survey stops following
-A survey stops following in a category when its request is dropped or replaced, when its leader comes to take all or nothing, or when it comes to do so itself in an `:apart` list. Unless something else now places it, it carries on by one step of its own rotation from its last *even start* there. That's where its arc would have begun if every fixed size in its chain of requests, including its own, were a rate of the size over that round's population. So the members' positions never steer a survey that follows nobody. While a survey follows, it's placed against its leader's real arc, and a `Round` always reports the real arcs.
+A survey stops following in a category when its request is dropped or replaced, when its leader comes to take all or nothing, or when it comes to do so itself in an `:apart` list. Unless something else now places it, it carries on by one step of its own rotation from its last *even start* there. That's where its arc would have begun if every fixed size in its chain of requests, including its own, were a rate of the size over that round's population. A rate with a minimum counts as it does for `:replace`, whether or not the minimum applied. So the members' positions never steer a survey that follows nobody. While a survey follows, it's placed against its leader's real arc, and a `Round` always reports the real arcs.
 
 **That keeps the chances equal, and costs some continuity in that one round.** Where a fixed size had a part in placing the arc, it jumps from its real start to its even one. That can replace some or all of the sample, on top of its rotation, and the surveys that still follow it jump too. A small follower of a large fixed size loses most:
 
@@ -115,12 +148,12 @@ A survey stops following in a category when its request is dropped or replaced, 
 | 4 | a size of 4 | 20 | 65% |
 | 10 | a size of 500 | 1,000 | 25% |
 
-Where no fixed size had a part, not even its own, the two starts are the same and nothing is lost.
+A minimum can cause the same jump if it applied, or if the minimum over the population is more than the rate. Where no fixed size or minimum had a part, not even its own, the two starts are the same and nothing is lost.
 
 An office that was saved before this package had even starts still opens, and the starts that it holds count as even starts until its next draw. So draw once before you drop its requests. If a survey carries on from one of those old starts, and a fixed size placed it, the bias stays and the chances aren't equal until you call `move_survey`.
 
 ## A member's chance
-With uniformly random positions that all differ, a category's open members have the same chance of being in a survey, whenever they arrived and whatever requests have come and gone. That holds with stretches too, since it's a matter of chance which members sit in one. For a rate, that chance is the rate, as long as no fixed size is placing its arc, as when it follows nobody. It's also the rate in an `:apart` list that has room to spare, if no fixed size is placing the list's leader.
+With uniformly random positions that all differ, a category's open members have the same chance of being in a survey, whenever they arrived and whatever requests have come and gone. That holds with stretches too, since it's a matter of chance which members sit in one, and with minimums. For a rate with no minimum, that chance is the rate, as long as no fixed size or minimum is placing its arc, as when it follows nobody. It's also the rate in an `:apart` list that has room to spare, if no fixed size or minimum is placing the list's leader.
 
 **Otherwise a rate's expected size can be too high or too low in each category, by about one member, or more in a long chain of requests,** since its arc has been placed by where members happen to sit. That matters where a stratum is small, so weight a stratum by its population over its size, and not by its rate. These are for 20 members, where a rate of 0.2 should take 4:
 
@@ -140,10 +173,11 @@ test/chances.stet lists the biased layouts of up to three surveys.
 These hold for every call that returns. None of them says that a call can't panic.
 
 Of the round that `draw` or `draw_only` returns, where the requests are those among the surveys that are due:
-- Just the surveys that are due have a sample, each with exactly one stratum for each category that has an open member. The stratum has the design's target, and its population counts the category's open members.
+- Just the surveys that are due have a sample, each with exactly one stratum for each category that has an open member. The stratum's target is the design's, or a size of the design's minimum if `minimum_applied` is true, and it counts as that rate or size below. Its population counts the category's open members.
 - Everyone who's drawn is an open member of that category, lies on the arc that's reported, and appears once in that stratum.
 - A fixed size is exact, or takes everyone if there are too few.
 - A rate has an arc of that length, and takes every open member on it. The proof leaves out members at the arc's very start, where a tie may have been split.
+- A design's rate above 0 takes at least its minimum, or everyone if there are too few, and no more than that where the minimum applied. A minimum above 0 always applies to such a rate in a category with no more members than that. It never applies to a fixed size or a rate of 0, and a minimum of 0 never applies. That a rate whose arc holds enough is left alone is only tested.
 - Surveys with disjoint arcs share no member. An arc's `pieces()` cover just what it contains, and don't overlap.
 - A stratum's arc has the design's stretch. It takes nobody from outside that unless it has every open member of the category who's inside, and for a rate, unless the rate is more than the stretch's length. `spills()` lists just those who are taken from outside, by survey and category.
 - In each category, the surveys of an `:apart` request share no member if their samples add up to no more than the population, or if they're all rates that add up to no more than 1. If the samples add up to more, every open member is in one of them, so there are no more repeats than there must be.
@@ -160,10 +194,11 @@ Of the other calls on an `Office`:
 - A call about one member or survey is refused just when it should be. Otherwise that member or survey has the state, category or design that was asked for, or has ended.
 
 ## What's only tested
-In each round of 900 random histories that are full of ties, in which members and surveys come and go. In 600 of them surveys sit rounds out, and in 300 of those they have stretches:
+In each round of 1,200 random histories that are full of ties, in which members and surveys come and go. In 900 of them surveys sit rounds out, in 600 of those they have stretches, and in 300 of those minimums too:
 - Where each arc starts: how it moves, in a stretch too, which survey leads, where one carries on from when it stops following, and that `:apart` leaves no gaps. Where a fixed-size arc ends, that it passes nobody over, how ties are split, and who's taken at an arc's very start.
 - That a survey which follows nobody starts at the same place when the members sit elsewhere.
 - That a survey which no request places gets the same samples, entries, leavers and causes in an office that never draws the rounds that it sits out.
+- That in a category with more members than the minimum, it only applies if the rate's arc holds too few.
 - The share that an `:overlap` request gives.
 - A report's `repeats`, and that it's listed once.
 - The causes of entering and leaving, each spell's category, that a spell runs on through rounds that are sat out, `times_chosen()`, and the order of the lists, including an arc's members and pieces.
@@ -173,7 +208,7 @@ In each round of 900 random histories that are full of ties, in which members an
 
 By worked examples, as most of those are too: `shortfall()`, `overlaps`, `position_from_float`, that a damaged office is refused, and that an older one carries on.
 
-By measuring: each member's chance, over 10,000 offices of 20 members, in every chain of up to three surveys, with and without arrivals, after its requests are dropped, in stretches, and in the other layouts above. No limit on the bias is proved. The shares that a survey keeps when it stops following are measured too, as are those of a monthly, a quarterly and a yearly survey in stretches.
+By measuring: each member's chance, over 10,000 offices of 20 members, in every chain of up to three surveys, with and without arrivals, after its requests are dropped, in stretches, and in the other layouts above. With a minimum, it's measured for surveys that follow nobody, or have just stopped. No limit on the bias is proved. The shares that a survey keeps when it stops following are measured too, as are those of a monthly, a quarterly and a yearly survey in stretches, and those that `:replace` renews with a minimum.
 
 ## What's checked at run time
 `from_json` checks the requests, the stretches, the histories, the rounds that were sat out and the counts that it reads. It can't notice damage that leaves a possible office, such as a changed position. A `Stretch` with a length of 0, or an `Arc` that starts outside its stretch, can't be built: the compiler refuses it where it can tell, and otherwise it panics. Lookups and arithmetic that only a bug could break are checked on every call.
