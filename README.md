@@ -170,28 +170,38 @@ test/chances.stet lists the biased layouts of up to three surveys.
 **Members at the same position go by id, so a fixed size favors the lower ids,** and may never reach the rest. No weight for a whole stratum corrects that, so use all twelve places, and extend short random numbers with more random digits before you add them.
 
 ## What's proved
-These hold for every call that returns. None of them says that a call can't panic.
+These rules hold for every call that returns. The proofs don't say that a call can't panic, and they leave out two jobs that are only tested:
+- **Placing the arcs.** That includes where an arc starts, how it rotates and which way it goes round a stretch. So nothing is proved about a member's chance, or about the share that `:replace` or `:overlap` gives.
+- **Saving and reading.** It isn't proved that `to_json` and `from_json` keep the positions, the histories or anything else.
 
-Of the round that `draw` or `draw_only` returns, where the requests are those among the surveys that are due:
-- Just the surveys that are due have a sample, each with exactly one stratum for each category that has an open member. The stratum's target is the design's, or a size of the design's minimum if `minimum_applied` is true, and it counts as that rate or size below. Its population counts the category's open members.
-- Everyone who's drawn is an open member of that category, lies on the arc that's reported, and appears once in that stratum.
+**The samples** that `draw` and `draw_only` return:
+- The surveys that are due have a sample, and no others do. Each has exactly one stratum for each category that has an open member, and its `population` is the number of those members.
+- A stratum has its design's target, unless `minimum_applied` is true. Then its target is a size of the minimum, and the rules here treat it as a fixed size, and not as a rate.
+- Everyone in a stratum is an open member of that category, lies on the arc that's reported, and is listed once.
 - A fixed size is exact, or takes everyone if there are too few.
 - A rate has an arc of that length, and takes every open member on it. The proof leaves out members at the arc's very start, where a tie may have been split.
-- A design's rate above 0 takes at least its minimum, or everyone if there are too few, and no more than that where the minimum applied. A minimum above 0 always applies to such a rate in a category with no more members than that. It never applies to a fixed size or a rate of 0, and a minimum of 0 never applies. That a rate whose arc holds enough is left alone is only tested.
-- Surveys with disjoint arcs share no member. An arc's `pieces()` cover just what it contains, and don't overlap.
-- A stratum's arc has the design's stretch. It takes nobody from outside that unless it has every open member of the category who's inside, and for a rate, unless the rate is more than the stretch's length. `spills()` lists just those who are taken from outside, by survey and category.
-- In each category, the surveys of an `:apart` request share no member if their samples add up to no more than the population, or if they're all rates that add up to no more than 1. If the samples add up to more, every open member is in one of them, so there are no more repeats than there must be.
-- `unavoidable_overlaps` lists the requests and categories described above, and no others, with the right `excess_rate`, `unavoidable_repeats` and `shared` members.
-- The histories gain just this round's samples, and lose nothing. That's about which survey chose whom in which round, and a spell's `rounds()` has just those rounds.
-- Those who entered and left are just the difference between a sample and what the histories have for the last round that its survey didn't sit out.
-- A survey that sits the round out keeps its design and the places of its arcs.
+- A design's rate above 0 takes at least its minimum, or everyone if there are too few. Where the minimum applied, it takes no more than that.
+- A minimum only applies if both it and the rate are above 0, and never to a fixed size. It then always applies in a category with no more members than the minimum. In a larger category, it's only tested that a rate whose arc holds enough is left alone.
+- A survey takes nobody from outside its design's stretch until it has all of the category's open members inside. A rate also has to be more than the stretch's length to go outside. `spills()` lists exactly those who were taken from outside, by survey and category.
 
-Of the other calls on an `Office`:
-- No call changes a member's position or forgets a member, and a call that's refused changes nothing.
-- `draw_only` is refused just when it names an unknown survey, or one without all those before it in a request.
+**Overlap,** among the surveys that are due:
+- Surveys with disjoint arcs share no member. An arc's `pieces()` cover exactly what it contains, and don't overlap.
+- In each category, the surveys of an `:apart` request share no member if they fit. They fit if their samples add up to no more than the population, or if they're all rates, with no minimum applied, that add up to no more than 1.
+- If their samples add up to more than the population, every open member is in one of them, so there are no more repeats than there must be.
+- `unavoidable_overlaps` lists a request and a category exactly when the rates add up to more than 1, the samples add up to more than the population, or an `:overlap` with a share of 0 shares a member. Its `excess_rate`, `unavoidable_repeats` and `shared` members are right.
+
+**From round to round:**
+- No call changes a member's position, or forgets a member.
+- A draw adds its samples to the histories, and nothing else changes their record of which survey chose whom in which round. A spell's `rounds()` agrees with that record.
+- Those who entered and left are exactly the difference between a sample and the one that's recorded for the last round that its survey didn't sit out.
+- A survey that sits a round out keeps its design, and its arcs stand still.
+
+**Changes and refusals:**
+- A call that's refused changes nothing.
+- A call about one member or survey is refused exactly when it adds one that exists, changes one that doesn't, or would end or give a stretch to a survey that a request names. Otherwise the member or survey is added, closed, reopened, ended, or given its new category or design, as was asked. That `move_survey` moves the arcs is only tested.
+- `draw_only` is refused exactly when it names an unknown survey, or a follower without all the surveys before it in its request.
+- Only `coordinate` changes the requests. They're then the ones that it was given, perhaps in another order. Which requests it refuses is only tested.
 - No request ever names a survey that has a stretch.
-- Only a draw changes the histories, and only `coordinate` changes the requests, which are then the ones that it was given.
-- A call about one member or survey is refused just when it should be. Otherwise that member or survey has the state, category or design that was asked for, or has ended.
 
 ## What's only tested
 In each round of 1,200 random histories that are full of ties, in which members and surveys come and go. In 900 of them surveys sit rounds out, in 600 of those they have stretches, and in 300 of those minimums too:
