@@ -22,3 +22,21 @@ README.md or NOTES.md gives the rest:
 6. **Tied members aren't treated alike.** Of three at one position, a size of 1 took the lowest id in all of 40 rounds.
 7. **A saved office whose position was changed from 0.05 to 0.55 is accepted,** so the member moves with no warning.
 8. **A new survey with an ended one's name inherits its last sample,** if no round came between. Its first round listed A as leaving, though it had never chosen A.
+
+## 2027-01-07, of commit 8ab9076
+**No bug was found.** The code is as it was for the review above, so this one tried other things, again through a separate program:
+- **Earlier versions.** Commits f1674d5, e066357, 4223307 and f2581a7 were built, and each saved 1,000 random offices, which all open today. Today's answers match theirs, both from the start and after reading those saves. For the first two, only the 500 histories with no requests were compared, since the rules for requests have changed.
+- **Changes that shouldn't matter,** in 2,000 random histories: turning the whole circle, reversing the order of the first arrivals, and rewriting a save with Python's JSON library and a byte-order mark. None changed a sample, a cause or a report. Sorting the save's names only reordered the surveys, the members and their spells.
+- **Saves with parts missing.** Two saves were refused wherever they were cut, as were a save given twice and one with an id twice. Of 11,235 with one field or item removed, each was refused, or else drew, saved and read back.
+- **Long lives.** A million members in six surveys ran for 240 rounds at under a second each, and the 1.5 GB save read back. So did one of 4.6 GB. Two surveys that took turns for 4,000 rounds, 3,000 surveys that each ran once, a chain of 2,000 surveys, and a size and a minimum of 2^56 all worked.
+- **Misuse.** The compiler stops a caller from changing a position or the requests directly, or reading an office without `from_json`.
+
+### For the owner to decide
+Each of these was seen, and follows the written rules, but could hurt an office. The numbers carry on from the list above, and the ten shops are the same.
+
+9. **Under `:replace`, a new name for a category sends its rotation back to the beginning.** With a start of 0, a rate of 0.4 and `:replace(0.25)`, round 5 has EFGH. Change all ten shops to the category "retail", and round 6 has BCDE and not FGHI. So three quarters of the sample is new, and B, C and D are back just after their turns. A revision of industry codes would do this to a whole register. NOTES.md gives the rule for a new category, but README.md doesn't warn of it. `:shift(0.1)` gives FGHI.
+10. **A follower that's due less often than its leader may never rotate.** A quarterly survey has a start of 0, a rate of 0.2 and `:shift(0.25)`. A yearly one, with a rate of 0.3 and `:replace(0.25)`, is kept apart behind it and is due in every fourth round. It took CDE in all of ten years, and nothing was reported. README.md advises listing the most frequent first, and only warns of a follower that's shorter than its leader's step, which this one isn't.
+11. **A fixed size spreads the burden unevenly.** Take 100 members at random positions, and `:replace(0.25)` for 100 rounds, which is one turn of the circle. A rate of 0.04 chooses everyone exactly 4 times. With a size of 4, the most burdened member is chosen 10 times on average over 500 offices, and up to 16, and the least burdened 0.7 times. README.md's equal chances are over the random positions, and it doesn't say that a member's own burden can be this far off.
+12. **Closing only the members that a survey found to be gone biases its next round.** Of 20,000 members, 15,928 were still trading. With a rate of 0.1 and `:replace(0.25)`, and weighting by population over size, round 1 estimated 15,909. After the others in that sample were closed, round 2 estimated 18,475, which is 16% too high. That comes with permanent random numbers, but README.md doesn't say that closures should come from a source other than the samples.
+13. **A survey can change another's sample with no request between them.** A survey has a start of 0, a rate of 0.2 and `:replace(0.5)`. Draw five rounds, and then add the ten shops. Round 6 has BC, but it has FG if another survey's design had an exception for shops all along, since that gave the empty category a stratum.
+14. **README.md's "draw once before you drop its requests", for an older office, needs the followers to be due.** Read tests/saved_with_real_starts.json, draw sales alone, drop the request and draw. Wages starts at its old, biased 0.200000000001. It starts at 0.4 if the first draw was of both.
