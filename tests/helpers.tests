@@ -1,4 +1,4 @@
-import rotation { Change, Design, Fraction, Office, Round, Target }
+import rotation { Change, Design, Fraction, Office, Round, Share, Target }
 
 pub fn tenths(count: Int) -> Fraction { Fraction.units(count * 100_000_000_000) }
 
@@ -22,6 +22,10 @@ pub fn lettered_shops() -> Office {
 pub fn shifting(target: Target) -> Design { Design { per_category: target, rotation: :shift(0.1) } }
 
 pub fn still(target: Target) -> Design { Design { per_category: target, rotation: :shift(0) } }
+
+pub fn replacing(share: Share, target: Target) -> Design {
+  Design { per_category: target, rotation: :replace(share) }
+}
 
 // The ids in a survey's sample, run together.
 pub fn chosen(round: Round, survey: Str) -> Text { round.samples[survey].members().join("") }

@@ -1,0 +1,73 @@
+// How arcs move in a category that has no open member, and where its members then find them.
+
+import rotation { Design, Office, Stretch }
+import ./helpers { chosen, lettered_shops, replacing, shifting, turnover_in }
+
+// The survey's next samples. Each round is also drawn by a copy that was saved and read back.
+fn next_rounds(edit office: Office, count: Size, survey: Str = "sales") -> List<Text> {
+  var samples = List<Text>()
+  for _ in 0..count {
+    var restored = Office.from_json(office.to_json())
+    round = office.draw()
+    expect restored.draw() == round and restored == office
+    samples.push(chosen(round, survey))
+  }
+
+  samples
+}
+
+fn change_all_to(edit office: Office, category: Str) {
+  for id in office.members().keys() { office.change_category(id, category) }
+}
+
+test "a rotation carries on when its members are given a new category" {
+  var office = lettered_shops()
+  office.add_survey("sales", 0, Design { ..replacing(0.25, :rate(0.4)), minimum: each(0, 2) })
+  expect next_rounds(edit office, 5) == ["ABCD", "BCDE", "CDEF", "DEFG", "EFGH"]
+
+  change_all_to(edit office, "retail")
+  if each(false, true) { office = Office.from_json(office.to_json()) }
+  sixth = office.draw()
+  expect chosen(sixth, "sales") == "FGHI"
+  expect turnover_in(sixth, "sales") == ("I changed_category", "E changed_category")
+  expect next_rounds(edit office, 1) == ["GHIJ"]
+}
+
+test "an emptied category moves on in each round that the survey is due" {
+  (due, sixth) = each<(List<Text>, Text)>((["sales"], "FG"), ([], "CD"))
+  var office = lettered_shops()
+  office.add_survey("sales", 0, replacing(0.5, :rate(0.2)))
+  expect next_rounds(edit office, 2) == ["AB", "BC"]
+
+  for id in office.members().keys() { office.close_member(id) }
+  for _ in 0..3 {
+    expect office.draw_only(due).samples.all((_, sample) => sample.strata.is_empty())
+    expect Office.from_json(office.to_json()) == office
+  }
+
+  for id in office.members().keys() { office.reopen_member(id) }
+  expect next_rounds(edit office, 1) == [sixth]
+}
+
+test "a survey that has stopped following carries on in a new category" {
+  var office = lettered_shops()
+  office.add_survey("sales", 0, shifting(:rate(0.2)))
+  office.add_survey("wages", 0, shifting(:rate(0.3)))
+  office.coordinate([:apart(["sales", "wages"])])
+  expect next_rounds(edit office, 2, "wages") == ["CDE", "DEF"]
+
+  office.coordinate([])
+  change_all_to(edit office, "retail")
+  if each(false, true) { office = Office.from_json(office.to_json()) }
+  third = office.draw()
+  expect chosen(third, "sales") == "CD" and chosen(third, "wages") == "EFG"
+}
+
+test "a new category has gone round the stretch with the others" {
+  var office = lettered_shops()
+  stretch = Stretch { start: 0.8, length: 0.5 }
+  office.add_survey("sales", 0.8, Design { ..replacing(0.5, :rate(0.2)), stretch })
+  expect next_rounds(edit office, 4) == ["IJ", "JA", "AB", "BC"]
+  change_all_to(edit office, "retail")
+  expect next_rounds(edit office, 1) == ["CI"]
+}
