@@ -1,7 +1,9 @@
 // How arcs move in a category that has no open member, and where its members then find them.
 
 import rotation { Design, Office, Stretch }
-import ./helpers { chosen, lettered_shops, replacing, shifting, turnover_in }
+import ./helpers {
+  add_lettered_shops, chosen, lettered_shops, replacing, shifting, still, turnover_in,
+}
 
 // The survey's next samples. Each round is also drawn by a copy that was saved and read back.
 fn next_rounds(edit office: Office, count: Size, survey: Str = "sales") -> List<Text> {
@@ -70,4 +72,26 @@ test "a new category has gone round the stretch with the others" {
   expect next_rounds(edit office, 4) == ["IJ", "JA", "AB", "BC"]
   change_all_to(edit office, "retail")
   expect next_rounds(edit office, 1) == ["CI"]
+}
+
+// Adds a survey whose design gives the category a stratum in every round.
+fn add_survey_naming(edit office: Office, category: Str) {
+  var design = still(:rate(0.1))
+  design.exceptions[category] = :size(1)
+  office.add_survey("prices", 0, design)
+}
+
+test "a category's first sample is the same whether or not another design has named it" {
+  (design, empty_rounds, first) = each<(Design, Size, Text)>(
+    (replacing(0.5, :rate(0.2)), 5, "FG"),
+    (replacing(0.5, :size(2)), 4, "BC"),
+    (Design { ..replacing(0.5, :rate(0.2)), minimum: 4 }, 4, "FGHI"),
+  )
+
+  var office = Office.new()
+  office.add_survey("sales", 0, design)
+  if each(true, false) { add_survey_naming(edit office, "shops") }
+  _ = next_rounds(edit office, empty_rounds)
+  add_lettered_shops(edit office)
+  expect next_rounds(edit office, 1) == [first]
 }

@@ -12,11 +12,14 @@ pub fn ten_shops() -> Office {
 // The same shops, whose ids are A to J.
 pub fn lettered_shops() -> Office {
   var office = Office.new()
+  add_lettered_shops(edit office)
+  office
+}
+
+pub fn add_lettered_shops(edit office: Office) {
   for at in 0..10 {
     office.add_member("{Char(u8('A' + at))}", tenths(at) + 0.05, "shops")
   }
-
-  office
 }
 
 pub fn shifting(target: Target) -> Design { Design { per_category: target, rotation: :shift(0.1) } }
