@@ -687,3 +687,73 @@ test "where a survey that follows nobody starts never depends on the members' po
     }
   }
 }
+
+// Any design in it is one rate, with no minimum or exceptions.
+fn Model.random_call_with_plain_rate(self, edit rng: Rng) -> Call {
+  Design { rotation, stretch, .. } = @random_design(edit rng)
+  design = Design { per_category: :rate(random_share(edit rng)), rotation, stretch }
+  match @random_call(edit rng) {
+    :add_survey(name, start, _) => :add_survey(name, start, design)
+    :redesign_survey(name, _) => :redesign_survey(name, design)
+    call => call
+  }
+}
+
+// The twin has the same history, but so many categories that they're often new or emptied.
+test "where all designs are plain rates, a member's category makes no difference to its samples" {
+  var rng = random.new(u64(each(0..300))), office = Office.new()
+  var model = Model { features: each(Features.sitting_out, Features.stretches) }
+  var twin = copy office, twin_model = copy model
+  for _ in 0..20 {
+    for _ in 0..rng.below(20) {
+      call = model.random_call_with_plain_rate(edit rng)
+      category = "code {rng.below(20)}"
+      call_and_check(edit office, edit model, call)
+      call_and_check(edit twin, edit twin_model, match call {
+        :add_member(id, position, _) => :add_member(id, position, category)
+        :change_category(id, _) => :change_category(id, category)
+        else => call
+      })
+    }
+
+    due = random_due(edit office, model, edit rng)
+    (round, twin_round) = (office.draw_only(due), twin.draw_only(due))
+    for survey, sample in round.samples {
+      expect sample.members().sorted() == twin_round.samples[survey].members().sorted()
+    }
+  }
+}
+
+// The twin has the same history, but two more surveys, which are only ever tied to each other. They
+// get new designs before every round.
+test "a design never changes the sample of a survey that no request has tied to it" {
+  features = each(Features.sitting_out, Features.minimums)
+  var rng = random.new(u64(each(0..300))), office = Office.new(), model = Model { features }
+  add_first_surveys(edit office, edit model, edit rng)
+  var twin = copy office, twin_model = copy model
+  strangers: List<Text> = ["x", "y"]
+  for name in strangers { twin.add_survey(name, 0, model.random_design(edit rng)) }
+  for _ in 0..15 {
+    for _ in 0..rng.below(10) {
+      call = model.random_call(edit rng)
+      call_and_check(edit office, edit model, call)
+      call_and_check(edit twin, edit twin_model, call)
+    }
+
+    for name in strangers {
+      twin.redesign_survey(name, Design { ..model.random_design(edit rng), stretch: none })
+    }
+
+    twin.coordinate(office.requests + [:apart(strangers)])
+    due = random_due(edit office, model, edit rng)
+    (round, twin_round) = (office.draw_only(due), twin.draw_only(due + strangers[..rng.below(3)]))
+    for survey, sample in round.samples {
+      expect with_members(sample.strata) == with_members(twin_round.samples[survey].strata)
+    }
+  }
+}
+
+// Any design can give an empty category a stratum.
+fn with_members(strata: [Stratum]) -> List<Stratum> {
+  strata.filter(stratum => stratum.population > 0)
+}
