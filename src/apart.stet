@@ -13,7 +13,7 @@ pub fn end_to_end(ring: Ring, own: [Span], quotas: [Quota]) -> List<Span> {
   claim meet_quotas(ring, result, quotas) and result.first() == own.first()
   claim are_spread(ring, result)
 
-  leader = quotas.find_where(quota => not quota.is_all_or_nothing(ring)) else return own
+  leader = quotas.find_where(quota => not quota.is_all_or_nothing(ring.seats.size)) else return own
   start = own[leader].start
   var spans = List<Span>(), next = start
   for at, quota in quotas {
@@ -23,7 +23,7 @@ pub fn end_to_end(ring: Ring, own: [Span], quotas: [Quota]) -> List<Span> {
     invariant leave_no_gap(ring, spans, start)
     invariant if are_rates(spans) { lie_by_length(ring, spans, start, next) }
 
-    stays = quota.is_all_or_nothing(ring)
+    stays = quota.is_all_or_nothing(ring.seats.size)
     span = if stays or at == leader { own[at] } else { quota.span_from(ring, next) }
     if not stays { next = span.end }
     spans.push(span)

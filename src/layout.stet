@@ -45,23 +45,35 @@ pub fn Layout.stratum_for(self, survey: Str) -> Stratum {
   stratum.stratum_of(@category, @ring, wish.quota, @spans[survey])
 }
 
-// Where each survey's arc would begin if every quota were a plain rate of its expected length. The
-// members' positions play no part, so a survey can carry on from there without favoring anyone.
+// Where `lay_out` would begin each survey's arc if every arc had its expected length. The members'
+// positions play no part, so a survey can carry on from there without favoring anyone.
 pub fn even_starts(
   wishes: Map<Text, Wish>,
   population: Size,
   asked: [Request],
 ) -> Map<Text, Position> {
-  proved require requests.are_in_working_order(asked)
+  var starts = Map<Text, Position>()
+  for name, wish in wishes { starts[name] = wish.start }
 
-  var as_rates = copy wishes
-  for _, edit wish in as_rates {
-    wish.quota = Quota { target: :rate(wish.quota.expected_length(population)) }
+  for request in asked {
+    match request {
+      :apart(names) => {
+        line = names.filter(name => not wishes[name].quota.is_all_or_nothing(population))
+        for at in 1..line.size {
+          length = wishes[line[at - 1]].quota.expected_length(population)
+          starts[line[at]] = circle.forward(starts[line[at - 1]], length)
+        }
+      }
+      :overlap(leader, follower, share) => {
+        if wishes[leader].quota.is_all_or_nothing(population) { continue }
+        length = wishes[follower].quota.expected_length(population)
+        behind = length - circle.part_of(length, share)
+        starts[follower] = circle.forward(starts[leader], 1 - behind)
+      }
+    }
   }
 
-  // A rate's arc lies in the same place whoever is on the ring, so an empty one will do.
-  spans = lay_out(Ring.new([]), as_rates, asked)
-  Map.of_pairs(spans.map((name, span) => (name, span.start.position)))
+  starts
 }
 
 // The wishes and the result are by survey.
@@ -113,7 +125,7 @@ fn apply(edit spans: Map<Text, Span>, request: Request, ring: Ring, wishes: Map<
       prove line == spans_of(spans, names)
     }
     :overlap(leader, follower, share) => {
-      if wishes[leader].quota.is_all_or_nothing(ring) { return }
+      if wishes[leader].quota.is_all_or_nothing(ring.seats.size) { return }
       spans[follower] = wishes[follower].quota.span_across(ring, spans[leader].start, share)
     }
   }

@@ -340,8 +340,6 @@ fn Office.wishes_in(self, category: Str, population: Size) -> Map<Text, Wish> {
 // A real start can depend on where the members sit. If a survey carried on from there, their
 // chances would differ from a later arrival's.
 fn Office.keep_even_starts(edit self, layouts: [Layout], due: Set<Text>, asked: [Request]) {
-  proved require requests.are_in_working_order(asked)
-
   starts = layouts.map(each => layout.even_starts(each.wishes, each.ring.seats.size, asked))
   for name, edit survey in @surveys {
     if not due.has(name) { continue }

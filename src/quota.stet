@@ -19,9 +19,13 @@ pub fn Quota.fallback(self, count: Size, population: Size) -> Target? {
   if is_short or @minimum_takes_all(population) { :size(@minimum) } else { none }
 }
 
-// This doesn't depend on whether the rate's arc holds enough, and so not on where members sit.
-pub fn Quota.is_all_or_nothing(self, ring: Ring) -> Bool {
-  ring.is_all_or_nothing(@target) or @minimum_takes_all(ring.seats.size)
+// Whether it takes the same members wherever its span starts. A rate that just happens to take all
+// or none of them doesn't count, since steering by their positions would bias the samples.
+pub fn Quota.is_all_or_nothing(self, population: Size) -> Bool {
+  match @target {
+    :rate(rate) => rate == 0 or rate == 1 or @minimum_takes_all(population)
+    :size(size) => size == 0 or size >= population
+  }
 }
 
 // How long the arc would be if the members were evenly spaced. Whether the minimum really applied

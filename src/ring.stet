@@ -32,15 +32,6 @@ pub fn Ring.new(take seats: List<Seat>) -> Ring {
   Ring { seats }
 }
 
-// Whether the target takes the same members wherever its span starts. A rate that just happens to
-// take all or none of them doesn't count, since steering by their positions would bias the samples.
-pub fn Ring.is_all_or_nothing(self, target: Target) -> Bool {
-  match target {
-    :rate(rate) => rate == 0 or rate == 1
-    :size(size) => size == 0 or size >= @seats.size
-  }
-}
-
 // The place just before any members at this position.
 pub fn Ring.mark_at(self, position: Position) -> Mark {
   claim @has_mark(result) and result.position == position
