@@ -1,7 +1,7 @@
 # Notes
 
 ## Open questions about the spec
-- **How close to the share must `:replace` come where a minimum only applies in some rounds?** Whether it applies depends on the members' positions, so by rule 9 the step can't go by that. It goes by the larger of the rate and the minimum over the population. Where those two are about equal, somewhat less than the share is new (README.md has figures).
+- **Does a rate with a minimum lead in an empty category's even starts?** The ticket says that a minimum leads nobody there, but also that for even starts a rate counts as just that rate. The package takes the first for who leads, and the second for the arc's length. So the followers move by their own rotation there, and one that stops following can be out of step in a new category, even if the minimum never applied in the old one.
 
 ## Rules that must always hold
 1. A member's position never changes, even if it closes, reopens or changes category.
@@ -18,6 +18,10 @@
 12. No request names a survey that has a stretch.
 13. A rate above 0 never takes fewer than its minimum, unless the category has too few, and then it takes them all.
 14. Where the minimum applies, the survey takes no more than that, and counts as that fixed size in the rules above.
+15. In each round that a survey is due, its arcs move on alike in every category that has no open member, whether it's named by a design, has been emptied or is yet to be used.
+16. In a new office whose designs are all rates, with no minimums or exceptions, a member's category makes no difference to whether it's chosen.
+17. A survey's design never changes the sample of another that no requests have ever tied to it. It can only give that sample a stratum for an empty category.
+18. How arcs move in empty categories never changes the strata of a category that has had an open member in every round.
 
 ## Other rules
 - Two members can be given the same position, since short random numbers collide in any large register.
@@ -26,7 +30,7 @@
 - A minimum above 0 counts as applied in a category with no more members than that, even if the rate is 1, its arc holds them all or the category is empty. A minimum of 0 never applies.
 - A fixed-size arc ends just after its last member, or is the whole circle if it takes everyone, even in a stretch.
 - An arc's pieces are in order along it, and none is empty. A piece ends where the arc or its stretch does, and may cross 0.
-- Under `:replace`, a size that takes everyone counts as the whole circle. An arc stands still while its category has no stratum, and a new category's first arc is one step on from the survey's start, unless the survey has just been added or moved. Under `:shift`, such arcs keep up with the others, and so they go to the start of a stretch when the others do.
+- Under `:replace`, a size that takes everyone counts as the whole circle, unless the category is empty.
 - A step that's longer than its stretch goes round it as often as it takes.
 - A round has a stratum for each category that has an open member, or that any design names, even that of a survey which sits the round out.
 - A survey takes all or none of a category, and so leads nobody there, if its rate is 0 or 1, its size is 0, or its size or its rate's minimum is at least the population. A rate that just happens to take everyone still leads. In an `:apart` list such a survey keeps to its own arc, and the others lie as if it weren't listed.
@@ -35,8 +39,8 @@
 - An `:overlap` request is in `unavoidable_overlaps` whenever its two surveys couldn't be disjoint, even if it asked for that much overlap.
 - Where rates and sizes are mixed, whether surveys could be disjoint, and the unavoidable repeats, are worked out from the sizes of the samples that were drawn.
 - An `:overlap` with a share of 0 is also reported whenever its surveys share a member. If a split tie has left members out of both, the report's `excess_rate` and `unavoidable_repeats` can both be 0.
-- A survey's even start (README.md, "When a survey stops following") uses the population of the round that it's for. Each size over that population is rounded to twelve places, half to even, as for `:replace`. A size of 0 counts as a rate of 0, and one that takes everyone as a rate of 1.
-- For even starts and for `:replace`, a rate above 0 counts as the larger of that rate and what a size of its minimum would count as, whether or not the minimum applied.
+- A survey's even start (README.md, "When a survey stops following") uses the population of the round that it's for. Each size over that population is rounded to twelve places, half to even, as for `:replace`. A size of 0, or any size in an empty category, counts as a rate of 0, and any other that takes everyone as a rate of 1.
+- For even starts and for `:replace`, a rate above 0 counts as the larger of that rate and what a size of its minimum would count as, whether or not the minimum applied. In an empty category that's just the rate.
 - Entering and leaving compare a survey's whole sample with its sample in the last round that it didn't sit out. That sample is empty if no survey of its name was in that round. A member that changes category and is still chosen does neither, but begins a new spell.
 - An ended survey is in no later round, so nobody is listed as leaving it. Its spells stay in the histories, and a new survey with the same name continues them. If no round is drawn in between, the rounds that the old one had just sat out count as the new one's, as they do after `move_survey`.
 - A follower needs its leader to be due even where the leader takes all or nothing. A report on an `:apart` list names only the surveys that were due.

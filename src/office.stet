@@ -328,25 +328,40 @@ fn Office.wishes_in(self, category: Str, population: Size) -> Map<Text, Wish> {
   claim @is_wished_in(result, category)
 
   var wishes = Map<Text, Wish>()
-  for name, survey in @surveys {
-    start = survey.next_start(category, population)
-    quota = survey.design.quota_in(category)
-    wishes[name] = Wish { start, quota, stretch: survey.design.stretch }
-  }
-
+  for name, survey in @surveys { wishes[name] = survey.wish_in(category, population) }
   wishes
 }
 
+// Moves the surveys that are due on in every category, whether or not it has a layout.
+//
 // A real start can depend on where the members sit. If a survey carried on from there, their
 // chances would differ from a later arrival's.
 fn Office.keep_even_starts(edit self, layouts: [Layout], due: Set<Text>, asked: [Request]) {
-  starts = layouts.map(each => layout.even_starts(each.wishes, each.ring.seats.size, asked))
+  unused_wishes = Map.of_pairs(@surveys.map((name, survey) => (name, survey.wish_in_unused())))
+  unused = layout.even_starts(unused_wishes, 0, asked)
+
+  var listed = Map.of(layouts, each => {
+    (each.category, layout.even_starts(each.wishes, each.ring.seats.size, asked))
+  })
+
+  for category in @emptied_categories(layouts) {
+    // Leaving out one that's in step saves every later round from working through it.
+    starts = layout.even_starts(@wishes_in(category, 0), 0, asked)
+    if starts != unused { listed[category] = starts }
+  }
+
   for name, edit survey in @surveys {
     if not due.has(name) { continue }
-    survey.finish_round(
-      List.filled_by(layouts.size, at => (layouts[at].category, starts[at][name]))
-    )
+    own = Map.of_pairs(listed.map((category, starts) => (category, starts[name])))
+    survey.finish_round(own, others: unused[name])
   }
+}
+
+// Those that have no layout, but in which some survey still has a start of its own.
+fn Office.emptied_categories(self, layouts: [Layout]) -> Set<Text> {
+  var listed = Set<Text>()
+  for _, survey in @surveys { listed.extend(survey.listed_categories()) }
+  listed.difference(Set.of(layouts.map(each => each.category)))
 }
 
 fn Office.record(edit self, drawn: Round) {

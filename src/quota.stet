@@ -29,7 +29,8 @@ pub fn Quota.is_all_or_nothing(self, population: Size) -> Bool {
 }
 
 // How long the arc would be if the members were evenly spaced. Whether the minimum really applied
-// plays no part, since that would let their positions steer the survey.
+// plays no part, since that would let their positions steer the survey. In an empty category, a
+// size or a minimum has no length.
 pub fn Quota.expected_length(self, population: Size) -> Share {
   match @target {
     :rate(rate) if @has_minimum() => max(rate, length_of_size(@minimum, population))
@@ -39,7 +40,7 @@ pub fn Quota.expected_length(self, population: Size) -> Share {
 }
 
 fn length_of_size(size: Size, population: Size) -> Share {
-  if size == 0 { return 0 }
+  if size == 0 or population == 0 { return 0 }
   if size >= population { return 1 }
   Fraction.from_ratio(size, population, :half_even) else panic("it's below 1")
 }

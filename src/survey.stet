@@ -3,6 +3,7 @@
 part saved_survey
 
 import ./circle { Position, Share, Stretch }
+import ./layout { Wish }
 import ./quota { Quota }
 import ./ring { Target }
 
@@ -24,7 +25,7 @@ pub fn Design.target_in(self, category: Str) -> Target {
   @exceptions.get(category) else @per_category
 }
 
-internal fn Design.quota_in(self, category: Str) -> Quota {
+fn Design.quota_in(self, category: Str) -> Quota {
   Quota { target: @target_in(category), minimum: @minimum }
 }
 
@@ -36,10 +37,10 @@ internal spec fn Design.asks_of(self, category: Str) -> Quota {
 
 // How far the arc moves in a category with this many members. It doesn't depend on their positions,
 // since steering by those would bias the samples.
-fn Design.step_in(self, category: Str, population: Size) -> Share {
+fn Design.step_for(self, quota: Quota, population: Size) -> Share {
   match @rotation {
     :shift(distance) => distance
-    :replace(share) => circle.part_of(@quota_in(category).expected_length(population), share)
+    :replace(share) => circle.part_of(quota.expected_length(population), share)
   }
 }
 
@@ -52,8 +53,8 @@ pub type Survey {
   pub design: Design,
   has_been_drawn: Bool,
 
-  // The last even start in each category that has been drawn, and where the arc would have begun in
-  // any other. An office that an earlier version saved has real starts here, which count as even.
+  // The last even start in each category that's listed, and the one that all the others share. An
+  // office that an earlier version saved has real starts here, which count as even.
   category_starts: Map<Text, Position>,
   start: Position,
 }
@@ -62,23 +63,33 @@ pub fn Survey.new(start: Position, take design: Design) -> Survey {
   Survey { design, has_been_drawn: false, category_starts: Map(), start }
 }
 
-// Where the next arc begins in this category, unless a request places it.
-pub fn Survey.next_start(self, category: Str, population: Size) -> Position {
-  if not @has_been_drawn { return @design.after_step(@start, 0) }
+// What it would take from this category in its next round, if there were no requests.
+pub fn Survey.wish_in(self, category: Str, population: Size) -> Wish {
   last = @category_starts.get(category) else @start
-  @design.after_step(last, @design.step_in(category, population))
+  @wish_after(last, @design.quota_in(category), population)
 }
 
-// Remembers a round's even starts, by category.
-pub fn Survey.finish_round(edit self, even_starts: [(Text, Position)]) {
-  // Categories that are empty for now have to keep up with the others. Even in the first round,
-  // those may have gone to the start of a stretch.
-  if @design.rotation is :shift(distance) {
-    step: Share = if @has_been_drawn { distance } else { 0 }
-    @start = @design.after_step(@start, step)
-    for _, edit start in @category_starts { start = @design.after_step(start, step) }
+// The same for a category that's yet to be used, by a member or a design.
+pub fn Survey.wish_in_unused(self) -> Wish {
+  quota = Quota { target: @design.per_category, minimum: @design.minimum }
+  @wish_after(@start, quota, population: 0)
+}
+
+fn Survey.wish_after(self, last: Position, quota: Quota, population: Size) -> Wish {
+  start = if @has_been_drawn {
+    @design.after_step(last, @design.step_for(quota, population))
+  } else {
+    @design.after_step(@start, 0)
   }
 
-  for (category, start) in even_starts { @category_starts[category] = start }
+  Wish { start, quota, stretch: @design.stretch }
+}
+
+pub fn Survey.listed_categories(self) -> List<Text> { @category_starts.keys() }
+
+// Remembers a round's even starts: those of some categories, and the one for all the others.
+pub fn Survey.finish_round(edit self, take listed: Map<Text, Position>, others: Position) {
+  @category_starts = listed
+  @start = others
   @has_been_drawn = true
 }

@@ -64,9 +64,9 @@ fn expected_length(design: Design, stratum: Stratum) -> (Int, Int) {
   }
 }
 
-// A size that takes everyone has the whole circle, even if that's empty.
+// A size that takes everyone has the whole circle, but counts as 0 in an empty category.
 fn ratio_of(size: Int, population: Int) -> (Int, Int) {
-  if population == 0 { (min(size, 1), 1) } else { (min(size, population), population) }
+  if population == 0 { (0, 1) } else { (min(size, population), population) }
 }
 
 // Checks that the minimum applied just where it should, and that the stratum has the right target.
@@ -99,16 +99,9 @@ pub fn check_minimum(
   }
 }
 
-// The even starts are by category, for those that were drawn.
-pub fn Track.finish_round(edit self, design: Design, even_starts: Map<Text, Position>) {
-  for category, edit start in @starts {
-    if even_starts.get(category) is some(even) {
-      start = even
-    } else if design.rotation is :shift(distance) {
-      start = stepped(design, start, if @has_been_drawn { distance.units } else { 0 })
-    }
-  }
-
+// There's an even start for every category.
+pub fn Track.finish_round(edit self, take even_starts: Map<Text, Position>) {
+  @starts = even_starts
   @has_been_drawn = true
 }
 
@@ -119,11 +112,19 @@ pub fn placement_of(
   requests: [Request],
   strata: Map<Text, Stratum>,
 ) -> (Request, Text)? {
+  placement_by(survey, requests, name => takes_all_or_nothing(strata[name]))
+}
+
+fn placement_by(
+  survey: Text,
+  requests: [Request],
+  leads_nobody: fn(Text) -> Bool,
+) -> (Request, Text)? {
   request = try requests.first_where(each => each.surveys()[1..].has(survey))
-  if request is :apart(_) and takes_all_or_nothing(strata[survey]) { return none }
+  if request is :apart(_) and leads_nobody(survey) { return none }
   names = request.surveys()
   earlier = names[..names.find(survey) else panic("it follows")]
-  (request, try earlier.last_where(name => not takes_all_or_nothing(strata[name])))
+  (request, try earlier.last_where(name => not leads_nobody(name)))
 }
 
 // Checks the start of a survey's arc if a request places it, and returns whether one does.
@@ -142,28 +143,48 @@ pub fn check_placed_start(
   true
 }
 
-// Where a survey's arc would begin if every survey were a plain rate of its expected length.
-pub fn even_start(
-  survey: Text,
-  designs: Map<Text, Design>,
-  requests: [Request],
-  strata: Map<Text, Stratum>,
-) -> Position {
-  (request, ahead) = placement_of(survey, requests, strata) else return strata[survey].arc.start
-  offset = match request {
-    :apart(_) => even_length(designs[ahead], strata[ahead])
-    :overlap(_, _, share) => {
-      length = even_length(designs[survey], strata[survey])
-      (length.mul_div(share.units, lap, :half_even) else panic("it's no more than a lap")) - length
-    }
-  }
+// What a survey counts as for a category's even starts. The start only holds if it follows nobody.
+pub data EvenArc { start: Position, length: Int, leads_nobody: Bool }
 
-  on_circle(even_start(ahead, designs, requests, strata).units + offset)
+pub fn even_arc_of(design: Design, stratum: Stratum) -> EvenArc {
+  (part, whole) = expected_length(design, stratum)
+  EvenArc {
+    start: stratum.arc.start,
+    length: lap.mul_div(part, whole, :half_even) else panic("it's no more than a lap"),
+    leads_nobody: takes_all_or_nothing(stratum),
+  }
 }
 
-fn even_length(design: Design, stratum: Stratum) -> Int {
-  (part, whole) = expected_length(design, stratum)
-  lap.mul_div(part, whole, :half_even) else panic("it's no more than a lap")
+// It's the same whether or not the empty category has a stratum.
+pub fn Track.even_arc_in_empty(self, design: Design, category: Str) -> EvenArc {
+  target = design.exceptions.get(category) else design.per_category
+  length = if target is :rate(rate) { rate.units } else { 0 }
+  step = match design.rotation {
+    :shift(distance) => distance.units
+    :replace(share) => share_of(length, share)
+  }
+
+  EvenArc {
+    start: stepped(design, @starts[category], if @has_been_drawn { step } else { 0 }),
+    length,
+    leads_nobody: length == 0 or length == lap or design.minimum > 0,
+  }
+}
+
+// Where a survey's arc would begin if every arc had its expected length. The arcs are by survey.
+pub fn even_start(survey: Text, requests: [Request], arcs: Map<Text, EvenArc>) -> Position {
+  (request, ahead) =
+    placement_by(survey, requests, name => arcs[name].leads_nobody) else return arcs[survey].start
+  offset = match request {
+    :apart(_) => arcs[ahead].length
+    :overlap(_, _, share) => share_of(arcs[survey].length, share) - arcs[survey].length
+  }
+
+  on_circle(even_start(ahead, requests, arcs).units + offset)
+}
+
+fn share_of(length: Int, share: Share) -> Int {
+  length.mul_div(share.units, lap, :half_even) else panic("it's no more than a lap")
 }
 
 // The follower's share begins where the leader does, and the rest of it lies behind that.

@@ -1,6 +1,6 @@
 // How arcs move in a category that has no open member, and where its members then find them.
 
-import rotation { Design, Office, Stretch }
+import rotation { Design, Office, Request, Stretch, Target }
 import ./helpers {
   add_lettered_shops, chosen, lettered_shops, replacing, shifting, still, turnover_in,
 }
@@ -94,4 +94,55 @@ test "a category's first sample is the same whether or not another design has na
   _ = next_rounds(edit office, empty_rounds)
   add_lettered_shops(edit office)
   expect next_rounds(edit office, 1) == [first]
+}
+
+// Wages follows sales for one round with no members. This returns its first sample of the shops,
+// once the request has been dropped. Neither rotates, and wages has a start of its own at 0.7.
+fn after_following_in_empty(sales: Design, wages: Design, request: Request) -> Text {
+  var office = Office.new()
+  office.add_survey("sales", 0.2, sales)
+  office.add_survey("wages", 0.7, wages)
+  if each(true, false) { add_survey_naming(edit office, "shops") }
+  office.coordinate([request])
+  _ = office.draw()
+
+  office.coordinate([])
+  add_lettered_shops(edit office)
+  next_rounds(edit office, 1, "wages")[0]
+}
+
+const plain_rate = still(:rate(0.2))
+const rate_with_minimum = Design { ..plain_rate, minimum: 1 }
+const fixed_size = still(:size(2))
+
+test "a plain rate leads in an empty category, but a size or a minimum leads nobody" {
+  (request, placed) = each<(Request, Text)>(
+    (:apart(["sales", "wages"]), "EF"),
+    (:overlap("sales", "wages", 0.5), "BC"),
+  )
+
+  expect after_following_in_empty(plain_rate, plain_rate, request) == placed
+  expect after_following_in_empty(each(rate_with_minimum, fixed_size), plain_rate, request) == "HI"
+}
+
+test "in an empty category, a follower's rate counts as just that, and its size as 0" {
+  (wages, placed) = each<(Design, Text)>((rate_with_minimum, "BC"), (fixed_size, "CD"))
+  expect after_following_in_empty(plain_rate, wages, :overlap("sales", "wages", 0.5)) == placed
+  expect after_following_in_empty(plain_rate, wages, :apart(["sales", "wages"])) == "HI"
+}
+
+test "a new survey follows its leader in a category that was emptied before it was added" {
+  var office = lettered_shops()
+  office.add_survey("sales", 0, replacing(0.5, :size(2)))
+  expect next_rounds(edit office, 3) == ["AB", "BC", "CD"]
+
+  change_all_to(edit office, "retail")
+  office.redesign_survey("sales", plain_rate)
+  office.add_survey("wages", 0, plain_rate)
+  office.coordinate([:apart(["sales", "wages"])])
+  expect next_rounds(edit office, 1, "wages") == ["CD"]
+
+  office.coordinate([])
+  change_all_to(edit office, "shops")
+  expect next_rounds(edit office, 1, "wages") == ["EF"]
 }

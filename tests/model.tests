@@ -6,7 +6,7 @@ import rotation {
   Cause, Change, Design, DrawRefusal, Fraction, Office, Position, Refusal, Request, Round, Seat,
   Share, Spell, Spill, Stratum, Stretch, Target,
 }
-import ./arcs { Track }
+import ./arcs { EvenArc, Track }
 import ./helpers { tenths }
 
 const categories: List<Text> = ["banks", "mills", "shops"]
@@ -389,6 +389,30 @@ fn Model.check_starts(self, round: Round) {
   }
 }
 
+// The surveys that were due move on in every category.
+fn Model.keep_even_starts(edit self, round: Round) {
+  even_arcs = Map.of(categories, category => (category, @even_arcs_in(category, round)))
+  for survey in round.samples.keys() {
+    starts = Map.of(categories, category => {
+      (category, arcs.even_start(survey, @asked, even_arcs[category]))
+    })
+
+    @tracks[survey].finish_round(starts)
+  }
+}
+
+fn Model.even_arcs_in(self, category: Text, round: Round) -> Map<Text, EvenArc> {
+  Map.of(round.samples.keys(), survey => {
+    design = @designs[survey]
+    if @open_in(category).is_empty() {
+      return (survey, @tracks[survey].even_arc_in_empty(design, category))
+    }
+
+    at = @categories_in_use().find(category) else panic("it has an open member")
+    (survey, arcs.even_arc_of(design, round.samples[survey].strata[at]))
+  })
+}
+
 fn Model.check_minimums(self, round: Round) {
   for at, category in @categories_in_use() {
     (strata, open) = (strata_at(round, at), @seats_in(category))
@@ -568,15 +592,7 @@ fn draw_and_check(edit office: Office, edit model: Model, named: List<Text>?) {
   model.check_members(office)
 
   model.businesses_in[model.rounds] = model.businesses
-  for survey in round.samples.keys() {
-    var even_starts = Map<Text, Position>()
-    for at, category in model.categories_in_use() {
-      even_starts[category] =
-        arcs.even_start(survey, model.designs, model.asked, strata_at(round, at))
-    }
-
-    model.tracks[survey].finish_round(model.designs[survey], even_starts)
-  }
+  model.keep_even_starts(round)
 }
 
 fn add_first_surveys(edit office: Office, edit model: Model, edit rng: Rng) {
