@@ -146,3 +146,38 @@ test "a new survey follows its leader in a category that was emptied before it w
   change_all_to(edit office, "shops")
   expect next_rounds(edit office, 1, "wages") == ["EF"]
 }
+
+// README.md warns of the rest.
+
+test "a new category is out of step where a size set the pace" {
+  var office = lettered_shops()
+  office.add_survey("sales", 0, replacing(0.25, :size(4)))
+  expect next_rounds(edit office, 5).last() == "EFGH"
+  change_all_to(edit office, "retail")
+  expect next_rounds(edit office, 1) == ["BCDE"]
+}
+
+test "a move brings a survey's categories together again" {
+  var office = lettered_shops()
+  office.add_survey("sales", 0, replacing(0.25, :size(4)))
+  _ = next_rounds(edit office, 3)
+  change_all_to(edit office, "retail")
+  _ = office.draw()
+
+  office.move_survey("sales", 0.5)
+  change_all_to(edit office, each("shops", "retail", "stores"))
+  expect next_rounds(edit office, 2) == ["FGHI", "GHIJ"]
+}
+
+// What an earlier version, whose arcs stood still in a category with no stratum, saved after five
+// rounds of a rate of 0.4 with `:replace(0.25)`.
+const saved_after_five_rounds: Str = embed "saved_after_five_rounds.json"
+
+test "an older office carries on from the starts that it holds" {
+  (category, samples) =
+    each<(Text, List<Text>)>(("shops", ["FGHI", "GHIJ"]), ("retail", ["BCDE", "CDEF"]))
+
+  var office = Office.from_json(saved_after_five_rounds)
+  change_all_to(edit office, category)
+  expect next_rounds(edit office, 2) == samples
+}
