@@ -48,6 +48,8 @@ A call that's refused fails with a `Refusal`, or for `draw_only` a `DrawRefusal`
 
 **Positions** are yours to supply, uniformly at random from 0 up to 1. They and the rates are exact decimals with twelve places. `rotation.position_from_float` converts a float.
 
+**Closures and changes of category should come from a source other than the samples.** Most of a sample is in the next one too, so correcting only its members biases that round: with a rate of 0.1 and `:replace(0.25)`, where a fifth of 20,000 members had gone, the next estimate of those still trading was about 15% too high.
+
 **A `Design`** has a target `per_category`, and `exceptions` for categories that need another. `:rate(0.1)` takes everyone on a tenth of the circle, and `:size(30)` takes the next 30 members of each category. To sample the whole population at once, put everyone in one category.
 
 A design's `rotation` sets the overlap between rounds. `:shift(0.02)` moves the arcs by that much of the circle, and `:replace(0.25)` moves each by a quarter of its expected length, so that about a quarter of the sample is new. A fixed size's real length varies, so a large step doesn't reach everyone. With `:replace(1)`, a size of 4 out of 100 keeps about a fifth of its sample, and passes over a fifth of the members on each turn of the circle. With `:replace(0.25)` it passes over fewer than 1 in 100.
@@ -57,6 +59,8 @@ A design's `rotation` sets the overlap between rounds. `:shift(0.02)` moves the 
 - `:overlap(leader: "a", follower: "b", share: 0.5)` draws half of b's sample from a's. With a share of 1, the smaller sample is inside the larger.
 
 The first survey leads. **The others move at the leader's pace, and not by their own rotation,** or they would drift out of place. So a follower that's much smaller than its leader is renewed much faster. To keep surveys apart at their own paces, give them stretches instead. If a follower is shorter than the leader's step, it passes members over, and can keep returning to the same few. A survey can lead in any number of requests, and follow in one.
+
+**A small rate that's kept apart behind a minimum or a size never reaches many members,** even where it's longer than its leader's step. A rate of 0.05, behind the same rate with a minimum of 3, never took 39% of 20 members on average in 400 rounds of `:replace(0.25)`.
 
 Where a survey takes all of a category or none of it, it leads nobody. There the next in an `:apart` list leads, and an `:overlap` follower moves by its own rotation. So give every follower a rotation that suits it.
 
@@ -124,6 +128,8 @@ for month in 0..36 {
 A `Spell` runs on through such rounds, and lists them in `sat_out`. So use its `rounds()` for those that chose the member, and not every round from its first to its last. `times_chosen()` counts only those.
 
 A draw is refused if it names an unknown survey, or a follower without its leader. In an `:apart` list a survey needs all those before it, so list the most frequent first. Requests are applied and reported among the surveys that are due.
+
+**A follower that's due less often than its leader may never rotate,** since it moves by all of its leader's steps in between, which may make whole turns, as four quarters of `:shift(0.25)` do for a yearly follower. Nothing reports this, and giving the surveys stretches in place of the request avoids it.
 
 **A survey with a `stretch` goes round that part of the circle,** in every category. A stretch includes its start, has a length above 0 and up to 1, and may cross 0. Steps are as long as they'd be without it, and steps and arcs that reach its end carry on from its start. If the place that a survey would begin at or step from is outside its stretch, it begins at the stretch's start, with no step. Otherwise it carries on from where it is when a stretch is given, changed or removed.
 
@@ -218,7 +224,7 @@ In each round of 1,200 random histories that are full of ties, in which members 
 
 By worked examples, as most of those are too: `shortfall()`, `overlaps`, `position_from_float`, that a damaged office is refused, and that an older one carries on.
 
-By measuring: each member's chance, over 10,000 offices of 20 members, in every chain of up to three surveys, with and without arrivals, after its requests are dropped, in stretches, and in the other layouts above. With a minimum, it's measured for surveys that follow nobody, or have just stopped. No limit on the bias is proved. The shares that a survey keeps when it stops following are measured too, as are those of a monthly, a quarterly and a yearly survey in stretches, and those that `:replace` renews with a minimum.
+By measuring: each member's chance, over 10,000 offices of 20 members, in every chain of up to three surveys, with and without arrivals, after its requests are dropped, in stretches, and in the other layouts above. With a minimum, it's measured for surveys that follow nobody, or have just stopped. No limit on the bias is proved. The shares that a survey keeps when it stops following are measured too, as are those of a monthly, a quarterly and a yearly survey in stretches, and those that `:replace` renews with a minimum. So are the share that a small follower never reaches, and the bias from closing only a sample's members.
 
 ## What's checked at run time
 `from_json` checks the requests, the stretches, the histories, the rounds that were sat out and the counts that it reads. It can't notice damage that leaves a possible office, such as a changed position. A `Stretch` with a length of 0, or an `Arc` that starts outside its stretch, can't be built: the compiler refuses it where it can tell, and otherwise it panics. Lookups and arithmetic that only a bug could break are checked on every call.

@@ -1,3 +1,4 @@
+import random { Rng }
 import rotation { Change, Design, Fraction, Office, Round, Share, Target }
 
 pub fn tenths(count: Int) -> Fraction { Fraction.units(count * 100_000_000_000) }
@@ -20,6 +21,17 @@ pub fn add_lettered_shops(edit office: Office) {
   for at in 0..10 {
     office.add_member("{Char(u8('A' + at))}", tenths(at) + 0.05, "shops")
   }
+}
+
+// Shops at random positions, whose ids count from 0.
+pub fn random_shops(count: Size, edit rng: Rng) -> Office {
+  var office = Office.new()
+  for id in 0..count {
+    position = rotation.position_from_float(rng.float()) else panic("a random float is below 1")
+    office.add_member("{id}", position, "shops")
+  }
+
+  office
 }
 
 pub fn shifting(target: Target) -> Design { Design { per_category: target, rotation: :shift(0.1) } }
