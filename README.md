@@ -158,6 +158,15 @@ A minimum can cause the same jump if it applied, or if the minimum over the popu
 
 An office that was saved before this package had even starts still opens, and the starts that it holds count as even starts until its next draw. So draw once before you drop its requests. If a survey carries on from one of those old starts, and a fixed size placed it, the bias stays and the chances aren't equal until you call `move_survey`.
 
+## New and empty categories
+In each round that a survey is due, its arcs move on alike in every category that has no open member, whether a design names it, it has been emptied or it's yet to be used. So in a new office whose designs are all rates, with no minimums or exceptions, a member's category makes no difference to whether it's chosen, and new industry codes leave the samples as they would have been. And a survey's design never changes who's chosen by another that no requests have ever tied to it.
+
+Stretches and requests apply in an empty category too. A size or a minimum takes all of it, and so leads nobody there. For its `:replace` steps and even starts, a rate counts as just that rate, whatever its minimum, and a fixed size counts as 0.
+
+**A new category can still be out of step with an old one where a size, a minimum or an exception set either's pace or place.** Members who move to it can then be chosen again just after their turn. For example, a fixed size under `:replace` stands still until a category has members, so it begins one step on from the survey's start. A new category can also be out of step in an older office, which was saved before arcs moved this way and carries on from the starts that it holds.
+
+`move_survey` brings a survey's categories together again, at the start that you give it. For a survey that follows another, move its leader too.
+
 ## A member's chance
 With uniformly random positions that all differ, a category's open members have the same chance of being in a survey, whenever they arrived and whatever requests have come and gone. That holds with stretches too, since it's a matter of chance which members sit in one, and with minimums. For a rate with no minimum, that chance is the rate, as long as no fixed size or minimum is placing its arc, as when it follows nobody. It's also the rate in an `:apart` list that has room to spare, if no fixed size or minimum is placing the list's leader.
 
@@ -211,7 +220,7 @@ These rules hold for every call that returns. The proofs don't say that a call c
 
 ## What's only tested
 In each round of 1,200 random histories that are full of ties, in which members and surveys come and go. In 900 of them surveys sit rounds out, in 600 of those they have stretches, and in 300 of those minimums too:
-- Where each arc starts: how it moves, in a stretch too, which survey leads, where one carries on from when it stops following, and that `:apart` leaves no gaps. Where a fixed-size arc ends, that it passes nobody over, how ties are split, and who's taken at an arc's very start.
+- Where each arc starts: how it moves, in a stretch or an empty category too, which survey leads, where one carries on from when it stops following, and that `:apart` leaves no gaps. Where a fixed-size arc ends, that it passes nobody over, how ties are split, and who's taken at an arc's very start.
 - That a survey which follows nobody starts at the same place when the members sit elsewhere.
 - That a survey which no request places gets the same samples, entries, leavers and causes in an office that never draws the rounds that it sits out.
 - That in a category with more members than the minimum, it only applies if the rate's arc holds too few.
@@ -221,6 +230,8 @@ In each round of 1,200 random histories that are full of ties, in which members 
 - That a call changes no state, category or design beyond what it was asked to, that `designs()` returns the designs, and which requests `coordinate` refuses.
 - That an empty category which a design names has a stratum.
 - That a saved office reads back, and carries on as the original would.
+
+By running other random histories in two offices, 600 for each rule: that with plain rates a member's category makes no difference, and that a design never changes who's chosen by a survey that no request has tied to it.
 
 By worked examples, as most of those are too: `shortfall()`, `overlaps`, `position_from_float`, that a damaged office is refused, and that an older one carries on.
 
