@@ -186,7 +186,7 @@ test/chances.stet lists the biased layouts of up to three surveys.
 
 ## What's proved
 These rules hold for every call that returns. The proofs don't say that a call can't panic, and they leave out two jobs that are only tested:
-- **Placing the arcs.** That includes where an arc starts, how it rotates and which way it goes round a stretch. So nothing is proved about a member's chance, or about the share that `:replace` or `:overlap` gives.
+- **Placing the arcs.** That includes where an arc starts, how far it rotates and which way it goes round a stretch. So nothing is proved about a member's chance, or about the share that `:replace` or `:overlap` gives.
 - **Saving and reading.** It isn't proved that `to_json` and `from_json` keep the positions, the histories or anything else.
 
 **The samples** that `draw` and `draw_only` return:
@@ -210,6 +210,7 @@ These rules hold for every call that returns. The proofs don't say that a call c
 - A draw adds its samples to the histories, and nothing else changes their record of which survey chose whom in which round. A spell's `rounds()` agrees with that record.
 - Those who entered and left are exactly the difference between a sample and the one that's recorded for the last round that its survey didn't sit out.
 - A survey that sits a round out keeps its design, and its arcs stand still.
+- A survey that's due, and follows in no request, takes its own next step in every category that has no open member, whatever the other designs are. How far that step goes, and how followers move there, is only tested.
 
 **Changes and refusals:**
 - A call that's refused changes nothing.

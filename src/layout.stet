@@ -52,28 +52,48 @@ pub fn even_starts(
   population: Size,
   asked: [Request],
 ) -> Map<Text, Position> {
-  var starts = Map<Text, Position>()
-  for name, wish in wishes { starts[name] = wish.start }
-
-  for request in asked {
-    match request {
-      :apart(names) => {
-        line = names.filter(name => not wishes[name].quota.is_all_or_nothing(population))
-        for at in 1..line.size {
-          length = wishes[line[at - 1]].quota.expected_length(population)
-          starts[line[at]] = circle.forward(starts[line[at - 1]], length)
-        }
-      }
-      :overlap(leader, follower, share) => {
-        if wishes[leader].quota.is_all_or_nothing(population) { continue }
-        length = wishes[follower].quota.expected_length(population)
-        behind = length - circle.part_of(length, share)
-        starts[follower] = circle.forward(starts[leader], 1 - behind)
-      }
-    }
+  claim every name, wish in wishes {
+    requests.follows_in(asked, name) or result.get(name) == wish.start
   }
 
+  var starts = Map<Text, Position>()
+  for name, wish in wishes { starts[name] = wish.start }
+  for request in asked { apply_evenly(edit starts, request, population, wishes) }
   starts
+}
+
+fn apply_evenly(
+  edit starts: Map<Text, Position>,
+  request: Request,
+  population: Size,
+  wishes: Map<Text, Wish>,
+) {
+  claim every name: Text {
+    requests.places(request.surveys(), name) or starts.get(name) == (old starts).get(name)
+  }
+
+  match request {
+    :apart(names) => {
+      var next: Position? = none
+      for at, name in names {
+        invariant at > 0 or next is none
+        invariant every other: Text {
+          requests.places(names, other) or starts.get(other) == (old starts).get(other)
+        }
+
+        quota = wishes[name].quota
+        if quota.is_all_or_nothing(population) { continue }
+        if next is some(start) { starts[name] = start }
+        next = circle.forward(starts[name], quota.expected_length(population))
+      }
+    }
+    :overlap(leader, follower, share) => {
+      if wishes[leader].quota.is_all_or_nothing(population) { return }
+      length = wishes[follower].quota.expected_length(population)
+      behind = length - circle.part_of(length, share)
+      starts[follower] = circle.forward(starts[leader], 1 - behind)
+    }
+  }
 }
 
 // The wishes and the result are by survey.

@@ -189,6 +189,9 @@ pub fn Office.draw(edit self) -> Round {
   claim (old self).lists_turnover_in(result.samples)
   claim @knows_last_rounds(result, old self)
 
+  // A survey that follows in no request takes its own step in every category with no open member.
+  claim @has_moved_on_from(old self, Set.of((old @surveys).keys()), old @requests)
+
   // Surveys with disjoint arcs have no member in common, in the same category or in any two.
   claim every _, a in result.samples {
     every _, b in result.samples { a.shares_nobody_on_disjoint_arcs(b) }
@@ -219,6 +222,10 @@ pub fn Office.draw_only(edit self, due: [Text]) -> Round fails DrawRefusal {
   claim if succeeds { (old self).lists_turnover_in(result.samples) }
   claim if succeeds { @knows_last_rounds(result, old self) }
   claim if succeeds {
+    @has_moved_on_from(old self, Set.of(due), requests.among(old @requests, Set.of(due)))
+  }
+
+  claim if succeeds {
     every _, a in result.samples {
       every _, b in result.samples { a.shares_nobody_on_disjoint_arcs(b) }
     }
@@ -239,7 +246,7 @@ fn Office.draw_among(edit self, due: Set<Text>, asked: [Request]) -> Round {
   claim (old self).keeps_apart_in(result.samples, asked) and result.reports_crowding(asked)
   claim result.number == old @rounds_drawn + 1 and @rounds_drawn == result.number
   claim @has_recorded(result, old @register) and @knows_last_rounds(result, old self)
-  claim @keeps_resting_surveys_of(old self, due)
+  claim @keeps_resting_surveys_of(old self, due) and @has_moved_on_from(old self, due, asked)
   claim every _, a in result.samples {
     every _, b in result.samples { a.shares_nobody_on_disjoint_arcs(b) }
   }
@@ -325,10 +332,18 @@ fn Office.layouts(self, asked: [Request]) -> List<Layout> {
 }
 
 fn Office.wishes_in(self, category: Str, population: Size) -> Map<Text, Wish> {
-  claim @is_wished_in(result, category)
+  claim @is_wished_in(result, category, population)
 
   var wishes = Map<Text, Wish>()
   for name, survey in @surveys { wishes[name] = survey.wish_in(category, population) }
+  wishes
+}
+
+fn Office.wishes_in_unused(self) -> Map<Text, Wish> {
+  claim every name, survey in @surveys { result.get(name) == survey.wish_in_unused() }
+
+  var wishes = Map<Text, Wish>()
+  for name, survey in @surveys { wishes[name] = survey.wish_in_unused() }
   wishes
 }
 
@@ -337,31 +352,86 @@ fn Office.wishes_in(self, category: Str, population: Size) -> Map<Text, Wish> {
 // A real start can depend on where the members sit. If a survey carried on from there, their
 // chances would differ from a later arrival's.
 fn Office.keep_even_starts(edit self, layouts: [Layout], due: Set<Text>, asked: [Request]) {
-  unused_wishes = Map.of_pairs(@surveys.map((name, survey) => (name, survey.wish_in_unused())))
-  unused = layout.even_starts(unused_wishes, 0, asked)
+  proved require @is_laid_out_in(layouts)
+  claim @has_moved_on_from(old self, due, asked)
 
-  var listed = Map.of(layouts, each => {
-    (each.category, layout.even_starts(each.wishes, each.ring.seats.size, asked))
-  })
+  unused = layout.even_starts(@wishes_in_unused(), 0, asked)
+  listed = @even_starts_by_category(layouts, unused, asked)
+  for name, edit survey in @surveys {
+    invariant every other, now in @surveys {
+      if due.has(other) and not _rest.has(other) {
+        every category: Text {
+          (listed.get(category) else unused).get(other) == now.last_start_in(category)
+        }
+      }
+    }
 
-  for category in @emptied_categories(layouts) {
-    // Leaving out one that's in step saves every later round from working through it.
+    if due.has(name) {
+      survey.finish_round(starts_of(name, listed), others: unused[name])
+    }
+  }
+}
+
+// Each category's starts are by survey. An emptied category is left out once they're the same as an
+// unused one's, which saves later rounds from working through it.
+fn Office.even_starts_by_category(
+  self,
+  layouts: [Layout],
+  unused: Map<Text, Position>,
+  asked: [Request],
+) -> Map<Text, Map<Text, Position>> {
+  proved require @is_laid_out_in(layouts)
+  proved require every name, survey in @surveys {
+    requests.follows_in(asked, name) or unused.get(name) == survey.wish_in_unused().start
+  }
+
+  claim every category: Text {
+    @are_own_starts(result.get(category) else unused, category, asked)
+  }
+
+  var listed = Map<Text, Map<Text, Position>>()
+  for at, each in layouts {
+    invariant every category, starts in listed { @are_own_starts(starts, category, asked) }
+    invariant every i in 0..at { listed.has(layouts[i].category) }
+
+    listed[each.category] = layout.even_starts(each.wishes, each.ring.seats.size, asked)
+  }
+
+  spec laid = listed
+  categories = @categories_with_starts()
+  for category in categories {
+    invariant every other, starts in listed { @are_own_starts(starts, other, asked) }
+    invariant every other, _ in laid { listed.has(other) }
+    invariant every other in categories {
+      _rest.has(other) or listed.has(other) or @are_own_starts(unused, other, asked)
+    }
+
+    if listed.has(category) { continue }
     starts = layout.even_starts(@wishes_in(category, 0), 0, asked)
     if starts != unused { listed[category] = starts }
   }
 
-  for name, edit survey in @surveys {
-    if not due.has(name) { continue }
-    own = Map.of_pairs(listed.map((category, starts) => (category, starts[name])))
-    survey.finish_round(own, others: unused[name])
-  }
+  listed
 }
 
-// Those that have no layout, but in which some survey still has a start of its own.
-fn Office.emptied_categories(self, layouts: [Layout]) -> Set<Text> {
-  var listed = Set<Text>()
-  for _, survey in @surveys { listed.extend(survey.listed_categories()) }
-  listed.difference(Set.of(layouts.map(each => each.category)))
+// Those in which any survey has a start of its own. Its followers need one there too.
+fn Office.categories_with_starts(self) -> Set<Text> {
+  claim every _, survey in @surveys {
+    every category in survey.listed_categories() { result.has(category) }
+  }
+
+  var categories = Set<Text>()
+  for _, survey in @surveys { categories.extend(survey.listed_categories()) }
+  categories
+}
+
+fn starts_of(survey: Str, listed: Map<Text, Map<Text, Position>>) -> Map<Text, Position> {
+  claim every category: Text { result.has(category) == listed.has(category) }
+  claim every category, starts in listed { result.get(category) == starts.get(survey) }
+
+  var own = Map<Text, Position>()
+  for category, starts in listed { own[category] = starts[survey] }
+  own
 }
 
 fn Office.record(edit self, drawn: Round) {
@@ -394,6 +464,7 @@ fn Office.record(edit self, drawn: Round) {
 // so that its shortfall is reported.
 fn Office.rings(self) -> List<(Text, Ring)> {
   claim @register.is_covered_by(result.map(entry => entry.0))
+  claim @has_exceptions_only_in(result.map(entry => entry.0))
   claim every entry in result { @register.is_population(entry.1.seats, entry.0) }
 
   var rings = @register.rings()
@@ -403,6 +474,7 @@ fn Office.rings(self) -> List<(Text, Ring)> {
     }
   }
 
+  prove @has_exceptions_only_in(rings.keys())
   var in_order = rings.into_list()
   in_order.sort_by(((category, _)) => category[..])
   in_order
@@ -459,6 +531,33 @@ spec fn Office.lists_turnover_in(self, samples: Map<Text, Sample>) -> Bool {
 spec fn Office.keeps_resting_surveys_of(self, before: Office, due: Set<Text>) -> Bool {
   every name, survey in before.surveys {
     @surveys.get(name) is some(now) and (due.has(name) or identical(now, survey))
+  }
+}
+
+// A wish goes by that survey alone, so no other design has a part in where these arcs have got to.
+spec fn Office.has_moved_on_from(self, before: Office, due: Set<Text>, asked: [Request]) -> Bool {
+  every name, survey in before.surveys {
+    if due.has(name) and not requests.follows_in(asked, name) {
+      @surveys.get(name) is some(now) and every category: Text {
+        if before.register.open_count(category) == 0 {
+          now.last_start_in(category) == survey.wish_in(category, 0).start
+        }
+      }
+    }
+  }
+}
+
+// If the category is empty, each survey that follows nobody starts where it wished to.
+spec fn Office.are_own_starts(
+  self,
+  starts: Map<Text, Position>,
+  category: Text,
+  asked: [Request],
+) -> Bool {
+  every name, survey in @surveys {
+    if @register.open_count(category) == 0 and not requests.follows_in(asked, name) {
+      starts.get(name) == survey.wish_in(category, 0).start
+    }
   }
 }
 
@@ -566,9 +665,17 @@ spec fn keeps_to_minimum(drawn: Stratum, design: Design, population: Int) -> Boo
 spec fn Office.is_laid_out_in(self, layouts: [Layout]) -> Bool {
   opaque
 
-  @register.is_covered_by(layouts.map(each => each.category)) and every each in layouts {
-    @register.is_population(each.ring.seats, each.category)
-      and @is_wished_in(each.wishes, each.category)
+  @register.is_covered_by(layouts.map(each => each.category))
+    and @has_exceptions_only_in(layouts.map(each => each.category))
+    and every each in layouts {
+      @register.is_population(each.ring.seats, each.category)
+        and @is_wished_in(each.wishes, each.category, each.ring.seats.size)
+    }
+}
+
+spec fn Office.has_exceptions_only_in(self, categories: [Text]) -> Bool {
+  every _, survey in @surveys {
+    every category, _ in survey.design.exceptions { categories.has(category) }
   }
 }
 
@@ -576,10 +683,16 @@ spec fn keep_apart(layouts: [Layout], asked: [Request]) -> Bool {
   every each in layouts { each.keeps_apart(asked) }
 }
 
-spec fn Office.is_wished_in(self, wishes: Map<Text, Wish>, category: Str) -> Bool {
+spec fn Office.is_wished_in(
+  self,
+  wishes: Map<Text, Wish>,
+  category: Str,
+  population: Size,
+) -> Bool {
   every name, survey in @surveys {
     wishes.get(name) is some(wish)
       and wish.quota == survey.design.asks_of(category)
       and wish.stretch == survey.design.stretch
+      and wish.start == survey.wish_in(category, population).start
   }
 }

@@ -180,6 +180,10 @@ pub spec fn places(names: [Text], survey: Text) -> Bool {
   any at in 1..names.size { names[at] == survey }
 }
 
+pub spec fn follows_in(requests: [Request], survey: Text) -> Bool {
+  any request in requests { places(request.surveys(), survey) }
+}
+
 pub spec fn have_no_repeats_from(names: [Text], first: Size) -> Bool {
   every j in first..names.size {
     every i in first..j { names[i] != names[j] }

@@ -63,10 +63,13 @@ pub fn Survey.new(start: Position, take design: Design) -> Survey {
   Survey { design, has_been_drawn: false, category_starts: Map(), start }
 }
 
+pub fn Survey.last_start_in(self, category: Str) -> Position {
+  @category_starts.get(category) else @start
+}
+
 // What it would take from this category in its next round, if there were no requests.
 pub fn Survey.wish_in(self, category: Str, population: Size) -> Wish {
-  last = @category_starts.get(category) else @start
-  @wish_after(last, @design.quota_in(category), population)
+  @wish_after(@last_start_in(category), @design.quota_in(category), population)
 }
 
 // The same for a category that's yet to be used, by a member or a design.
