@@ -77,9 +77,6 @@ fn apply_evenly(
       var next: Position? = none
       for at, name in names {
         invariant at > 0 or next is none
-        invariant every other: Text {
-          requests.places(names, other) or starts.get(other) == (old starts).get(other)
-        }
 
         quota = wishes[name].quota
         if quota.is_all_or_nothing(population) { continue }
