@@ -324,6 +324,12 @@ fn Office.layouts(self, asked: [Request]) -> List<Layout> {
   for at, (category, ring) in take rings {
     invariant layouts.map(each => each.category) == categories[..at]
 
+    // The prover can find this, but only by a long search.
+    invariant every each in layouts {
+      @register.is_population(each.ring.seats, each.category)
+        and @is_wished_in(each.wishes, each.category, each.ring.seats.size)
+    }
+
     wishes = @wishes_in(category, ring.seats.size)
     layouts.push(Layout.new(category, ring, wishes, asked))
   }
