@@ -72,6 +72,15 @@ fn draw_with_minimums(edit office: Office) {
   if raised.any(stratum => stratum.seats.size > 250) { panic("a minimum took too many") }
 }
 
+// Survey a has had the same rate in every category, so new codes cost it no more than its rotation.
+fn draw_with_new_codes(edit office: Office) {
+  for number in 0..member_count {
+    office.change_category("business-{number}", "code-{number / 10 % category_count}")
+  }
+
+  draw_and_check(edit office)
+}
+
 fn main() {
   started = Clock.monotonic()
   var office = national_office()
@@ -84,8 +93,12 @@ fn main() {
   Console.print("saving and reading: {Clock.monotonic() - drawn}")
 
   read_back = Clock.monotonic()
+  draw_with_new_codes(edit office)
+  Console.print("new codes for everyone, and a round: {Clock.monotonic() - read_back}")
+
+  recoded = Clock.monotonic()
   draw_on_calendars(edit office)
-  Console.print("4 rounds in stretches, and saving and reading: {Clock.monotonic() - read_back}")
+  Console.print("4 rounds in stretches, and saving and reading: {Clock.monotonic() - recoded}")
 
   stretched = Clock.monotonic()
   draw_with_minimums(edit office)
