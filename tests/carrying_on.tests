@@ -114,3 +114,10 @@ test "an older office has true even starts once it has drawn under its requests"
   office.coordinate([])
   expect taken(office.draw(), "wages") == (0.4, "florist grocer")
 }
+
+test "a follower in an older office keeps its old start through a round that it sits out" {
+  var office = Office.from_json(saved_with_real_starts)
+  _ = office.draw_only(["sales"])
+  office.coordinate([])
+  expect taken(office.draw(), "wages") == (0.200_000_000_001, "draper florist")
+}

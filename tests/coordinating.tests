@@ -1,5 +1,5 @@
 import rotation { Design, Fraction, Office, Position, Request, Rotation, Share, Target }
-import ./helpers { chosen, still, ten_shops, tenths }
+import ./helpers { chosen, lettered_shops, still, ten_shops, tenths }
 
 // Three surveys that would all start at 0. Only a moves by itself, by one shop each round.
 fn three_surveys(a: Target, b: Target, c: Target) -> Office {
@@ -121,6 +121,16 @@ test "an overlap takes that share of the follower's sample from the leader's" {
   var office = three_surveys(leader, follower, :size(0))
   office.coordinate([:overlap(leader: "a", follower: "b", share)])
   expect next_round(edit office) == "01234 {expected} "
+}
+
+test "a fixed-size follower shares the nearest whole number of members, with a half going up" {
+  (share, expected) = each<(Share, Text)>((0.5, "CDE"), (0.49, "BCD"))
+  var office = lettered_shops()
+  office.add_survey("sales", 0.3, still(:size(4)))
+  office.add_survey("wages", 0, still(:size(3)))
+  office.coordinate([:overlap("sales", "wages", share)])
+  round = office.draw()
+  expect chosen(round, "sales") == "DEFG" and chosen(round, "wages") == expected
 }
 
 test "a rate follower shares that part of its sample, for any rate and share" {

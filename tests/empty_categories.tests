@@ -157,6 +157,24 @@ test "a new category is out of step where a size set the pace" {
   expect next_rounds(edit office, 1) == ["BCDE"]
 }
 
+test "a new category is out of step behind a minimum, even one that never applied" {
+  (category, wages) = each<(Text, Text)>(("shops", "EFG"), ("retail", "CDE"))
+  var office = lettered_shops()
+  office.add_survey("sales", 0, Design { ..shifting(:rate(0.2)), minimum: 1 })
+  office.add_survey("wages", 0, shifting(:rate(0.3)))
+  office.coordinate([:apart(["sales", "wages"])])
+  for members in ["CDE", "DEF"] {
+    round = office.draw()
+    expect chosen(round, "wages") == members
+    expect not round.samples["sales"].strata[0].minimum_applied
+  }
+
+  office.coordinate([])
+  change_all_to(edit office, category)
+  third = office.draw()
+  expect chosen(third, "sales") == "CD" and chosen(third, "wages") == wages
+}
+
 test "a move brings a survey's categories together again" {
   var office = lettered_shops()
   office.add_survey("sales", 0, replacing(0.25, :size(4)))

@@ -1,5 +1,5 @@
 import rotation { Design, Office, Spell }
-import ./helpers { still, ten_shops, turnover_in }
+import ./helpers { chosen, lettered_shops, still, ten_shops, turnover_in }
 
 // Draws a round, and returns who entered and who left the survey called sales.
 fn turnover(edit office: Office) -> (Text, Text) { turnover_in(office.draw(), "sales") }
@@ -40,6 +40,29 @@ test "a member that's chosen in its new category hasn't left, but begins a new s
   expect office.members()["1"].history == [
     Spell { survey: "sales", category: "shops", first_round: 1, last_round: 1 },
     Spell { survey: "sales", category: "mills", first_round: 2, last_round: 2 },
+  ]
+}
+
+test "a closed member can change category, and closing or reopening it again does nothing" {
+  var office = lettered_shops()
+  office.add_survey("sales", 0, still(:rate(0.3)))
+  expect chosen(office.draw(), "sales") == "ABC"
+
+  for _ in 0..2 { office.close_member("B") }
+  office.change_category("B", "mills")
+  second = office.draw()
+  expect chosen(second, "sales") == "AC" and turnover_in(second, "sales") == ("", "B closed")
+  expect second.samples["sales"].strata.map(stratum => stratum.category) == ["shops"]
+
+  for _ in 0..2 { office.reopen_member("B") }
+  third = office.draw()
+  expect chosen(third, "sales") == "BAC" and turnover_in(third, "sales") == ("B arrived", "")
+  expect third.samples["sales"].strata.map(stratum => (stratum.category, stratum.seats.size))
+    == [("mills", 1), ("shops", 2)]
+  expect office.members()["B"].times_chosen() == 2
+  expect office.members()["B"].history == [
+    Spell { survey: "sales", category: "shops", first_round: 1, last_round: 1 },
+    Spell { survey: "sales", category: "mills", first_round: 3, last_round: 3 },
   ]
 }
 

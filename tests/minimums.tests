@@ -2,7 +2,7 @@
 
 import random
 import rotation { Design, Office, Position, Round, Share, Spill, Stratum, Stretch, Target }
-import ./helpers { chosen, lettered_shops, shifting, still, turnover_in }
+import ./helpers { chosen, lettered_shops, replacing, shifting, still, turnover_in }
 
 fn at_least(minimum: Size, design: Design) -> Design { Design { ..design, minimum } }
 
@@ -164,6 +164,21 @@ test "a minimum goes round its stretch before it leaves it" {
   office.add_survey("sales", 0.9, design)
   round = office.draw()
   expect chosen(round, "sales") == members and round.spills() == spills
+}
+
+test "a minimum's step goes round its stretch, and gets nowhere if they're the same length" {
+  (length, samples) = each<(Share, List<Text>)>(
+    (0.3, ["ABC", "ABC", "ABC", "ABC"]),
+    (0.5, ["ABC", "DEA", "BCD", "EAB"]),
+  )
+
+  var office = lettered_shops(), design = at_least(3, replacing(1, :rate(0.05)))
+  design.stretch = Stretch { start: 0, length }
+  office.add_survey("sales", 0, design)
+  for members in samples {
+    round = office.draw()
+    expect chosen(round, "sales") == members and round.spills().is_empty()
+  }
 }
 
 test "replace renews its share of a minimum, or of the rate if that's more" {

@@ -1,5 +1,5 @@
 import rotation { Design, Office, Overlap, Target }
-import ./helpers { still, ten_shops }
+import ./helpers { chosen, lettered_shops, still, ten_shops }
 
 // The surveys are called a, b, c and so on.
 fn kept_apart(targets: [Target]) -> Office {
@@ -91,4 +91,17 @@ test "any surveys can be compared, and an overlap that could be avoided is told 
   expect found.shared == ["0", "1"] and found.repeats == 2 and not found.is_unavoidable()
   expect round.overlaps(["a", "x"]) fails :unknown_survey("x")
   expect round.overlaps([]) == []
+}
+
+test "two surveys that are each kept apart behind a third share members, with no report" {
+  var office = lettered_shops()
+  office.add_survey("sales", 0, still(:rate(0.2)))
+  for name in ["wages", "stocks"] { office.add_survey(name, 0, still(:rate(0.3))) }
+  office.coordinate([:apart(["sales", "wages"]), :apart(["sales", "stocks"])])
+  round = office.draw()
+  expect ["sales", "wages", "stocks"].map(name => chosen(round, name)) == ["AB", "CDE", "CDE"]
+  expect round.unavoidable_overlaps == []
+
+  [found] = round.overlaps(["wages", "stocks"]) else panic("there's one category")
+  expect found.shared == ["C", "D", "E"] and found.repeats == 3 and found.unavoidable_repeats == 0
 }

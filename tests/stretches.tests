@@ -90,6 +90,13 @@ test "an arc that's too long goes once round its stretch, and then on from the s
   expect pieces_of(second, "four") == [(0, 0.1), (0.8, 0.2), (0.1, 0.050_000_000_001)]
 }
 
+test "a step that's longer than its stretch goes round it as often as it takes" {
+  var office = lettered_shops()
+  design = Design { per_category: :rate(0.1), rotation: :shift(0.7) }
+  office.add_survey("sales", 0.4, within(0.4, 0.3, design))
+  for members in ["E", "F", "G", "E"] { expect chosen(office.draw(), "sales") == members }
+}
+
 test "a survey carries on from where it is, unless that's outside its new stretch" {
   var office = lettered_shops()
   design = shifting(:rate(0.2))
