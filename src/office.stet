@@ -169,33 +169,7 @@ pub fn Office.coordinate(edit self, wanted: [Request]) fails Refusal {
 
 // Draws the next round of every survey.
 pub fn Office.draw(edit self) -> Round {
-  // Every survey is drawn, in every category that has an open member, as its design says.
-  claim (old self).is_drawn_in(result.samples, Set.of((old @surveys).keys()))
-
-  // In each category, the surveys of an `:apart` request share nobody if they fit. If they don't,
-  // they leave nobody out, so they overlap no more than they must.
-  claim (old self).keeps_apart_in(result.samples, old @requests)
-
-  // A request is reported in just those categories where its surveys ask for too much, or share a
-  // member though it asked for a share of 0.
-  claim result.reports_crowding(old @requests)
-
-  // The histories gain just this round's samples, and lose nothing.
-  claim result.number == old @rounds_drawn + 1 and @rounds_drawn == result.number
-  claim @has_recorded(result, old @register)
-
-  // Those who entered and left are just the difference from the survey's sample in its last round,
-  // which is the last that it didn't sit out.
-  claim (old self).lists_turnover_in(result.samples)
-  claim @knows_last_rounds(result, old self)
-
-  // A survey that follows in no request takes its own step in every category with no open member.
-  claim @has_moved_on_from(old self, Set.of((old @surveys).keys()), old @requests)
-
-  // Surveys with disjoint arcs have no member in common, in the same category or in any two.
-  claim every _, a in result.samples {
-    every _, b in result.samples { a.shares_nobody_on_disjoint_arcs(b) }
-  }
+  claim @has_drawn(result, old self, Set.of((old @surveys).keys()), old @requests)
 
   @draw_among(Set.of(@surveys.keys()), @requests)
 }
@@ -206,33 +180,9 @@ pub fn Office.draw_only(edit self, due: [Text]) -> Round fails DrawRefusal {
   claim succeeds
     == (due.all(name => (old @surveys).has(name))
       and requests.have_leaders(old @requests, Set.of(due)))
-
-  // All that `draw` claims holds of the surveys that are due, and of the requests among them.
-  claim if succeeds { (old self).is_drawn_in(result.samples, Set.of(due)) }
   claim if succeeds {
-    asked = requests.among(old @requests, Set.of(due))
-    (old self).keeps_apart_in(result.samples, asked) and result.reports_crowding(asked)
+    @has_drawn(result, old self, Set.of(due), requests.among(old @requests, Set.of(due)))
   }
-
-  claim if succeeds {
-    result.number == old @rounds_drawn + 1 and @rounds_drawn == result.number
-  }
-
-  claim if succeeds { @has_recorded(result, old @register) }
-  claim if succeeds { (old self).lists_turnover_in(result.samples) }
-  claim if succeeds { @knows_last_rounds(result, old self) }
-  claim if succeeds {
-    @has_moved_on_from(old self, Set.of(due), requests.among(old @requests, Set.of(due)))
-  }
-
-  claim if succeeds {
-    every _, a in result.samples {
-      every _, b in result.samples { a.shares_nobody_on_disjoint_arcs(b) }
-    }
-  }
-
-  // A survey that sits the round out is just as it was, so its arcs stand still.
-  claim @keeps_resting_surveys_of(old self, Set.of(due))
 
   if due.first_where(name => not @surveys.has(name)) is some(name) { fail :unknown_survey(name) }
   names = Set.of(due)
@@ -242,14 +192,7 @@ pub fn Office.draw_only(edit self, due: [Text]) -> Round fails DrawRefusal {
 
 fn Office.draw_among(edit self, due: Set<Text>, asked: [Request]) -> Round {
   proved require @can_draw(due, asked)
-  claim (old self).is_drawn_in(result.samples, due) and (old self).lists_turnover_in(result.samples)
-  claim (old self).keeps_apart_in(result.samples, asked) and result.reports_crowding(asked)
-  claim result.number == old @rounds_drawn + 1 and @rounds_drawn == result.number
-  claim @has_recorded(result, old @register) and @knows_last_rounds(result, old self)
-  claim @keeps_resting_surveys_of(old self, due) and @has_moved_on_from(old self, due, asked)
-  claim every _, a in result.samples {
-    every _, b in result.samples { a.shares_nobody_on_disjoint_arcs(b) }
-  }
+  claim @has_drawn(result, old self, due, asked)
 
   layouts = @layouts(asked)
   drawn = round.round_of(@rounds_drawn + 1, @next_samples(layouts, due, asked), asked)
@@ -512,6 +455,44 @@ pub fn Office.from_json(saved: [u8]) -> Office fails Refusal {
 }
 
 // The terms that the claims use.
+
+// All that a draw promises, of the surveys that are due and the requests among them.
+spec fn Office.has_drawn(
+  self,
+  drawn: Round,
+  before: Office,
+  due: Set<Text>,
+  asked: [Request],
+) -> Bool {
+  // Each of them is drawn, in every category that has an open member, as its design says.
+  before.is_drawn_in(drawn.samples, due)
+    // In each category, the surveys of an `:apart` request share nobody if they fit. If they don't,
+    // they leave nobody out, so they overlap no more than they must.
+    and before.keeps_apart_in(drawn.samples, asked)
+    // A request is reported in just those categories where its surveys ask for too much, or share a
+    // member though it asked for a share of 0.
+    and drawn.reports_crowding(asked)
+    // Surveys with disjoint arcs have no member in common, in the same category or in any two.
+    and share_nobody_on_disjoint_arcs(drawn.samples)
+    // The histories gain just this round's samples, and lose nothing.
+    and drawn.number == before.rounds_drawn + 1
+    and @rounds_drawn == drawn.number
+    and @has_recorded(drawn, before.register)
+    // Those who entered and left are just the difference from the survey's sample in its last
+    // round, which is the last that it didn't sit out.
+    and before.lists_turnover_in(drawn.samples)
+    and @knows_last_rounds(drawn, before)
+    // One that follows in no request takes its own step in every category with no open member.
+    and @has_moved_on_from(before, due, asked)
+    // A survey that sits the round out is just as it was, so its arcs stand still.
+    and @keeps_resting_surveys_of(before, due)
+}
+
+spec fn share_nobody_on_disjoint_arcs(samples: Map<Text, Sample>) -> Bool {
+  every _, a in samples {
+    every _, b in samples { a.shares_nobody_on_disjoint_arcs(b) }
+  }
+}
 
 // The surveys exist, and the requests can be applied among them.
 spec fn Office.can_draw(self, due: Set<Text>, asked: [Request]) -> Bool {

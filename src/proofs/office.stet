@@ -44,9 +44,7 @@ proof fn Office.layout_keeps_apart(
 // A member has one position, whichever strata it's in.
 proof fn Office.disjoint_arcs_share_nobody(self, samples: Map<Text, Sample>, due: Set<Text>) {
   require @is_drawn_in(samples, due)
-  claim every _, a in samples {
-    every _, b in samples { a.shares_nobody_on_disjoint_arcs(b) }
-  }
+  claim share_nobody_on_disjoint_arcs(samples)
 
   prove every _, sample in samples {
     every each in sample.strata { @register.has_open(each.seats, each.category) }
