@@ -13,7 +13,7 @@ import ./requests { Request }
 import ./ring { Ring, Seat }
 import ./round { Round, Sample }
 import ./stratum { Stratum }
-import ./survey { Design, Survey }
+import ./survey { Category, Design, Starts, Survey }
 
 // Changes take effect at the next draw.
 pub type Office {

@@ -22,13 +22,18 @@ pub data SavedDesign {
 
 pub Survey is StandIn {
   fn stand_in(self) -> SavedSurvey {
-    Survey { design, has_been_drawn, category_starts, start } = self
-    SavedSurvey { design: design.saved(), has_been_drawn, category_starts, start }
+    SavedSurvey {
+      design: @design.saved(),
+      has_been_drawn: @has_been_drawn,
+      category_starts: @starts.listed,
+      start: @starts.others,
+    }
   }
 
   fn from_stand_in(take saved: SavedSurvey) -> Survey? {
     SavedSurvey { design, has_been_drawn, category_starts, start } = take saved
-    Survey { design: design.restored(), has_been_drawn, category_starts, start }
+    starts = Starts { listed: category_starts, others: start }
+    Survey { design: design.restored(), starts, has_been_drawn }
   }
 }
 

@@ -25,13 +25,22 @@ pub fn Design.target_in(self, category: Str) -> Target {
   @exceptions.get(category) else @per_category
 }
 
-fn Design.quota_in(self, category: Str) -> Quota {
-  Quota { target: @target_in(category), minimum: @minimum }
+// A category's name, or none for all the others, which no member, exception or start names.
+pub type Category = Str?
+
+fn Design.quota_in(self, category: Category) -> Quota {
+  target = if category is some(name) { @target_in(name) } else { @per_category }
+  Quota { target, minimum: @minimum }
 }
 
 // The claims use this in place of quota_in, so that one slip can't change both.
-internal spec fn Design.asks_of(self, category: Str) -> Quota {
-  target = if @exceptions.has(category) { @exceptions[category] } else { @per_category }
+internal spec fn Design.asks_of(self, category: Category) -> Quota {
+  target = if category is some(name) and @exceptions.has(name) {
+    @exceptions[name]
+  } else {
+    @per_category
+  }
+
   Quota { target, minimum: @minimum }
 }
 
@@ -49,50 +58,43 @@ fn Design.after_step(self, from: Position, step: Share) -> Position {
   if @stretch is some(stretch) { stretch.step(from, step) } else { circle.forward(from, step) }
 }
 
+// A start for each category that's listed, and one for all the others.
+pub data Starts { listed: Map<Text, Position> = Map(), others: Position }
+
+pub fn Starts.start_in(self, category: Category) -> Position {
+  name = category else return @others
+  @listed.get(name) else @others
+}
+
 pub type Survey {
   pub design: Design,
-  has_been_drawn: Bool,
 
-  // The last even start in each category that's listed, and the one that all the others share. An
-  // office that an earlier version saved has real starts here, which count as even.
-  category_starts: Map<Text, Position>,
-  start: Position,
+  // Where its arcs stand between rounds. A draw moves them to that round's even starts. An office
+  // that an earlier version saved has real starts here, which count as even.
+  pub readonly starts: Starts,
+
+  has_been_drawn: Bool,  // Since it was added or moved.
 }
 
 pub fn Survey.new(start: Position, take design: Design) -> Survey {
-  Survey { design, has_been_drawn: false, category_starts: Map(), start }
-}
-
-pub fn Survey.last_start_in(self, category: Str) -> Position {
-  @category_starts.get(category) else @start
+  Survey { design, starts: Starts { others: start }, has_been_drawn: false }
 }
 
 // What it would take from this category in its next round, if there were no requests.
-pub fn Survey.wish_in(self, category: Str, population: Size) -> Wish {
-  @wish_after(@last_start_in(category), @design.quota_in(category), population)
-}
-
-// The same for a category that's yet to be used, by a member or a design.
-pub fn Survey.wish_in_unused(self) -> Wish {
-  quota = Quota { target: @design.per_category, minimum: @design.minimum }
-  @wish_after(@start, quota, population: 0)
-}
-
-fn Survey.wish_after(self, last: Position, quota: Quota, population: Size) -> Wish {
+pub fn Survey.wish_in(self, category: Category, population: Size) -> Wish {
+  quota = @design.quota_in(category)
   start = if @has_been_drawn {
-    @design.after_step(last, @design.step_for(quota, population))
+    @design.after_step(@starts.start_in(category), @design.step_for(quota, population))
   } else {
-    @design.after_step(@start, 0)
+    // Its first arcs all begin at the one start that it was given, so they take no step, and it
+    // doesn't matter what a saved office may have listed.
+    @design.after_step(@starts.others, 0)
   }
 
   Wish { start, quota, stretch: @design.stretch }
 }
 
-pub fn Survey.listed_categories(self) -> List<Text> { @category_starts.keys() }
-
-// Remembers a round's even starts: those of some categories, and the one for all the others.
-pub fn Survey.finish_round(edit self, take listed: Map<Text, Position>, others: Position) {
-  @category_starts = listed
-  @start = others
+pub fn Survey.move_on_to(edit self, take even_starts: Starts) {
+  @starts = even_starts
   @has_been_drawn = true
 }

@@ -9,7 +9,7 @@ fn Office.draw_among(edit self, due: Set<Text>, asked: [Request]) -> Round {
   layouts = @layouts(asked)
   drawn = round.round_of(@rounds_drawn + 1, @next_samples(layouts, due, asked), asked)
   proof @disjoint_arcs_share_nobody(drawn.samples, due)
-  @keep_even_starts(layouts, due, asked)
+  @move_surveys_on(layouts, due, asked)
   @record(drawn)
   drawn
 }
@@ -58,7 +58,7 @@ fn Office.rings(self) -> List<(Text, Ring)> {
   in_order
 }
 
-fn Office.wishes_in(self, category: Str, population: Size) -> Map<Text, Wish> {
+fn Office.wishes_in(self, category: Category, population: Size) -> Map<Text, Wish> {
   claim @is_wished_in(result, category, population)
 
   var wishes = Map<Text, Wish>()
@@ -181,7 +181,7 @@ spec fn Office.has_exceptions_only_in(self, categories: [Text]) -> Bool {
 spec fn Office.is_wished_in(
   self,
   wishes: Map<Text, Wish>,
-  category: Str,
+  category: Category,
   population: Size,
 ) -> Bool {
   every name, survey in @surveys {

@@ -2,113 +2,154 @@
 
 part of office
 
-// Moves the surveys that are due on in every category, whether or not it has a layout.
+// Moves the surveys that are due on to this round's even starts, in every category, whether or not
+// it has a layout.
 //
 // A real start can depend on where the members sit. If a survey carried on from there, their
 // chances would differ from a later arrival's.
-fn Office.keep_even_starts(edit self, layouts: [Layout], due: Set<Text>, asked: [Request]) {
-  proved require @is_laid_out_in(layouts)
-  claim @has_moved_on_from(old self, due, asked)
+fn Office.move_surveys_on(edit self, layouts: [Layout], due: Set<Text>, asked: [Request]) {
+  proved require @is_laid_out_in(layouts) and @can_draw(due, asked)
+  claim @has_moved_on_from(old self, due, asked) and @keeps_resting_surveys_of(old self, due)
 
-  unused = layout.even_starts(@wishes_in_unused(), 0, asked)
-  listed = @even_starts_by_category(layouts, unused, asked)
+  var by_survey = @even_starts_by_survey(layouts, due, asked)
+  spec all = by_survey
   for name, edit survey in @surveys {
+    invariant every other, _ in _rest { identical(by_survey.get(other), all.get(other)) }
     invariant every other, now in @surveys {
-      if due.has(other) and not _rest.has(other) {
-        every category: Text {
-          (listed.get(category) else unused).get(other) == now.last_start_in(category)
-        }
-      }
+      if due.has(other) and not _rest.has(other) { identical(all.get(other), some(now.starts)) }
     }
 
-    if due.has(name) {
-      survey.finish_round(starts_of(name, listed), others: unused[name])
-    }
+    if by_survey.swap_remove(name) is some(starts) { survey.move_on_to(starts) }
   }
 }
 
-fn Office.wishes_in_unused(self) -> Map<Text, Wish> {
-  claim every name, survey in @surveys { result.get(name) == survey.wish_in_unused() }
-
-  var wishes = Map<Text, Wish>()
-  for name, survey in @surveys { wishes[name] = survey.wish_in_unused() }
-  wishes
-}
-
-// Each category's starts are by survey. An emptied category is left out once they're the same as an
-// unused one's, which saves later rounds from working through it.
-fn Office.even_starts_by_category(
+fn Office.even_starts_by_survey(
   self,
   layouts: [Layout],
-  unused: Map<Text, Position>,
+  due: Set<Text>,
   asked: [Request],
-) -> Map<Text, Map<Text, Position>> {
-  proved require @is_laid_out_in(layouts)
-  proved require every name, survey in @surveys {
-    requests.follows_in(asked, name) or unused.get(name) == survey.wish_in_unused().start
+) -> Map<Text, Starts> {
+  proved require @is_laid_out_in(layouts) and @can_draw(due, asked)
+  claim every name: Text { result.has(name) == due.has(name) }
+  claim every name, own in result {
+    every category: Text { @is_own_start(own.start_in(category), name, category, asked) }
   }
 
-  claim every category: Text {
-    @are_own_starts(result.get(category) else unused, category, asked)
-  }
-
-  var listed = Map<Text, Map<Text, Position>>()
+  others = layout.even_starts(@wishes_in(category: none, population: 0), 0, asked)
+  var by_survey = with_none_listed(due, others)
   for at, each in layouts {
-    invariant every category, starts in listed { @are_own_starts(starts, category, asked) }
-    invariant every i in 0..at { listed.has(layouts[i].category) }
+    invariant @are_right_so_far(by_survey, due, others, asked)
+    invariant every i in 0..at { all_list(by_survey, layouts[i].category) }
 
-    listed[each.category] = layout.even_starts(each.wishes, each.ring.seats.size, asked)
+    starts = layout.even_starts(each.wishes, each.ring.seats.size, asked)
+    prove @are_own_starts(starts, each.category, asked)
+    list_category(edit by_survey, each.category, starts)
   }
 
-  spec laid = listed
-  categories = @categories_with_starts()
-  for category in categories {
-    invariant every other, starts in listed { @are_own_starts(starts, other, asked) }
-    invariant every other, _ in laid { listed.has(other) }
-    invariant every other in categories {
-      _rest.has(other) or listed.has(other) or @are_own_starts(unused, other, asked)
+  emptied = @emptied_categories(layouts)
+  for category in emptied {
+    invariant @are_right_so_far(by_survey, due, others, asked)
+    invariant every each in layouts { all_list(by_survey, each.category) }
+    invariant every other in emptied {
+      _rest.has(other) or all_list(by_survey, other) or @are_own_starts(others, other, asked)
     }
 
-    if listed.has(category) { continue }
-    starts = layout.even_starts(@wishes_in(category, 0), 0, asked)
-    if starts != unused { listed[category] = starts }
+    // One that has fallen in step with the others isn't listed, so later rounds can pass over it.
+    starts = layout.even_starts(@wishes_in(category, population: 0), 0, asked)
+    prove @are_own_starts(starts, category, asked)
+    if starts != others { list_category(edit by_survey, category, starts) }
   }
 
-  listed
+  prove every category: Text {
+    all_list(by_survey, category) or @are_own_starts(others, category, asked)
+  }
+
+  by_survey
 }
 
-// Those in which any survey has a start of its own. Its followers need one there too.
-fn Office.categories_with_starts(self) -> Set<Text> {
+fn with_none_listed(due: Set<Text>, others: Map<Text, Position>) -> Map<Text, Starts> {
+  claim every name: Text { result.has(name) == due.has(name) }
+  claim every name, own in result { own.listed.is_empty() and others.get(name) == own.others }
+
+  var by_survey = Map<Text, Starts>()
+  for name in due { by_survey[name] = Starts { others: others[name] } }
+  by_survey
+}
+
+// Gives each survey its start in the category. Both maps are by survey.
+fn list_category(edit by_survey: Map<Text, Starts>, category: Text, starts: Map<Text, Position>) {
+  claim every name: Text { by_survey.has(name) == (old by_survey).has(name) }
+  claim all_list(by_survey, category)
+  claim every other: Text {
+    if all_list(old by_survey, other) { all_list(by_survey, other) }
+  }
+
+  claim every name, own in by_survey {
+    before = (old by_survey)[name]
+    own.others == before.others and every other, start in own.listed {
+      start == if other == category { starts.get(name) } else { before.listed.get(other) }
+    }
+  }
+
+  for name, edit own in by_survey { own.listed[category] = starts[name] }
+}
+
+// Those that have no layout, but that some survey lists. Its followers need a start there too.
+fn Office.emptied_categories(self, layouts: [Layout]) -> Set<Text> {
   claim every _, survey in @surveys {
-    every category in survey.listed_categories() { result.has(category) }
+    every category, _ in survey.starts.listed {
+      result.has(category) or layouts.any(each => each.category == category)
+    }
   }
 
-  var categories = Set<Text>()
-  for _, survey in @surveys { categories.extend(survey.listed_categories()) }
-  categories
-}
+  laid_out = Set.of(layouts.map(each => each.category))
+  var emptied = Set<Text>()
+  for _, survey in @surveys {
+    for category, _ in survey.starts.listed {
+      if not laid_out.has(category) { emptied.add(category) }
+    }
+  }
 
-fn starts_of(survey: Str, listed: Map<Text, Map<Text, Position>>) -> Map<Text, Position> {
-  claim every category: Text { result.has(category) == listed.has(category) }
-  claim every category, starts in listed { result.get(category) == starts.get(survey) }
-
-  var own = Map<Text, Position>()
-  for category, starts in listed { own[category] = starts[survey] }
-  own
+  emptied
 }
 
 // The terms that the claims use.
 
-// If the category is empty, each survey that follows nobody starts where it wished to.
+// If the category is empty and the survey follows nobody, this is where it wished to start.
+spec fn Office.is_own_start(
+  self,
+  start: Position?,
+  survey: Text,
+  category: Text,
+  asked: [Request],
+) -> Bool {
+  if @register.open_count(category) == 0 and not requests.follows_in(asked, survey) {
+    @surveys.get(survey) is some(known) and start == known.wish_in(category, 0).start
+  }
+}
+
 spec fn Office.are_own_starts(
   self,
   starts: Map<Text, Position>,
   category: Text,
   asked: [Request],
 ) -> Bool {
-  every name, survey in @surveys {
-    if @register.open_count(category) == 0 and not requests.follows_in(asked, name) {
-      starts.get(name) == survey.wish_in(category, 0).start
-    }
+  every name, _ in @surveys { @is_own_start(starts.get(name), name, category, asked) }
+}
+
+spec fn Office.are_right_so_far(
+  self,
+  by_survey: Map<Text, Starts>,
+  due: Set<Text>,
+  others: Map<Text, Position>,
+  asked: [Request],
+) -> Bool {
+  (every name: Text { by_survey.has(name) == due.has(name) }) and every name, own in by_survey {
+    others.get(name) == own.others
+      and every category, start in own.listed { @is_own_start(start, name, category, asked) }
   }
+}
+
+spec fn all_list(by_survey: Map<Text, Starts>, category: Text) -> Bool {
+  every _, own in by_survey { own.listed.has(category) }
 }

@@ -151,7 +151,7 @@ spec fn Office.has_moved_on_from(self, before: Office, due: Set<Text>, asked: [R
     if due.has(name) and not requests.follows_in(asked, name) {
       @surveys.get(name) is some(now) and every category: Text {
         if before.register.open_count(category) == 0 {
-          now.last_start_in(category) == survey.wish_in(category, 0).start
+          now.starts.start_in(category) == survey.wish_in(category, 0).start
         }
       }
     }
