@@ -13,10 +13,17 @@ fn Quota.minimum_takes_all(self, population: Size) -> Bool {
   @has_minimum() and population <= @minimum
 }
 
-// The fixed size to take instead, if the minimum applies where the target would take `count`.
-pub fn Quota.fallback(self, count: Size, population: Size) -> Target? {
-  is_short = @has_minimum() and count < @minimum
-  if is_short or @minimum_takes_all(population) { :size(@minimum) } else { none }
+// Tries the target, and if the minimum then applies, cuts a sample of that size instead. `cut`
+// takes a target's members from wherever the caller places it.
+pub fn Quota.cut_sample<Cut: Owned>(
+  self,
+  population: Size,
+  size_of: fn(Cut) -> Size,
+  cut: fn(Target) -> Cut,
+) -> Cut {
+  tried = cut(@target)
+  is_short = @has_minimum() and size_of(tried) < @minimum
+  if is_short or @minimum_takes_all(population) { cut(:size(@minimum)) } else { tried }
 }
 
 // Whether it takes the same members wherever its span starts. A rate that just happens to take all
@@ -49,9 +56,7 @@ pub fn Quota.span_from(self, ring: Ring, start: Mark) -> Span {
   proved require ring.has_mark(start)
   claim result.start == start and @is_met_by(ring, result)
 
-  tried = ring.span(start, @target)
-  size = @fallback(tried.count, ring.seats.size) else return tried
-  ring.span(start, size)
+  @cut_sample(ring.seats.size, span => span.count, target => ring.span(start, target))
 }
 
 // A span with `share` of it after the mark. The rate and the size each have their own start.
@@ -59,9 +64,11 @@ pub fn Quota.span_across(self, ring: Ring, mark: Mark, share: Share) -> Span {
   proved require ring.has_mark(mark)
   claim @is_met_by(ring, result)
 
-  tried = ring.span(ring.mark_behind(mark, @target, share), @target)
-  size = @fallback(tried.count, ring.seats.size) else return tried
-  ring.span(ring.mark_behind(mark, size, share), size)
+  @cut_sample(
+    ring.seats.size,
+    span => span.count,
+    target => { ring.span(ring.mark_behind(mark, target, share), target) },
+  )
 }
 
 // The terms that the claims use.

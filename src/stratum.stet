@@ -55,15 +55,15 @@ pub fn stratum_in_stretch(
   claim result.category == category and result.meets(quota)
   claim result.is_taken_from(ring) and result.arc.stretch == stretch
 
-  population = ring.seats.size
-  tried = route.follow(ring, start, stretch, quota.target)
-  size = quota.fallback(tried.1.size, population) else {
-    (arc, seats) = take tried
-    return Stratum { category, population, target: quota.target, arc, seats }
-  }
-
-  (arc, seats) = route.follow(ring, start, stretch, size)
-  Stratum { category, population, target: size, minimum_applied: true, arc, seats }
+  quota.cut_sample(
+    ring.seats.size,
+    stratum => stratum.seats.size,
+    target => {
+      (arc, seats) = route.follow(ring, start, stretch, target)
+      minimum_applied = target != quota.target
+      Stratum { category, population: ring.seats.size, target, minimum_applied, arc, seats }
+    },
+  )
 }
 
 // How many members a fixed size or a minimum is short of, because the category has too few.
