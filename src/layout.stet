@@ -10,8 +10,8 @@ import ./stratum { Stratum }
 // What a survey would take if there were no requests.
 pub data Wish { start: Position, quota: Quota, stretch: Stretch? }
 
-// One category's part of a round. The wishes and the spans are by survey. Only the start of its
-// span means anything for a survey with a stretch.
+// One category's part of a round. The wishes and the spans are by survey. A survey with a stretch
+// has no span, since no request can place it, and its stratum is cut straight from its wish.
 pub type Layout {
   pub readonly category: Text,
   pub readonly ring: Ring,
@@ -103,6 +103,7 @@ fn lay_out(ring: Ring, wishes: Map<Text, Wish>, asked: [Request]) -> Map<Text, S
 
   var spans = Map<Text, Span>()
   for name, wish in wishes {
+    if wish.stretch is not none { continue }
     spans[name] = wish.quota.span_from(ring, ring.mark_at(wish.start))
   }
 

@@ -67,7 +67,7 @@ pub fn Quota.span_across(self, ring: Ring, mark: Mark, share: Share) -> Span {
   @cut_sample(
     ring.seats.size,
     span => span.count,
-    target => { ring.span(ring.mark_behind(mark, target, share), target) },
+    target => ring.span(ring.mark_behind(mark, target, share), target),
   )
 }
 

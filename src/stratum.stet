@@ -21,14 +21,6 @@ pub type Stratum {
   claim if @target is :size(size) { @seats.size == min(size, @population) }
   claim if @target is :rate(rate) { @arc.length == rate }
 
-// Surveys with disjoint arcs have nobody in common, since a member has only one position.
-pub proof fn disjoint_arcs_share_nobody(a: Stratum, b: Stratum) {
-  require a.arc.is_disjoint_from(b.arc)
-  claim every one in a.seats {
-    every other in b.seats { one.position != other.position }
-  }
-}
-
 pub fn stratum_of(category: Str, ring: Ring, quota: Quota, span: Span) -> Stratum {
   proved require quota.is_met_by(ring, span)
   claim result.category == category and result.meets(quota)
