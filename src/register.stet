@@ -1,6 +1,6 @@
 // Everyone who has ever been in the population. Only this module can change a member.
 
-part register/history, register/saved_history
+part register/history, register/standings, register/saved_history
 
 import json { Json }
 import ./circle { Position }
@@ -12,9 +12,9 @@ pub type Member {
   pub readonly category: Text,
   pub readonly is_open: Bool,
   pub readonly history: List<Spell>,  // In the order that they began.
-  category_last_round: Text?,         // It's none if the member wasn't open then.
 
-  // How it stood before that, oldest first, as far back as any resting survey will look.
+  // How it stood in earlier rounds. register/standings.stet explains these two.
+  category_last_round: Text?,
   past: List<Standing> = [],
 }
 

@@ -142,7 +142,10 @@ fn Office.record(edit self, drawn: Round) {
 
   resting = @surveys.keys().filter(name => not drawn.samples.has(name))
   @resting_since = @last_rounds_of(resting)
-  @register.finish_round(drawn.number, earliest: @resting_since.values().min() else drawn.number)
+  @register.record_standings(
+    drawn.number,
+    earliest: @resting_since.values().min() else drawn.number,
+  )
   @rounds_drawn = drawn.number
 }
 

@@ -1,4 +1,4 @@
-// A member's history: which surveys chose it in which rounds, and why it entered or left them.
+// A member's history: which surveys chose it in which rounds.
 
 part of register
 
@@ -138,43 +138,6 @@ fn list_member(
       ids.add(id)
     }
   }
-}
-
-// The category that a member was open in, or none, until a change after this round.
-data Standing { last_round: Size, category: Text? }
-
-// The category that the member was open in. The round is the last one, or a resting survey's last.
-fn Member.category_in(self, round: Size) -> read Text? {
-  standing = @past.first_where(each => each.last_round >= round) else return @category_last_round
-  standing.category
-}
-
-// Remembers how each member stands in this round, so that later ones can say what has changed. No
-// survey will look further back than `earliest`.
-pub fn Register.finish_round(edit self, round: Size, earliest: Size) {
-  claim @has_histories_of(old self)
-
-  for _, edit member in @members {
-    category: Text? = if member.is_open { member.category } else { none }
-    if earliest < round and category != member.category_last_round {
-      member.past.push(Standing { last_round: round - 1, category: member.category_last_round })
-    }
-
-    member.past.retain(standing => standing.last_round >= earliest)
-    member.category_last_round = category
-  }
-}
-
-// Why a member entered or left a sample. A reopened member counts as having arrived. The last case
-// is for a member that's as it was, when the arc has moved or changed its length.
-pub type Cause = arrived | closed | changed_category | arc_changed
-
-// What has changed since the survey's last round. This only makes sense during a draw, before the
-// round is recorded.
-internal fn Member.cause_of_change(self, since: Size) -> Cause {
-  if not @is_open { return :closed }
-  category = @category_in(since) else return :arrived
-  if category == @category { :arc_changed } else { :changed_category }
 }
 
 // The terms that the claims use.

@@ -13,10 +13,7 @@ internal fn Member.fault_in_history(
   rounds_drawn: Size,
   resting_since: Map<Text, Size>,
 ) -> Text? {
-  for at, standing in @past {
-    if standing.last_round >= rounds_drawn { return "a change in a round that hasn't been drawn" }
-    if at > 0 and standing.last_round <= @past[at - 1].last_round { return "changes out of order" }
-  }
+  if @fault_in_standings(rounds_drawn) is some(fault) { return fault }
 
   var times_chosen = 0
   for at, spell in @history {
