@@ -2,7 +2,7 @@
 
 import random
 import rotation { Design, Office, Stretch }
-import ./helpers { chosen, lettered_shops, random_shops, replacing, ten_shops }
+import ./helpers { chosen, random_shops, replacing, ten_shops }
 
 // The ids of those whom the survey chooses in any of the next 20 rounds, run together.
 fn ever_chosen(edit office: Office, survey: Str) -> Text {
@@ -16,7 +16,7 @@ test "a follower that's shorter than its leader's step keeps passing over the sa
   office.add_survey("a", 0, Design { per_category: :rate(0.5), rotation: :replace(1) })
   office.add_survey("b", 0, Design { per_category: :size(1), rotation: :replace(1) })
   office.coordinate([:overlap("a", "b", 1)])
-  expect ever_chosen(edit office, "b") == "05"
+  expect ever_chosen(edit office, "b") == "AF"
 }
 
 test "a fixed size that's replaced quickly passes over members who sit close together" {
@@ -43,7 +43,7 @@ test "a size with too few members in its stretch never rotates, even outside the
     stretch: Stretch { start: 0.4, length: 0.2 },
   })
 
-  expect ever_chosen(edit office, "sales") == "456"
+  expect ever_chosen(edit office, "sales") == "EFG"
 }
 
 test "a step that's as long as its stretch leaves the arc where it was" {
@@ -54,7 +54,7 @@ test "a step that's as long as its stretch leaves the arc where it was" {
     stretch: Stretch { start: 0.4, length: 0.3 },
   })
 
-  expect ever_chosen(edit office, "sales") == "4"
+  expect ever_chosen(edit office, "sales") == "E"
 }
 
 const quarterly = Design { per_category: :rate(0.2), rotation: :shift(0.25) }
@@ -75,7 +75,7 @@ fn yearly_samples(edit office: Office) -> List<Text> {
 }
 
 test "a follower never rotates if its leader makes a whole turn while it isn't due" {
-  var office = lettered_shops()
+  var office = ten_shops()
   office.add_survey("quarterly", 0, quarterly)
   office.add_survey("yearly", 0, yearly)
   office.coordinate([:apart(["quarterly", "yearly"])])
@@ -83,7 +83,7 @@ test "a follower never rotates if its leader makes a whole turn while it isn't d
 }
 
 test "the same yearly survey rotates if stretches keep it apart" {
-  var office = lettered_shops()
+  var office = ten_shops()
   (first, second) = (Stretch { start: 0, length: 0.4 }, Stretch { start: 0.4, length: 0.6 })
   office.add_survey("quarterly", 0, Design { ..quarterly, stretch: first })
   office.add_survey("yearly", 0.4, Design { ..yearly, stretch: second })

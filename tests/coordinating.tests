@@ -1,5 +1,5 @@
 import rotation { Design, Fraction, Office, Position, Request, Rotation, Share, Target }
-import ./helpers { chosen, lettered_shops, still, ten_shops, tenths }
+import ./helpers { chosen, still, ten_shops, tenths }
 
 // Three surveys that would all start at 0. Only a moves by itself, by one shop each round.
 fn three_surveys(a: Target, b: Target, c: Target) -> Office {
@@ -18,28 +18,28 @@ fn next_round(edit office: Office) -> Text {
 test "surveys that are kept apart lie end to end, and move with the first" {
   var office = three_surveys(:rate(0.3), :size(3), :rate(0.4))
   office.coordinate([:apart(["a", "b", "c"])])
-  expect next_round(edit office) == "012 345 6789"
-  expect next_round(edit office) == "123 456 7890"
+  expect next_round(edit office) == "ABC DEF GHIJ"
+  expect next_round(edit office) == "BCD EFG HIJA"
 }
 
 test "fixed sizes stay apart when a closure lengthens an arc" {
   var office = three_surveys(:size(3), :size(3), :size(3))
   office.coordinate([:apart(["a", "b", "c"])])
-  office.close_member("1")
-  expect next_round(edit office) == "023 456 789"
+  office.close_member("B")
+  expect next_round(edit office) == "ACD EFG HIJ"
 }
 
 test "requests can be listed in any order" {
   var office = three_surveys(:size(2), :size(2), :size(2))
   office.coordinate([:apart(["b", "c"]), :apart(["a", "b"])])
-  expect next_round(edit office) == "01 23 45"
+  expect next_round(edit office) == "AB CD EF"
 }
 
 test "where the leader takes nothing, the next survey leads from its own arc" {
   var office = three_surveys(each(Target.size(0), Target.rate(0)), :size(2), :size(2))
   office.move_survey("b", 0.5)
   office.coordinate([:apart(["a", "b", "c"])])
-  expect next_round(edit office) == " 56 78"
+  expect next_round(edit office) == " FG HI"
 }
 
 test "a survey that follows a census still gives every member its turn" {
@@ -92,9 +92,9 @@ test "naming a survey that takes nobody or everybody changes nobody's sample" (
 test "a survey moves by its own rotation once its request is dropped" {
   var office = three_surveys(:size(2), :size(2), :size(1))
   office.coordinate([:apart(["a", "b"])])
-  expect next_round(edit office) == "01 23 0"
+  expect next_round(edit office) == "AB CD A"
   office.coordinate([])
-  expect next_round(edit office) == "12 23 0"
+  expect next_round(edit office) == "BC CD A"
 }
 
 test "requests that can't be followed are refused, and the old ones stay" {
@@ -105,27 +105,27 @@ test "requests that can't be followed are refused, and the old ones stay" {
   expect office.coordinate([:apart(["a", "b"]), :apart(["b", "a"])]) fails :circular_requests("a")
   expect office.coordinate([:apart(["a", "a"])]) fails :circular_requests("a")
   expect office.end_survey("b") fails :survey_in_request("b")
-  expect next_round(edit office) == "01 23 01"
+  expect next_round(edit office) == "AB CD AB"
 }
 
 test "a request that names fewer than two surveys changes nothing" {
   var office = three_surveys(:size(1), :size(1), :size(1))
   office.coordinate([:apart([]), :apart(["b"])])
-  expect next_round(edit office) == "0 0 0"
+  expect next_round(edit office) == "A A A"
 }
 
 test "an overlap takes that share of the follower's sample from the leader's" {
   leader = each(Target.rate(0.5), Target.size(5))
   follower = each(Target.rate(0.4), Target.size(4))
-  (share, expected) = each<(Share, Text)>((0, "6789"), (0.25, "7890"), (0.5, "8901"), (1, "0123"))
+  (share, expected) = each<(Share, Text)>((0, "GHIJ"), (0.25, "HIJA"), (0.5, "IJAB"), (1, "ABCD"))
   var office = three_surveys(leader, follower, :size(0))
   office.coordinate([:overlap(leader: "a", follower: "b", share)])
-  expect next_round(edit office) == "01234 {expected} "
+  expect next_round(edit office) == "ABCDE {expected} "
 }
 
 test "a fixed-size follower shares the nearest whole number of members, with a half going up" {
   (share, expected) = each<(Share, Text)>((0.5, "CDE"), (0.49, "BCD"))
-  var office = lettered_shops()
+  var office = ten_shops()
   office.add_survey("sales", 0.3, still(:size(4)))
   office.add_survey("wages", 0, still(:size(3)))
   office.coordinate([:overlap("sales", "wages", share)])
@@ -154,19 +154,19 @@ test "a full overlap puts the smaller sample inside the larger, round after roun
   var office = three_surveys(:size(2), :rate(0.4), :size(1))
   office.move_survey("b", 0.5)
   office.coordinate([:overlap("a", "b", 1), :overlap("a", "c", 1)])
-  expect next_round(edit office) == "01 0123 0"
-  expect next_round(edit office) == "12 1234 1"
+  expect next_round(edit office) == "AB ABCD A"
+  expect next_round(edit office) == "BC BCDE B"
 }
 
 test "a survey can overlap one that's kept apart from a third" {
   var office = three_surveys(:size(3), :size(4), :size(2))
   office.coordinate([:overlap("b", "c", 1), :apart(["a", "b"])])
-  expect next_round(edit office) == "012 3456 34"
+  expect next_round(edit office) == "ABC DEFG DE"
 }
 
 test "an overlap with a leader that takes nothing leaves the follower on its own arc" {
   var office = three_surveys(:size(0), :size(2), :size(0))
   office.move_survey("b", 0.5)
   office.coordinate([:overlap("a", "b", 1)])
-  expect next_round(edit office) == " 56 "
+  expect next_round(edit office) == " FG "
 }

@@ -7,23 +7,23 @@ test "each survey takes from its own arc" {
   office.add_survey("wages", 0.2, still(:size(4)))
   round = office.draw()
   expect round.number == 1 and office.draw().number == 2
-  expect chosen(round, "sales") == "901" and chosen(round, "wages") == "2345"
+  expect chosen(round, "sales") == "JAB" and chosen(round, "wages") == "CDEF"
 }
 
 test "a fixed size stays exact through arrivals and closures" {
   var office = ten_shops()
   office.add_survey("sales", 0, still(:size(3)))
-  office.close_member("1")
-  expect chosen(office.draw(), "sales") == "023"
+  office.close_member("B")
+  expect chosen(office.draw(), "sales") == "ACD"
   office.add_member("n", 0.01, "shops")
-  expect chosen(office.draw(), "sales") == "n02"
-  office.reopen_member("1")
-  expect chosen(office.draw(), "sales") == "n01"
+  expect chosen(office.draw(), "sales") == "nAC"
+  office.reopen_member("B")
+  expect chosen(office.draw(), "sales") == "nAB"
 }
 
 test "each category has its own target, and a shortfall is reported" {
   var office = ten_shops()
-  for id in ["7", "8"] { office.change_category(id, "mills") }
+  for id in ["H", "I"] { office.change_category(id, "mills") }
   office.add_survey("sales", 0, Design {
     per_category: :rate(0.2),
     exceptions: Map.of_pairs([("mills", :size(3)), ("banks", :size(2))]),
@@ -32,7 +32,7 @@ test "each category has its own target, and a shortfall is reported" {
 
   round = office.draw()
   strata = round.samples["sales"].strata
-  expect chosen(round, "sales") == "7801"
+  expect chosen(round, "sales") == "HIAB"
   expect strata.map(stratum => stratum.category) == ["banks", "mills", "shops"]
   expect strata.map(stratum => stratum.population) == [0, 2, 8]
   expect strata.map(stratum => stratum.shortfall()) == [2, 1, 0]
@@ -42,7 +42,7 @@ test "a survey can be redesigned and ended" {
   var office = ten_shops()
   office.add_survey("sales", 0.5, still(:size(1)))
   office.redesign_survey("sales", still(:rate(0.3)))
-  expect chosen(office.draw(), "sales") == "567"
+  expect chosen(office.draw(), "sales") == "FGH"
   expect office.designs() == Map.of_pairs([("sales", still(:rate(0.3)))])
   office.end_survey("sales")
   expect office.draw().samples.is_empty()

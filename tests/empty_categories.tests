@@ -1,9 +1,7 @@
 // How arcs move in a category that has no open member, and where its members then find them.
 
 import rotation { Design, Office, Request, Stretch, Target }
-import ./helpers {
-  add_lettered_shops, chosen, lettered_shops, replacing, shifting, still, turnover_in,
-}
+import ./helpers { add_ten_shops, chosen, replacing, shifting, still, ten_shops, turnover_in }
 
 // The survey's next samples. Each round is also drawn by a copy that was saved and read back.
 fn next_rounds(edit office: Office, count: Size, survey: Str = "sales") -> List<Text> {
@@ -23,7 +21,7 @@ fn change_all_to(edit office: Office, category: Str) {
 }
 
 test "a rotation carries on when its members are given a new category" {
-  var office = lettered_shops()
+  var office = ten_shops()
   office.add_survey("sales", 0, Design { ..replacing(0.25, :rate(0.4)), minimum: each(0, 2) })
   expect next_rounds(edit office, 5) == ["ABCD", "BCDE", "CDEF", "DEFG", "EFGH"]
 
@@ -37,7 +35,7 @@ test "a rotation carries on when its members are given a new category" {
 
 test "an emptied category moves on in each round that the survey is due" {
   (due, sixth) = each<(List<Text>, Text)>((["sales"], "FG"), ([], "CD"))
-  var office = lettered_shops()
+  var office = ten_shops()
   office.add_survey("sales", 0, replacing(0.5, :rate(0.2)))
   expect next_rounds(edit office, 2) == ["AB", "BC"]
 
@@ -52,7 +50,7 @@ test "an emptied category moves on in each round that the survey is due" {
 }
 
 test "a survey that has stopped following carries on in a new category" {
-  var office = lettered_shops()
+  var office = ten_shops()
   office.add_survey("sales", 0, shifting(:rate(0.2)))
   office.add_survey("wages", 0, shifting(:rate(0.3)))
   office.coordinate([:apart(["sales", "wages"])])
@@ -66,7 +64,7 @@ test "a survey that has stopped following carries on in a new category" {
 }
 
 test "a new category has gone round the stretch with the others" {
-  var office = lettered_shops()
+  var office = ten_shops()
   stretch = Stretch { start: 0.8, length: 0.5 }
   office.add_survey("sales", 0.8, Design { ..replacing(0.5, :rate(0.2)), stretch })
   expect next_rounds(edit office, 4) == ["IJ", "JA", "AB", "BC"]
@@ -92,7 +90,7 @@ test "a category's first sample is the same whether or not another design has na
   office.add_survey("sales", 0, design)
   if each(true, false) { add_survey_naming(edit office, "shops") }
   _ = next_rounds(edit office, empty_rounds)
-  add_lettered_shops(edit office)
+  add_ten_shops(edit office)
   expect next_rounds(edit office, 1) == [first]
 }
 
@@ -107,7 +105,7 @@ fn after_following_in_empty(sales: Design, wages: Design, request: Request) -> T
   _ = office.draw()
 
   office.coordinate([])
-  add_lettered_shops(edit office)
+  add_ten_shops(edit office)
   next_rounds(edit office, 1, "wages")[0]
 }
 
@@ -132,7 +130,7 @@ test "in an empty category, a follower's rate counts as just that, and its size 
 }
 
 test "a new survey follows its leader in a category that was emptied before it was added" {
-  var office = lettered_shops()
+  var office = ten_shops()
   office.add_survey("sales", 0, replacing(0.5, :size(2)))
   expect next_rounds(edit office, 3) == ["AB", "BC", "CD"]
 
@@ -150,7 +148,7 @@ test "a new survey follows its leader in a category that was emptied before it w
 // README.md warns of the rest.
 
 test "a new category is out of step where a size set the pace" {
-  var office = lettered_shops()
+  var office = ten_shops()
   office.add_survey("sales", 0, replacing(0.25, :size(4)))
   expect next_rounds(edit office, 5).last() == "EFGH"
   change_all_to(edit office, "retail")
@@ -159,7 +157,7 @@ test "a new category is out of step where a size set the pace" {
 
 test "a new category is out of step behind a minimum, even one that never applied" {
   (category, wages) = each<(Text, Text)>(("shops", "EFG"), ("retail", "CDE"))
-  var office = lettered_shops()
+  var office = ten_shops()
   office.add_survey("sales", 0, Design { ..shifting(:rate(0.2)), minimum: 1 })
   office.add_survey("wages", 0, shifting(:rate(0.3)))
   office.coordinate([:apart(["sales", "wages"])])
@@ -176,7 +174,7 @@ test "a new category is out of step behind a minimum, even one that never applie
 }
 
 test "a move brings a survey's categories together again" {
-  var office = lettered_shops()
+  var office = ten_shops()
   office.add_survey("sales", 0, replacing(0.25, :size(4)))
   _ = next_rounds(edit office, 3)
   change_all_to(edit office, "retail")

@@ -3,21 +3,14 @@ import rotation { Change, Design, Fraction, Office, Round, Share, Target }
 
 pub fn tenths(count: Int) -> Fraction { Fraction.units(count * 100_000_000_000) }
 
-// Ten shops, whose ids are 0 to 9, at 0.05, 0.15 and so on up to 0.95.
+// Ten shops: A at 0.05, B at 0.15, and so on up to J at 0.95.
 pub fn ten_shops() -> Office {
   var office = Office.new()
-  for at in 0..10 { office.add_member("{at}", tenths(at) + 0.05, "shops") }
+  add_ten_shops(edit office)
   office
 }
 
-// The same shops, whose ids are A to J.
-pub fn lettered_shops() -> Office {
-  var office = Office.new()
-  add_lettered_shops(edit office)
-  office
-}
-
-pub fn add_lettered_shops(edit office: Office) {
+pub fn add_ten_shops(edit office: Office) {
   for at in 0..10 {
     office.add_member("{Char(u8('A' + at))}", tenths(at) + 0.05, "shops")
   }

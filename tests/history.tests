@@ -1,5 +1,5 @@
 import rotation { Design, Office, Spell }
-import ./helpers { chosen, lettered_shops, still, ten_shops, turnover_in }
+import ./helpers { chosen, still, ten_shops, turnover_in }
 
 // Draws a round, and returns who entered and who left the survey called sales.
 fn turnover(edit office: Office) -> (Text, Text) { turnover_in(office.draw(), "sales") }
@@ -7,8 +7,8 @@ fn turnover(edit office: Office) -> (Text, Text) { turnover_in(office.draw(), "s
 test "a moving arc lets members in at its front and out at its back" {
   var office = ten_shops()
   office.add_survey("sales", 0, Design { per_category: :size(2), rotation: :shift(0.1) })
-  expect turnover(edit office) == ("0 arrived, 1 arrived", "")
-  expect turnover(edit office) == ("2 arc_changed", "0 arc_changed")
+  expect turnover(edit office) == ("A arrived, B arrived", "")
+  expect turnover(edit office) == ("C arc_changed", "A arc_changed")
 }
 
 test "a change says what happened to the member" {
@@ -20,14 +20,14 @@ test "a change says what happened to the member" {
   })
 
   _ = office.draw()
-  office.close_member("0")
-  office.change_category("1", "mills")
+  office.close_member("A")
+  office.change_category("B", "mills")
   office.change_category("m", "shops")
   office.add_member("n", 0.2, "shops")
-  expect turnover(edit office) == ("m changed_category, n arrived", "0 closed, 1 changed_category")
+  expect turnover(edit office) == ("m changed_category, n arrived", "A closed, B changed_category")
 
-  office.reopen_member("0")
-  expect turnover(edit office) == ("0 arrived", "")
+  office.reopen_member("A")
+  expect turnover(edit office) == ("A arrived", "")
   expect turnover(edit office) == ("", "")
 }
 
@@ -35,16 +35,16 @@ test "a member that's chosen in its new category hasn't left, but begins a new s
   var office = ten_shops()
   office.add_survey("sales", 0, still(:rate(0.3)))
   _ = office.draw()
-  office.change_category("1", "mills")
+  office.change_category("B", "mills")
   expect turnover(edit office) == ("", "")
-  expect office.members()["1"].history == [
+  expect office.members()["B"].history == [
     Spell { survey: "sales", category: "shops", first_round: 1, last_round: 1 },
     Spell { survey: "sales", category: "mills", first_round: 2, last_round: 2 },
   ]
 }
 
 test "a closed member can change category, and closing or reopening it again does nothing" {
-  var office = lettered_shops()
+  var office = ten_shops()
   office.add_survey("sales", 0, still(:rate(0.3)))
   expect chosen(office.draw(), "sales") == "ABC"
 
@@ -71,12 +71,12 @@ test "a history has each spell in each survey, and outlasts the member and the s
   office.add_survey("sales", 0, Design { per_category: :rate(0.4), rotation: :shift(0.2) })
   office.add_survey("wages", 0.3, still(:size(1)))
   for _ in 0..6 { _ = office.draw() }
-  office.close_member("3")
+  office.close_member("D")
   office.end_survey("wages")
   _ = office.draw()
 
-  expect office.members()["3"].times_chosen() == 9
-  expect office.members()["3"].history == [
+  expect office.members()["D"].times_chosen() == 9
+  expect office.members()["D"].history == [
     Spell { survey: "sales", category: "shops", first_round: 1, last_round: 2 },
     Spell { survey: "wages", category: "shops", first_round: 1, last_round: 6 },
     Spell { survey: "sales", category: "shops", first_round: 6, last_round: 6 },

@@ -2,7 +2,7 @@
 
 import random
 import rotation { Design, Office, Position, Round, Share, Spill, Stratum, Stretch, Target }
-import ./helpers { chosen, lettered_shops, replacing, shifting, still, turnover_in }
+import ./helpers { chosen, replacing, shifting, still, ten_shops, turnover_in }
 
 fn at_least(minimum: Size, design: Design) -> Design { Design { ..design, minimum } }
 
@@ -15,7 +15,7 @@ test "a minimum only applies where the rate's arc holds fewer" {
     (0.4, ["ABCD", "BCDE"], 0.4, false),
   )
 
-  var office = lettered_shops()
+  var office = ten_shops()
   design = at_least(3, shifting(:rate(rate)))
   office.add_survey("sales", 0, design)
   for members in samples {
@@ -31,7 +31,7 @@ test "a minimum only applies where the rate's arc holds fewer" {
 
 test "the rate is tried afresh in each round, whenever the office is saved and read" {
   saved_after = each(0..=2)
-  var office = lettered_shops()
+  var office = ten_shops()
   office.add_survey("sales", 0, at_least(3, still(:rate(0.3))))
   expect chosen(office.draw(), "sales") == "ABC"
   if saved_after == 1 { office = Office.from_json(office.to_json()) }
@@ -57,7 +57,7 @@ test "a saved minimum that isn't a whole number is refused" {
 }
 
 fn shops_and_farms() -> Office {
-  var office = lettered_shops()
+  var office = ten_shops()
   office.add_member("X", 0.2, "farms")
   office.add_member("Y", 0.7, "farms")
   office
@@ -83,7 +83,7 @@ test "a rate of 0 and a fixed size ignore the minimum" {
 
 test "a category with no more than the minimum is taken by that size, even if the rate holds it" {
   (rate, minimum) = (each<Share>(0.96, 1), each<Size>(10, 11, 1 << 56))
-  var office = lettered_shops()
+  var office = ten_shops()
   office.add_survey("sales", 0, at_least(minimum, still(:rate(rate))))
   office = Office.from_json(office.to_json())
   round = office.draw()
@@ -103,7 +103,7 @@ test "an empty category is short of its whole minimum, and a minimum of 0 never 
 }
 
 fn kept_apart(sales: Design, wages: Design) -> Office {
-  var office = lettered_shops()
+  var office = ten_shops()
   office.add_survey("sales", 0, sales)
   office.add_survey("wages", 0.6, wages)
   office.coordinate([:apart(["sales", "wages"])])
@@ -145,7 +145,7 @@ test "those before a split tie don't count toward a minimum" {
 }
 
 test "a follower's minimum lies where its request would place that size" {
-  var office = lettered_shops()
+  var office = ten_shops()
   office.add_survey("sales", 0.5, still(:size(4)))
   office.add_survey("wages", 0, at_least(4, still(:rate(0.1))))
   office.coordinate([:overlap("sales", "wages", 0.5)])
@@ -159,7 +159,7 @@ test "a minimum goes round its stretch before it leaves it" {
     (4, "JAIB", [Spill { survey: "sales", category: "shops", members: ["B"] }]),
   )
 
-  var office = lettered_shops(), design = at_least(minimum, still(:rate(0.1)))
+  var office = ten_shops(), design = at_least(minimum, still(:rate(0.1)))
   design.stretch = Stretch { start: 0.8, length: 0.3 }
   office.add_survey("sales", 0.9, design)
   round = office.draw()
@@ -172,7 +172,7 @@ test "a minimum's step goes round its stretch, and gets nowhere if they're the s
     (0.5, ["ABC", "DEA", "BCD", "EAB"]),
   )
 
-  var office = lettered_shops(), design = at_least(3, replacing(1, :rate(0.05)))
+  var office = ten_shops(), design = at_least(3, replacing(1, :rate(0.05)))
   design.stretch = Stretch { start: 0, length }
   office.add_survey("sales", 0, design)
   for members in samples {
@@ -183,7 +183,7 @@ test "a minimum's step goes round its stretch, and gets nowhere if they're the s
 
 test "replace renews its share of a minimum, or of the rate if that's more" {
   (rate, minimum) = each<(Share, Size)>((0.01, 4), (0.4, 2))
-  var office = lettered_shops()
+  var office = ten_shops()
   office.add_survey("sales", 0, Design {
     per_category: :rate(rate),
     rotation: :replace(0.25),
@@ -195,7 +195,7 @@ test "replace renews its share of a minimum, or of the rate if that's more" {
 
 test "a step is the same whether or not the minimum applied" {
   (start, applied) = each<(Position, Bool)>((0, true), (0.04, false))
-  var office = lettered_shops()
+  var office = ten_shops()
   office.add_survey("sales", start, Design {
     per_category: :rate(0.25),
     rotation: :replace(0.5),

@@ -1,5 +1,5 @@
 import rotation { Design, Office, Overlap, Target }
-import ./helpers { chosen, lettered_shops, still, ten_shops }
+import ./helpers { chosen, still, ten_shops }
 
 // The surveys are called a, b, c and so on.
 fn kept_apart(targets: [Target]) -> Office {
@@ -29,7 +29,7 @@ test "three rates that only fit in pairs are reported" {
       excess_rate: 0.2,
       unavoidable_repeats: 2,
       repeats: 2,
-      shared: ["0", "1"],
+      shared: ["A", "B"],
     },
   ]
 }
@@ -51,16 +51,16 @@ test "sizes stay exact when they don't fit, and the repeats are spread out" {
 
 test "only the crowded category is reported" {
   var office = kept_apart([:size(2), :size(1)])
-  for id in ["3", "4"] { office.change_category(id, "mills") }
+  for id in ["D", "E"] { office.change_category(id, "mills") }
   expect office.draw().unavoidable_overlaps.map(found => (found.category, found.shared))
-    == [("mills", ["3"])]
+    == [("mills", ["D"])]
 }
 
 test "an overlap that has to be more than was asked is reported" {
   var office = kept_apart([:rate(0.7), :rate(0.6)])
   office.coordinate([:overlap("a", "b", 0)])
   [found] = office.draw().unavoidable_overlaps else panic("there's one category")
-  expect found.excess_rate == 0.3 and found.shared == ["4", "5", "6"]
+  expect found.excess_rate == 0.3 and found.shared == ["E", "F", "G"]
 }
 
 test "a share of 0 that can't be met is reported, even if a split tie makes the samples fit" {
@@ -88,13 +88,13 @@ test "any surveys can be compared, and an overlap that could be avoided is told 
   round = office.draw()
   expect round.unavoidable_overlaps == []
   [found] = round.overlaps(["a", "b", "a"]) else panic("there's one category")
-  expect found.shared == ["0", "1"] and found.repeats == 2 and not found.is_unavoidable()
+  expect found.shared == ["A", "B"] and found.repeats == 2 and not found.is_unavoidable()
   expect round.overlaps(["a", "x"]) fails :unknown_survey("x")
   expect round.overlaps([]) == []
 }
 
 test "two surveys that are each kept apart behind a third share members, with no report" {
-  var office = lettered_shops()
+  var office = ten_shops()
   office.add_survey("sales", 0, still(:rate(0.2)))
   for name in ["wages", "stocks"] { office.add_survey(name, 0, still(:rate(0.3))) }
   office.coordinate([:apart(["sales", "wages"]), :apart(["sales", "stocks"])])

@@ -10,20 +10,20 @@ fn next_rounds(edit office: Office, count: Size) -> List<Text> {
 test "a shift moves the arc around the circle" {
   var office = ten_shops()
   office.add_survey("sales", 0.5, Design { per_category: :rate(0.3), rotation: :shift(0.2) })
-  expect next_rounds(edit office, 4) == ["567", "789", "901", "123"]
+  expect next_rounds(edit office, 4) == ["FGH", "HIJ", "JAB", "BCD"]
 }
 
 test "replace renews a share of the sample" {
   var office = ten_shops()
   target = each(Target.rate(0.4), Target.size(4))
   office.add_survey("sales", 0, Design { per_category: target, rotation: :replace(0.25) })
-  expect next_rounds(edit office, 3) == ["0123", "1234", "2345"]
+  expect next_rounds(edit office, 3) == ["ABCD", "BCDE", "CDEF"]
 }
 
 test "a sample of one still rotates, by less than a member each round" {
   var office = ten_shops()
   office.add_survey("sales", 0.01, Design { per_category: :size(1), rotation: :replace(0.5) })
-  expect next_rounds(edit office, 5) == ["0", "1", "1", "2", "2"]
+  expect next_rounds(edit office, 5) == ["A", "B", "B", "C", "C"]
 }
 
 test "replace moves each category at its own pace" {
@@ -67,9 +67,9 @@ test "under a shift, a new or long-empty category starts where the others do" {
 test "a new rotation applies from the next draw, and a move starts over" {
   var office = ten_shops()
   office.add_survey("sales", 0, still(:size(2)))
-  expect next_rounds(edit office, 2) == ["01", "01"]
+  expect next_rounds(edit office, 2) == ["AB", "AB"]
   office.redesign_survey("sales", Design { per_category: :size(2), rotation: :shift(0.1) })
-  expect next_rounds(edit office, 1) == ["12"]
+  expect next_rounds(edit office, 1) == ["BC"]
   office.move_survey("sales", 0.7)
-  expect next_rounds(edit office, 2) == ["78", "89"]
+  expect next_rounds(edit office, 2) == ["HI", "IJ"]
 }

@@ -7,7 +7,7 @@ fn office_in_use() -> Office {
   office.add_survey("wages", 0, still(:rate(0.2)))
   office.coordinate([:apart(["sales", "wages"])])
   for _ in 0..2 { _ = office.draw() }
-  office.close_member("2")
+  office.close_member("C")
   office
 }
 
@@ -24,7 +24,7 @@ test "a damaged office is refused" {
     (`"position":0.05`, `"position":1.05`),
     (`"is_open":false,`, ""),
     (`"is_open":false`, `"is_open":false,"is_new":true`),
-    (`"9":{`, `"8":{`),
+    (`"J":{`, `"I":{`),
     (`"first_round":1`, `"first_round":3`),
     (`"rounds_drawn":2`, `"rounds_drawn":1`),
     (`["sales","wages"]`, `["sales","prices"]`),

@@ -1,10 +1,10 @@
 // Rounds in which only some of the surveys are due.
 
 import rotation { Design, DrawRefusal, Gap, Office, Spell, Stretch }
-import ./helpers { chosen, lettered_shops, shifting, still, turnover_in }
+import ./helpers { chosen, shifting, still, ten_shops, turnover_in }
 
 test "a survey that sits rounds out has no sample in them, and then takes one step" {
-  var office = lettered_shops()
+  var office = ten_shops()
   office.add_survey("sales", 0, shifting(:rate(0.2)))
   office.add_survey("wages", 0.4, shifting(:size(2)))
   expect chosen(office.draw(), "wages") == "EF"
@@ -17,7 +17,7 @@ test "a survey that sits rounds out has no sample in them, and then takes one st
 }
 
 test "a name that's given twice counts once, and an empty list counts as a round" {
-  var office = lettered_shops()
+  var office = ten_shops()
   office.add_survey("sales", 0, shifting(:size(1)))
   first = office.draw_only([])
   expect first.number == 1 and first.samples.is_empty()
@@ -27,7 +27,7 @@ test "a name that's given twice counts once, and an empty list counts as a round
 }
 
 fn three_kept_apart() -> Office {
-  var office = lettered_shops()
+  var office = ten_shops()
   office.add_survey("sales", 0, shifting(:rate(0.5)))
   office.add_survey("wages", 0, still(:rate(0.3)))
   office.add_survey("stocks", 0, still(:rate(0.4)))
@@ -67,7 +67,7 @@ test "an apart list is applied and reported among the surveys that are due" {
 }
 
 test "an overlap's leader can be drawn alone, and its follower can't" {
-  var office = lettered_shops()
+  var office = ten_shops()
   office.add_survey("sales", 0, shifting(:size(8)))
   office.add_survey("prices", 0.5, still(:size(3)))
   office.coordinate([:overlap("sales", "prices", 1)])
@@ -87,7 +87,7 @@ fn rest(edit office: Office) {
 }
 
 test "a change that's made and undone while a survey sits out is no change" {
-  var office = lettered_shops()
+  var office = ten_shops()
   office.add_survey("sales", 0.4, still(:rate(0.2)))
   expect chosen(office.draw(), "sales") == "EF"
   office.close_member("E")
@@ -107,7 +107,7 @@ test "a change that's made and undone while a survey sits out is no change" {
 }
 
 test "each survey's causes go back to its own last round" {
-  var office = lettered_shops()
+  var office = ten_shops()
   for name in ["slow", "fast"] { office.add_survey(name, 0, still(:rate(0.1))) }
   _ = office.draw()
   office.add_member("K", 0.12, "shops")
@@ -121,7 +121,7 @@ test "each survey's causes go back to its own last round" {
 }
 
 test "a survey that sits out its first rounds looks back to when it was added" {
-  var office = lettered_shops()
+  var office = ten_shops()
   _ = office.draw()
   office.add_survey("sales", 0, still(:rate(0.1)))
   office.add_member("K", 0.02, "shops")
@@ -130,7 +130,7 @@ test "a survey that sits out its first rounds looks back to when it was added" {
 }
 
 test "a resting survey that's ended and added again carries on, unless a round comes between" {
-  var office = lettered_shops()
+  var office = ten_shops()
   office.add_survey("sales", 0, still(:size(1)))
   _ = office.draw()
   rest(edit office)
@@ -143,7 +143,7 @@ test "a resting survey that's ended and added again carries on, unless a round c
 }
 
 test "nothing about a rest is kept once every survey has been due" {
-  var office = lettered_shops()
+  var office = ten_shops()
   office.add_survey("sales", 0, still(:size(0)))
   var twin = copy office
   rest(edit office)
@@ -153,7 +153,7 @@ test "nothing about a rest is kept once every survey has been due" {
 }
 
 test "a spell runs on through the rounds that its survey sat out, and only the others count" {
-  var office = lettered_shops()
+  var office = ten_shops()
   office.add_survey("sales", 0, still(:size(1)))
   for number in 1..=9 {
     if [1, 4, 5, 7].has(number) { _ = office.draw() } else { rest(edit office) }
@@ -170,7 +170,7 @@ test "a spell runs on through the rounds that its survey sat out, and only the o
 }
 
 test "a spell ends in a round that its survey was due in, and didn't choose the member" {
-  var office = lettered_shops()
+  var office = ten_shops()
   office.add_survey("sales", 0, still(:size(1)))
   _ = office.draw()
   office.close_member("A")

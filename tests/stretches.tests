@@ -2,7 +2,7 @@
 
 import random
 import rotation { Arc, Design, Office, Position, Request, Round, Share, Spill, Stretch, Target }
-import ./helpers { chosen, lettered_shops, shifting, still, turnover_in }
+import ./helpers { chosen, shifting, still, ten_shops, turnover_in }
 
 fn within(start: Position, length: Share, design: Design) -> Design {
   Design { ..design, stretch: Stretch { start, length } }
@@ -16,7 +16,7 @@ fn pieces_of(round: Round, survey: Str) -> List<(Position, Share)> {
 }
 
 fn sales_and_wages() -> Office {
-  var office = lettered_shops()
+  var office = ten_shops()
   office.add_survey("sales", 0, within(0, 0.4, shifting(:rate(0.2))))
   office.add_survey("wages", 0, within(0.4, 0.6, Design {
     per_category: :size(2),
@@ -69,7 +69,7 @@ test "an arrival and a closure are still the causes after rounds that were sat o
 }
 
 test "an arc that's too long goes once round its stretch, and then on from the stretch's end" {
-  var office = lettered_shops()
+  var office = ten_shops()
   office.add_survey("three", 0.9, within(0.8, 0.3, shifting(:size(3))))
   office.add_survey("four", 0.9, within(0.8, 0.3, shifting(:size(4))))
   office.add_survey("rate", 0.9, within(0.8, 0.3, shifting(:rate(0.4))))
@@ -91,14 +91,14 @@ test "an arc that's too long goes once round its stretch, and then on from the s
 }
 
 test "a step that's longer than its stretch goes round it as often as it takes" {
-  var office = lettered_shops()
+  var office = ten_shops()
   design = Design { per_category: :rate(0.1), rotation: :shift(0.7) }
   office.add_survey("sales", 0.4, within(0.4, 0.3, design))
   for members in ["E", "F", "G", "E"] { expect chosen(office.draw(), "sales") == members }
 }
 
 test "a survey carries on from where it is, unless that's outside its new stretch" {
-  var office = lettered_shops()
+  var office = ten_shops()
   design = shifting(:rate(0.2))
   office.add_survey("sales", 0.3, design)
   expect chosen(office.draw(), "sales") == "DE"
@@ -111,7 +111,7 @@ test "a survey carries on from where it is, unless that's outside its new stretc
 }
 
 test "under a shift, a new category keeps up with those that went to the stretch's start" {
-  var office = lettered_shops()
+  var office = ten_shops()
   office.add_survey("sales", 0, within(0.4, 0.6, shifting(:size(1))))
   _ = office.draw()
   office.change_category("A", "mills")
@@ -119,7 +119,7 @@ test "under a shift, a new category keeps up with those that went to the stretch
 }
 
 test "no call can leave a request naming a survey with a stretch" {
-  var office = lettered_shops()
+  var office = ten_shops()
   design = still(:size(1))
   for name in ["sales", "wages"] { office.add_survey(name, 0, design) }
   office.add_survey("stocks", 0, within(0, 1, design))
@@ -150,7 +150,7 @@ test "a saved office is refused if a stretch is empty, or a request names a surv
 }
 
 test "a rate that's too long for its stretch isn't listed if nobody sits on the rest of its arc" {
-  var office = lettered_shops()
+  var office = ten_shops()
   office.add_survey("sales", 0, within(0, 0.2, still(:rate(0.25))))
   round = office.draw()
   expect chosen(round, "sales") == "AB" and round.spills().is_empty()
