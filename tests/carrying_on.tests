@@ -1,7 +1,7 @@
 // Where a survey carries on from when it stops following.
 
 import rotation { Change, Design, Office, Position, Round }
-import ./helpers { still }
+import ./helpers { kept_apart, still }
 
 // Five shops that are unevenly spaced. Sales takes two of them, from 0.
 fn five_shops(wages: Design) -> Office {
@@ -16,12 +16,6 @@ fn five_shops(wages: Design) -> Office {
   office
 }
 
-fn kept_apart(wages: Design) -> Office {
-  var office = five_shops(wages)
-  office.coordinate([:apart(["sales", "wages"])])
-  office
-}
-
 // Where a survey's arc starts, and who's on it.
 fn taken(round: Round, survey: Str) -> (Position, Text) {
   sample = round.samples[survey]
@@ -29,7 +23,7 @@ fn taken(round: Round, survey: Str) -> (Position, Text) {
 }
 
 test "a survey that's no longer kept apart carries on from its even start" {
-  var office = kept_apart(still(:size(2)))
+  var office = kept_apart(five_shops(still(:size(2))))
   first = office.draw()
   expect taken(first, "sales") == (0, "baker cooper")
   expect taken(first, "wages") == (0.200_000_000_001, "draper florist")
@@ -51,7 +45,7 @@ test "a survey that no longer overlaps another carries on from its even start" {
 }
 
 test "a survey whose leader comes to take everyone steps on from its even start" {
-  var office = kept_apart(Design { per_category: :rate(0.45), rotation: :shift(0.1) })
+  var office = kept_apart(five_shops(Design { per_category: :rate(0.45), rotation: :shift(0.1) }))
   expect office.draw().samples["wages"].members() == ["draper", "florist"]
 
   for id in ["baker", "cooper", "draper"] { office.close_member(id) }
@@ -77,7 +71,7 @@ test "an even start goes through every link of a chain" {
 }
 
 test "a rate that only rates have placed carries on from where it is" {
-  var office = kept_apart(still(:rate(0.3)))
+  var office = kept_apart(five_shops(still(:rate(0.3))))
   office.redesign_survey("sales", still(:rate(0.25)))
   expect taken(office.draw(), "wages") == (0.25, "draper florist")
   office.coordinate([])
@@ -85,7 +79,7 @@ test "a rate that only rates have placed carries on from where it is" {
 }
 
 test "an office that's read back has its even starts" {
-  var original = kept_apart(still(:size(2)))
+  var original = kept_apart(five_shops(still(:size(2))))
   _ = original.draw()
   var restored = Office.from_json(original.to_json())
   original.coordinate([])

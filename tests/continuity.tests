@@ -2,19 +2,14 @@
 
 import random
 import rotation { Office, Target }
-import ./helpers { still }
+import ./helpers { random_shops, still }
 
 // The share of the follower's sample that's still there once it's no longer kept apart from its
 // leader, over many offices with random positions. Neither survey rotates.
 fn share_kept(population: Size, leader: Target, follower: Size, office_count: Size) -> F64 {
   var rng = random.new(1), left = 0
   for _ in 0..office_count {
-    var office = Office.new()
-    for id in 0..population {
-      position = rotation.position_from_float(rng.float()) else panic("a random float is below 1")
-      office.add_member("{id}", position, "shops")
-    }
-
+    var office = random_shops(population, edit rng)
     office.add_survey("leader", 0, still(leader))
     office.add_survey("follower", 0, still(:size(follower)))
     office.coordinate([:apart(["leader", "follower"])])

@@ -1,19 +1,8 @@
 // How arcs move in a category that has no open member, and where its members then find them.
 
 import rotation { Design, Office, Request, Stretch, Target }
-import ./helpers { add_ten_shops, chosen, replacing, shifting, still, ten_shops, turnover_in }
-
-// The survey's next samples. Each round is also drawn by a copy that was saved and read back.
-fn next_rounds(edit office: Office, count: Size, survey: Str = "sales") -> List<Text> {
-  var samples = List<Text>()
-  for _ in 0..count {
-    var restored = Office.from_json(office.to_json())
-    round = office.draw()
-    expect restored.draw() == round and restored == office
-    samples.push(chosen(round, survey))
-  }
-
-  samples
+import ./helpers {
+  add_ten_shops, chosen, next_rounds, replacing, shifting, still, ten_shops, turnover_in,
 }
 
 fn change_all_to(edit office: Office, category: Str) {

@@ -27,6 +27,12 @@ pub fn random_shops(count: Size, edit rng: Rng) -> Office {
   office
 }
 
+// Keeps all the office's surveys apart, in the order that they were added.
+pub fn kept_apart(take office: Office) -> Office {
+  office.coordinate([:apart(office.designs().keys())])
+  office
+}
+
 pub fn shifting(target: Target) -> Design { Design { per_category: target, rotation: :shift(0.1) } }
 
 pub fn still(target: Target) -> Design { Design { per_category: target, rotation: :shift(0) } }
@@ -37,6 +43,19 @@ pub fn replacing(share: Share, target: Target) -> Design {
 
 // The ids in a survey's sample, run together.
 pub fn chosen(round: Round, survey: Str) -> Text { round.samples[survey].members().join("") }
+
+// The survey's next samples. Each round is also drawn by a copy that was saved and read back.
+pub fn next_rounds(edit office: Office, count: Size, survey: Str = "sales") -> List<Text> {
+  var samples = List<Text>()
+  for _ in 0..count {
+    var restored = Office.from_json(office.to_json())
+    round = office.draw()
+    expect restored.draw() == round and restored == office
+    samples.push(chosen(round, survey))
+  }
+
+  samples
+}
 
 // Who entered a survey and who left it, each with the cause.
 pub fn turnover_in(round: Round, survey: Str) -> (Text, Text) {

@@ -2,7 +2,9 @@
 
 import random
 import rotation { Design, Office, Position, Round, Share, Spill, Stratum, Stretch, Target }
-import ./helpers { chosen, replacing, shifting, still, ten_shops, turnover_in }
+import ./helpers {
+  chosen, kept_apart, random_shops, replacing, shifting, still, ten_shops, turnover_in,
+}
 
 fn at_least(minimum: Size, design: Design) -> Design { Design { ..design, minimum } }
 
@@ -102,23 +104,23 @@ test "an empty category is short of its whole minimum, and a minimum of 0 never 
   expect farms.shortfall() == minimum and farms.minimum_applied == (minimum > 0)
 }
 
-fn kept_apart(sales: Design, wages: Design) -> Office {
+fn two_surveys(sales: Design, wages: Design) -> Office {
   var office = ten_shops()
   office.add_survey("sales", 0, sales)
   office.add_survey("wages", 0.6, wages)
-  office.coordinate([:apart(["sales", "wages"])])
   office
 }
 
 test "a survey is kept apart from all that a minimum takes" {
-  var office = kept_apart(at_least(3, still(:rate(0.1))), still(:rate(0.2)))
+  var office = kept_apart(two_surveys(at_least(3, still(:rate(0.1))), still(:rate(0.2))))
   round = office.draw()
   expect chosen(round, "sales") == "ABC" and chosen(round, "wages") == "DE"
   expect round.unavoidable_overlaps.is_empty()
 }
 
 test "minimums that don't fit are reported as sizes are" {
-  var office = kept_apart(at_least(3, still(:rate(0.1))), at_least(8, still(:rate(0.2))))
+  var office =
+    kept_apart(two_surveys(at_least(3, still(:rate(0.1))), at_least(8, still(:rate(0.2)))))
   round = office.draw()
   expect chosen(round, "sales") == "ABC" and chosen(round, "wages") == "DEFGHIJA"
   expect round.unavoidable_overlaps.map(found => (found.unavoidable_repeats, found.shared))
@@ -126,19 +128,19 @@ test "minimums that don't fit are reported as sizes are" {
 }
 
 test "a rate that gave way to its minimum adds nothing to the excess rate" {
-  var office = kept_apart(at_least(7, still(:rate(0.6))), still(:rate(0.6)))
+  var office = kept_apart(two_surveys(at_least(7, still(:rate(0.6))), still(:rate(0.6))))
   expect office.draw().unavoidable_overlaps.map(found => (found.excess_rate, found.repeats))
     == [(0, 3)]
 }
 
 test "a minimum that takes everyone leads nobody" {
-  var office = kept_apart(at_least(10, still(:rate(0.1))), still(:rate(0.2)))
+  var office = kept_apart(two_surveys(at_least(10, still(:rate(0.1))), still(:rate(0.2))))
   if each(false, true) { office.coordinate([:overlap("sales", "wages", 1)]) }
   expect chosen(office.draw(), "wages") == "GH"
 }
 
 test "those before a split tie don't count toward a minimum" {
-  var office = kept_apart(still(:size(1)), at_least(2, still(:rate(0.05))))
+  var office = kept_apart(two_surveys(still(:size(1)), at_least(2, still(:rate(0.05)))))
   office.add_member("K", 0.05, "shops")
   round = office.draw()
   expect chosen(round, "sales") == "A" and chosen(round, "wages") == "KB"
@@ -208,7 +210,7 @@ test "a step is the same whether or not the minimum applied" {
 
 test "an even start is the same whether or not the leader's minimum applied" {
   (start, applied) = each<(Position, Bool)>((0, true), (0.04, false))
-  var office = kept_apart(at_least(3, still(:rate(0.25))), still(:rate(0.2)))
+  var office = kept_apart(two_surveys(at_least(3, still(:rate(0.25))), still(:rate(0.2))))
   office.move_survey("sales", start)
   expect first_stratum(office.draw(), "sales").minimum_applied == applied
   office.coordinate([])
@@ -220,12 +222,7 @@ fn share_renewed(rate: Share, minimum: Size) -> F64 {
   design = Design { per_category: :rate(rate), rotation: :replace(0.25), minimum }
   var rng = random.new(1), entered = 0, taken = 0
   for _ in 0..400 {
-    var office = Office.new()
-    for id in 0..20 {
-      position = rotation.position_from_float(rng.float()) else panic("a random float is below 1")
-      office.add_member("{id}", position, "shops")
-    }
-
+    var office = random_shops(20, edit rng)
     office.add_survey("sales", 0, design)
     _ = office.draw()
     for _ in 0..40 {

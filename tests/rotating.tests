@@ -1,11 +1,5 @@
 import rotation { Design, Office, Position, Target }
-import ./helpers { chosen, still, ten_shops }
-
-fn next_rounds(edit office: Office, count: Size) -> List<Text> {
-  var samples = List<Text>()
-  for _ in 0..count { samples.push(chosen(office.draw(), "sales")) }
-  samples
-}
+import ./helpers { chosen, next_rounds, still, ten_shops }
 
 test "a shift moves the arc around the circle" {
   var office = ten_shops()

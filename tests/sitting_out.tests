@@ -1,7 +1,7 @@
 // Rounds in which only some of the surveys are due.
 
 import rotation { Design, DrawRefusal, Gap, Office, Spell, Stretch }
-import ./helpers { chosen, shifting, still, ten_shops, turnover_in }
+import ./helpers { chosen, kept_apart, shifting, still, ten_shops, turnover_in }
 
 test "a survey that sits rounds out has no sample in them, and then takes one step" {
   var office = ten_shops()
@@ -31,8 +31,7 @@ fn three_kept_apart() -> Office {
   office.add_survey("sales", 0, shifting(:rate(0.5)))
   office.add_survey("wages", 0, still(:rate(0.3)))
   office.add_survey("stocks", 0, still(:rate(0.4)))
-  office.coordinate([:apart(["sales", "wages", "stocks"])])
-  office
+  kept_apart(office)
 }
 
 test "a draw is refused if it names an unknown survey, or a follower without those before it" {

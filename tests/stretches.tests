@@ -2,7 +2,7 @@
 
 import random
 import rotation { Arc, Design, Office, Position, Request, Round, Share, Spill, Stretch, Target }
-import ./helpers { chosen, shifting, still, ten_shops, turnover_in }
+import ./helpers { chosen, random_shops, shifting, still, ten_shops, turnover_in }
 
 fn within(start: Position, length: Share, design: Design) -> Design {
   Design { ..design, stretch: Stretch { start, length } }
@@ -157,12 +157,7 @@ test "a rate that's too long for its stretch isn't listed if nobody sits on the 
 }
 
 test "monthly, quarterly and yearly surveys each keep their own pace, and never share a member" {
-  var office = Office.new(), rng = random.new(1)
-  for number in 0..5000 {
-    position = rotation.position_from_float(rng.float()) else panic("a random float is below 1")
-    office.add_member("{number}", position, "shops")
-  }
-
+  var rng = random.new(1), office = random_shops(5000, edit rng)
   office.add_survey("monthly", 0, within(0, 0.4, Design {
     per_category: :rate(0.1),
     rotation: :replace(0.1),
