@@ -1,11 +1,15 @@
-// Where each arc has to lie, for the random histories. It's written from README.md and NOTES.md,
-// and shares no arithmetic with the package.
+// The part of the model that says where each arc has to lie. office_model.tests has the rest. It's
+// written from README.md and NOTES.md, and shares no arithmetic with the package.
 
 import rotation { Arc, Design, Fraction, Position, Request, Seat, Share, Stratum, Stretch, Target }
 
 const lap = 1_000_000_000_000  // The circle's length, in its smallest steps.
 
 fn on_circle(steps: Int) -> Position { Fraction.units(steps.floor_mod(lap)) }
+
+fn share_of(length: Int, share: Share) -> Int {
+  length.mul_div(share.units, lap, :half_even) else panic("it's no more than a lap")
+}
 
 // How far the position is past the stretch's start.
 fn offset_in(stretch: Stretch, position: Position) -> Int {
@@ -90,8 +94,7 @@ pub fn check_minimum(
     expect stratum.seats.size >= design.minimum
   } else if placement_of(survey, requests, strata) is some((:overlap(_, _, share), leader))
       and share < 1 {
-    ahead = rate.units.mul_div(share.units, lap, :half_even) else panic("it's no more than a lap")
-    start = strata[leader].arc.start.units + ahead - rate.units
+    start = strata[leader].arc.start.units + share_of(rate.units, share) - rate.units
     expect open.count(seat => on_circle(seat.position.units - start) < rate) < design.minimum
   } else {
     // From the same start, the minimum's last member is past the end of the rate's arc.
@@ -183,15 +186,11 @@ pub fn even_start(survey: Text, requests: [Request], arcs: Map<Text, EvenArc>) -
   on_circle(even_start(ahead, requests, arcs).units + offset)
 }
 
-fn share_of(length: Int, share: Share) -> Int {
-  length.mul_div(share.units, lap, :half_even) else panic("it's no more than a lap")
-}
-
 // The follower's share begins where the leader does, and the rest of it lies behind that.
 fn check_follower(leader: Arc, follower: Stratum, share: Share) {
   match follower.target {
     :rate(rate) => {
-      asked = rate.units.mul_div(share.units, lap, :half_even) else panic("it's no more than a lap")
+      asked = share_of(rate.units, share)
       forced = leader.length.units + rate.units - lap
       expect common_length(leader, follower.arc) == max(min(asked, leader.length.units), forced)
       expect follower.arc.start == on_circle(leader.start.units + asked - rate.units)
