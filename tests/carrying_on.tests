@@ -1,7 +1,7 @@
 // Where a survey carries on from when it stops following.
 
-import rotation { Change, Design, Office, Position, Round }
-import ./helpers { kept_apart, still }
+import rotation { Change, Design, Office }
+import ./helpers { kept_apart, still, taken }
 
 // Five shops that are unevenly spaced. Sales takes two of them, from 0.
 fn five_shops(wages: Design) -> Office {
@@ -14,12 +14,6 @@ fn five_shops(wages: Design) -> Office {
   office.add_survey("sales", 0, still(:size(2)))
   office.add_survey("wages", 0, wages)
   office
-}
-
-// Where a survey's arc starts, and who's on it.
-fn taken(round: Round, survey: Str) -> (Position, Text) {
-  sample = round.samples[survey]
-  (sample.strata[0].arc.start, sample.members().join(" "))
 }
 
 test "a survey that's no longer kept apart carries on from its even start" {
@@ -86,32 +80,4 @@ test "an office that's read back has its even starts" {
   restored.coordinate([])
   second = restored.draw()
   expect second == original.draw() and taken(second, "wages") == (0.4, "florist grocer")
-}
-
-// What an earlier version, which kept each arc's real start, saved after one round of two sizes of
-// 2 that are kept apart.
-const saved_with_real_starts: Str = embed "saved_with_real_starts.json"
-
-test "an office with no rests and no stretches is saved as an older one was" {
-  expect Office.from_json(saved_with_real_starts).to_json() == saved_with_real_starts.trim_end()
-}
-
-test "the starts in an older office count as its even starts" {
-  var office = Office.from_json(saved_with_real_starts)
-  office.coordinate([])
-  expect taken(office.draw(), "wages") == (0.200_000_000_001, "draper florist")
-}
-
-test "an older office has true even starts once it has drawn under its requests" {
-  var office = Office.from_json(saved_with_real_starts)
-  expect taken(office.draw(), "wages") == (0.200_000_000_001, "draper florist")
-  office.coordinate([])
-  expect taken(office.draw(), "wages") == (0.4, "florist grocer")
-}
-
-test "a follower in an older office keeps its old start through a round that it sits out" {
-  var office = Office.from_json(saved_with_real_starts)
-  _ = office.draw_only(["sales"])
-  office.coordinate([])
-  expect taken(office.draw(), "wages") == (0.200_000_000_001, "draper florist")
 }

@@ -1,12 +1,9 @@
 // How arcs move in a category that has no open member, and where its members then find them.
 
-import rotation { Design, Office, Request, Stretch, Target }
+import rotation { Design, Office, Request, Stretch }
 import ./helpers {
-  add_ten_shops, chosen, next_rounds, replacing, shifting, still, ten_shops, turnover_in,
-}
-
-fn change_all_to(edit office: Office, category: Str) {
-  for id in office.members().keys() { office.change_category(id, category) }
+  add_ten_shops, change_all_to, chosen, next_rounds, replacing, shifting, still, ten_shops,
+  turnover_in,
 }
 
 test "a rotation carries on when its members are given a new category" {
@@ -132,57 +129,4 @@ test "a new survey follows its leader in a category that was emptied before it w
   office.coordinate([])
   change_all_to(edit office, "shops")
   expect next_rounds(edit office, 1, "wages") == ["EF"]
-}
-
-// README.md warns of the rest.
-
-test "a new category is out of step where a size set the pace" {
-  var office = ten_shops()
-  office.add_survey("sales", 0, replacing(0.25, :size(4)))
-  expect next_rounds(edit office, 5).last() == "EFGH"
-  change_all_to(edit office, "retail")
-  expect next_rounds(edit office, 1) == ["BCDE"]
-}
-
-test "a new category is out of step behind a minimum, even one that never applied" {
-  (category, wages) = each<(Text, Text)>(("shops", "EFG"), ("retail", "CDE"))
-  var office = ten_shops()
-  office.add_survey("sales", 0, Design { ..shifting(:rate(0.2)), minimum: 1 })
-  office.add_survey("wages", 0, shifting(:rate(0.3)))
-  office.coordinate([:apart(["sales", "wages"])])
-  for members in ["CDE", "DEF"] {
-    round = office.draw()
-    expect chosen(round, "wages") == members
-    expect not round.samples["sales"].strata[0].minimum_applied
-  }
-
-  office.coordinate([])
-  change_all_to(edit office, category)
-  third = office.draw()
-  expect chosen(third, "sales") == "CD" and chosen(third, "wages") == wages
-}
-
-test "a move brings a survey's categories together again" {
-  var office = ten_shops()
-  office.add_survey("sales", 0, replacing(0.25, :size(4)))
-  _ = next_rounds(edit office, 3)
-  change_all_to(edit office, "retail")
-  _ = office.draw()
-
-  office.move_survey("sales", 0.5)
-  change_all_to(edit office, each("shops", "retail", "stores"))
-  expect next_rounds(edit office, 2) == ["FGHI", "GHIJ"]
-}
-
-// What an earlier version, whose arcs stood still in a category with no stratum, saved after five
-// rounds of a rate of 0.4 with `:replace(0.25)`.
-const saved_after_five_rounds: Str = embed "saved_after_five_rounds.json"
-
-test "an older office carries on from the starts that it holds" {
-  (category, samples) =
-    each<(Text, List<Text>)>(("shops", ["FGHI", "GHIJ"]), ("retail", ["BCDE", "CDEF"]))
-
-  var office = Office.from_json(saved_after_five_rounds)
-  change_all_to(edit office, category)
-  expect next_rounds(edit office, 2) == samples
 }

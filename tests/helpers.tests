@@ -1,5 +1,5 @@
 import random { Rng }
-import rotation { Change, Design, Fraction, Office, Round, Share, Target }
+import rotation { Change, Design, Fraction, Office, Position, Round, Share, Stretch, Target }
 
 pub fn tenths(count: Int) -> Fraction { Fraction.units(count * 100_000_000_000) }
 
@@ -33,6 +33,10 @@ pub fn kept_apart(take office: Office) -> Office {
   office
 }
 
+pub fn change_all_to(edit office: Office, category: Str) {
+  for id in office.members().keys() { office.change_category(id, category) }
+}
+
 pub fn shifting(target: Target) -> Design { Design { per_category: target, rotation: :shift(0.1) } }
 
 pub fn still(target: Target) -> Design { Design { per_category: target, rotation: :shift(0) } }
@@ -41,8 +45,20 @@ pub fn replacing(share: Share, target: Target) -> Design {
   Design { per_category: target, rotation: :replace(share) }
 }
 
+pub fn at_least(minimum: Size, design: Design) -> Design { Design { ..design, minimum } }
+
+pub fn within(start: Position, length: Share, design: Design) -> Design {
+  Design { ..design, stretch: Stretch { start, length } }
+}
+
 // The ids in a survey's sample, run together.
 pub fn chosen(round: Round, survey: Str) -> Text { round.samples[survey].members().join("") }
+
+// Where a survey's arc starts, and who's on it.
+pub fn taken(round: Round, survey: Str) -> (Position, Text) {
+  sample = round.samples[survey]
+  (sample.strata[0].arc.start, sample.members().join(" "))
+}
 
 // The survey's next samples. Each round is also drawn by a copy that was saved and read back.
 pub fn next_rounds(edit office: Office, count: Size, survey: Str = "sales") -> List<Text> {

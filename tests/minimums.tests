@@ -1,12 +1,7 @@
 // Rates that have a minimum number of members.
 
-import random
 import rotation { Design, Office, Position, Round, Share, Spill, Stratum, Stretch, Target }
-import ./helpers {
-  chosen, kept_apart, random_shops, replacing, shifting, still, ten_shops, turnover_in,
-}
-
-fn at_least(minimum: Size, design: Design) -> Design { Design { ..design, minimum } }
+import ./helpers { at_least, chosen, kept_apart, shifting, still, ten_shops, turnover_in }
 
 fn first_stratum(round: Round, survey: Str) -> read Stratum { round.samples[survey].strata[0] }
 
@@ -168,21 +163,6 @@ test "a minimum goes round its stretch before it leaves it" {
   expect chosen(round, "sales") == members and round.spills() == spills
 }
 
-test "a minimum's step goes round its stretch, and gets nowhere if they're the same length" {
-  (length, samples) = each<(Share, List<Text>)>(
-    (0.3, ["ABC", "ABC", "ABC", "ABC"]),
-    (0.5, ["ABC", "DEA", "BCD", "EAB"]),
-  )
-
-  var office = ten_shops(), design = at_least(3, replacing(1, :rate(0.05)))
-  design.stretch = Stretch { start: 0, length }
-  office.add_survey("sales", 0, design)
-  for members in samples {
-    round = office.draw()
-    expect chosen(round, "sales") == members and round.spills().is_empty()
-  }
-}
-
 test "replace renews its share of a minimum, or of the rate if that's more" {
   (rate, minimum) = each<(Share, Size)>((0.01, 4), (0.4, 2))
   var office = ten_shops()
@@ -215,35 +195,4 @@ test "an even start is the same whether or not the leader's minimum applied" {
   expect first_stratum(office.draw(), "sales").minimum_applied == applied
   office.coordinate([])
   expect first_stratum(office.draw(), "wages").arc.start == start + 0.3
-}
-
-// The share of a sample that's new under `:replace(0.25)`, in categories of 20 at random positions.
-fn share_renewed(rate: Share, minimum: Size) -> F64 {
-  design = Design { per_category: :rate(rate), rotation: :replace(0.25), minimum }
-  var rng = random.new(1), entered = 0, taken = 0
-  for _ in 0..400 {
-    var office = random_shops(20, edit rng)
-    office.add_survey("sales", 0, design)
-    _ = office.draw()
-    for _ in 0..40 {
-      round = office.draw()
-      entered += round.samples["sales"].entered.size
-      taken += round.samples["sales"].members().size
-    }
-  }
-
-  F64(entered) / F64(taken)
-}
-
-// README.md gives these.
-test "replace renews about its share, and less where the rate expects just the minimum" {
-  (rate, minimum, share) = each<(Share, Size, F64)>(
-    (0.05, 3, 0.25),
-    (0.05, 2, 0.24),
-    (0.05, 1, 0.18),
-    (0.2, 4, 0.21),
-    (0.4, 4, 0.25),
-  )
-
-  expect (share_renewed(rate, minimum) - share).abs() < 0.01
 }

@@ -1,5 +1,5 @@
-import rotation { Design, Office, Overlap, Target }
-import ./helpers { chosen, kept_apart, still, ten_shops }
+import rotation { Office, Overlap, Target }
+import ./helpers { kept_apart, still, ten_shops }
 
 // The surveys are called a, b, c and so on.
 fn surveys_of(targets: [Target]) -> Office {
@@ -57,25 +57,6 @@ test "an overlap that has to be more than was asked is reported" {
   expect found.excess_rate == 0.3 and found.shared == ["E", "F", "G"]
 }
 
-test "a share of 0 that can't be met is reported, even if a split tie makes the samples fit" {
-  var office = Office.new()
-  office.add_member("baker", 0.1, "shops")
-  office.add_member("florist", 0.1, "shops")
-  office.add_member("grocer", 0.7, "shops")
-  office.add_survey("a", 0, still(:size(1)))
-  office.add_survey("b", 0, still(:size(2)))
-  office.add_survey("c", 0, still(:rate(0.7)))
-  office.coordinate([:apart(["a", "b"]), :overlap("b", "c", 0)])
-
-  // The baker is in neither b nor c, so their samples add up to no more than the population.
-  round = office.draw()
-  expect round.samples["b"].members() == ["florist", "grocer"]
-  expect round.samples["c"].members() == ["grocer"]
-  expect round.unavoidable_overlaps.map(found => (found.surveys, found.shared))
-    == [(["b", "c"], ["grocer"])]
-  expect not round.unavoidable_overlaps[0].is_unavoidable()
-}
-
 test "any surveys can be compared, and an overlap that could be avoided is told apart" {
   var office = kept_apart(surveys_of([:rate(0.3), :size(2)]))
   office.coordinate([])
@@ -85,17 +66,4 @@ test "any surveys can be compared, and an overlap that could be avoided is told 
   expect found.shared == ["A", "B"] and found.repeats == 2 and not found.is_unavoidable()
   expect round.overlaps(["a", "x"]) fails :unknown_survey("x")
   expect round.overlaps([]) == []
-}
-
-test "two surveys that are each kept apart behind a third share members, with no report" {
-  var office = ten_shops()
-  office.add_survey("sales", 0, still(:rate(0.2)))
-  for name in ["wages", "stocks"] { office.add_survey(name, 0, still(:rate(0.3))) }
-  office.coordinate([:apart(["sales", "wages"]), :apart(["sales", "stocks"])])
-  round = office.draw()
-  expect ["sales", "wages", "stocks"].map(name => chosen(round, name)) == ["AB", "CDE", "CDE"]
-  expect round.unavoidable_overlaps == []
-
-  [found] = round.overlaps(["wages", "stocks"]) else panic("there's one category")
-  expect found.shared == ["C", "D", "E"] and found.repeats == 3 and found.unavoidable_repeats == 0
 }

@@ -1,5 +1,5 @@
-import rotation { Design, Office, Position, Target }
-import ./helpers { chosen, next_rounds, still, ten_shops }
+import rotation { Design, Position, Target }
+import ./helpers { next_rounds, still, ten_shops }
 
 test "a shift moves the arc around the circle" {
   var office = ten_shops()

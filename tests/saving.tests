@@ -1,6 +1,8 @@
 import rotation { Design, Office }
 import ./helpers { still, ten_shops }
 
+const older_office: Str = embed "saved_with_real_starts.json"
+
 fn office_in_use() -> Office {
   var office = ten_shops()
   office.add_survey("sales", 0, Design { per_category: :size(3), rotation: :replace(0.4) })
@@ -16,6 +18,10 @@ test "an office that's read back carries on as the original does" {
   var restored = Office.from_json(original.to_json())
   for _ in 0..3 { expect restored.draw() == original.draw() }
   expect restored.to_json() == original.to_json()
+}
+
+test "an office with no rests and no stretches is saved as an older one was" {
+  expect Office.from_json(older_office).to_json() == older_office.trim_end()
 }
 
 test "a damaged office is refused" {

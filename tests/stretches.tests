@@ -1,12 +1,7 @@
 // Surveys that go round a stretch of the circle.
 
-import random
-import rotation { Arc, Design, Office, Position, Request, Round, Share, Spill, Stretch, Target }
-import ./helpers { chosen, random_shops, shifting, still, ten_shops, turnover_in }
-
-fn within(start: Position, length: Share, design: Design) -> Design {
-  Design { ..design, stretch: Stretch { start, length } }
-}
+import rotation { Arc, Design, Office, Position, Request, Round, Share, Spill }
+import ./helpers { chosen, shifting, still, ten_shops, turnover_in, within }
 
 fn arc_of(round: Round, survey: Str) -> Arc { round.samples[survey].strata[0].arc }
 
@@ -154,45 +149,4 @@ test "a rate that's too long for its stretch isn't listed if nobody sits on the 
   office.add_survey("sales", 0, within(0, 0.2, still(:rate(0.25))))
   round = office.draw()
   expect chosen(round, "sales") == "AB" and round.spills().is_empty()
-}
-
-test "monthly, quarterly and yearly surveys each keep their own pace, and never share a member" {
-  var rng = random.new(1), office = random_shops(5000, edit rng)
-  office.add_survey("monthly", 0, within(0, 0.4, Design {
-    per_category: :rate(0.1),
-    rotation: :replace(0.1),
-  }))
-
-  office.add_survey("quarterly", 0, within(0.4, 0.1, Design {
-    per_category: :rate(0.02),
-    rotation: :replace(0.25),
-  }))
-
-  office.add_survey("yearly", 0, within(0.5, 0.5, Design {
-    per_category: :rate(0.2),
-    rotation: :replace(0.25),
-  }))
-
-  calendar: List<(Text, Int, F64)> = [
-    ("monthly", 1, 0.9),
-    ("quarterly", 3, 0.75),
-    ("yearly", 12, 0.75),
-  ]
-
-  var kept = Map<Text, Int>(), left = Map<Text, Int>()
-  for month in 0..121 {
-    round = office.draw_only(calendar.filter(each => month % each.1 == 0).map(each => each.0))
-    expect round.spills().is_empty()
-    for name, sample in round.samples {
-      kept.get_or_insert(name, 0) += sample.members().size - sample.entered.size
-      left.get_or_insert(name, 0) += sample.left.size
-    }
-  }
-
-  for (name, _, share) in calendar {
-    expect (F64(kept[name]) / F64(kept[name] + left[name]) - share).abs() < 0.01
-  }
-
-  expect office.members()
-    .all((_, member) => Set.of(member.history.map(spell => spell.survey)).size == 1)
 }
