@@ -20,14 +20,20 @@
 **Arcs**
 - A fixed-size arc ends just after its last member, or is the whole circle if it takes everyone, even in a stretch.
 - A rate whose arc starts where a fixed-size sample has split a tie skips the tied members that come before the split. They don't count toward its minimum.
-- Before a minimum applies, a follower's rate is tried where its request would place that rate, and a rate in a stretch on the pieces that it would cover.
-- An arc's pieces are in order along it, and none is empty. A piece ends where the arc or its stretch does, and may cross 0.
-- A step that's longer than its stretch goes round it as often as it takes.
-- For `:replace` and for even starts, a size or a minimum over the population is rounded to twelve places, half to even. One that takes everyone counts as the whole circle, unless the category is empty.
+- Before a minimum applies, a follower's rate is tried where its request would place that rate, and a rate in a stretch on the pieces that it would cover. The size that replaces it has the same start, or lies where the request would place that size.
+- A stratum's `arc` has its `start`, its total `length`, and the `pieces()` of the circle that it really covers, which `contains` and `is_disjoint_from` go by. The pieces are in order along it, as its members are, and none is empty. A piece ends where the arc or its stretch does, and may cross 0.
+- For `:replace` and for even starts, a size counts as itself over that round's population, rounded to twelve places, half to even. One that takes everyone counts as the whole circle. A rate above 0 counts as the larger of itself and what a size of its minimum would, whether or not the minimum applied.
+- Stretches and requests apply in an empty category too. There a size or a minimum takes everyone, and so leads nobody. For `:replace` and for even starts there, a size counts as 0, and a rate as just that rate, whatever its minimum.
+
+**Stretches**
+- A stretch includes its start, has a length above 0 and up to 1, and may cross 0.
+- Steps are as long as they'd be without it. A step or an arc that reaches its end carries on from its start, and a step goes round it as often as it takes.
+- If the place that a survey would begin at or step from is outside its stretch, it begins at the stretch's start, with no step. Otherwise it carries on from where it is when a stretch is given, changed or removed.
 
 **Requests**
 - Requests that name an unknown survey, have one follow twice or go around in a circle are refused.
 - A survey takes all or none of a category, and so leads nobody there, if its rate is 0 or 1, its size is 0, or its size or its rate's minimum is at least the population. A rate that just happens to take everyone still leads. In an `:apart` list such a survey keeps to its own arc, and the others lie as if it weren't listed. Its followers still need it to be due.
+- A survey stops following in a category when its request is dropped or replaced, when its leader comes to take all or nothing, or when it comes to do so itself in an `:apart` list. Unless something else now places it, it takes one step of its own rotation from its last even start there, in which its own size or minimum counts as a rate too. While it follows, it's placed against its leader's real arc, and a round always reports the real arcs.
 - Surveys that are kept apart have no gap between them, so a member can go straight from one into the one before it in the list.
 - A fixed-size follower shares the nearest whole number of members, with a half going up. For a rate, the share is of its arc. A follower shares less than was asked if the leader is too small, and more if the category is too crowded.
 - An `:overlap` request is in `unavoidable_overlaps` whenever its two surveys couldn't be disjoint, even if it asked for that much overlap. A report on an `:apart` list names only the surveys that were due.
@@ -35,6 +41,7 @@
 
 **Rounds and histories**
 - A round has a stratum for each category that has an open member, or that any design names, even that of a survey which sits the round out.
+- `draw_only` counts a name that's given twice once, and an empty list still counts as a round.
 - Entering and leaving compare whole samples, so a member that changes category and is still chosen does neither, but begins a new spell. The earlier sample is empty if no survey of that name was in the round that it's compared with.
 - An ended survey is in no later round, so nobody is listed as leaving it. Its spells stay in the histories, and a new survey with the same name continues them. If no round is drawn in between, the rounds that the old one had just sat out count as the new one's, as they do after `move_survey`.
 - Closing a closed member, or reopening an open one, does nothing. A closed member can change category.
