@@ -20,10 +20,14 @@
 **Arcs**
 - A fixed-size arc ends just after its last member, or is the whole circle if it takes everyone, even in a stretch.
 - A rate whose arc starts where a fixed-size sample has split a tie skips the tied members that come before the split. They don't count toward its minimum.
-- Before a minimum applies, a follower's rate is tried where its request would place that rate, and a rate in a stretch on the pieces that it would cover. The size that replaces it has the same start, or lies where the request would place that size.
 - A stratum's `arc` has its `start`, its total `length`, and the `pieces()` of the circle that it really covers, which `contains` and `is_disjoint_from` go by. The pieces are in order along it, as its members are, and none is empty. A piece ends where the arc or its stretch does, and may cross 0.
 - For `:replace` and for even starts, a size counts as itself over that round's population, rounded to twelve places, half to even. One that takes everyone counts as the whole circle. A rate above 0 counts as the larger of itself and what a size of its minimum would, whether or not the minimum applied.
 - Stretches and requests apply in an empty category too. There a size or a minimum takes everyone, and so leads nobody. For `:replace` and for even starts there, a size counts as 0, and a rate as just that rate, whatever its minimum.
+
+**Minimums**
+- A design's minimum holds for each of its rates above 0, including exceptions. The rate is tried afresh in each round.
+- A follower's rate is tried where its request would place that rate, and a rate in a stretch on the pieces that it would cover. The size that replaces it has the same start, or lies where the request would place that size.
+- Where a minimum applies, the stratum's `target` is that size. It counts as a fixed size in requests, reports and stretches, so it may have a `shortfall()`, and its rate adds nothing to an `excess_rate`.
 
 **Stretches**
 - A stretch includes its start, has a length above 0 and up to 1, and may cross 0.
@@ -36,7 +40,8 @@
 - A survey stops following in a category when its request is dropped or replaced, when its leader comes to take all or nothing, or when it comes to do so itself in an `:apart` list. Unless something else now places it, it takes one step of its own rotation from its last even start there, in which its own size or minimum counts as a rate too. While it follows, it's placed against its leader's real arc, and a round always reports the real arcs.
 - Surveys that are kept apart have no gap between them, so a member can go straight from one into the one before it in the list.
 - A fixed-size follower shares the nearest whole number of members, with a half going up. For a rate, the share is of its arc. A follower shares less than was asked if the leader is too small, and more if the category is too crowded.
-- An `:overlap` request is in `unavoidable_overlaps` whenever its two surveys couldn't be disjoint, even if it asked for that much overlap. A report on an `:apart` list names only the surveys that were due.
+- An `:overlap` request is in `unavoidable_overlaps` whenever its two surveys couldn't be disjoint, even if it asked for that much overlap.
+- Requests are applied and reported among the surveys that are due, so a report on an `:apart` list names only those.
 - Where rates and sizes are mixed, whether surveys could be disjoint, and the unavoidable repeats, are worked out from the sizes of the samples that were drawn.
 
 **Rounds and histories**

@@ -93,7 +93,7 @@ A call that's refused fails with a `Refusal`, or for `draw_only` a `DrawRefusal`
 
 **A `Design` says what a survey takes.** It has a target `per_category`, and `exceptions` for the categories that need another. `:rate(0.1)` takes everyone on a tenth of the circle, and `:size(30)` takes the next 30 members. To sample the whole population at once, put everyone in one category.
 
-**Its `rotation` sets the overlap between rounds.** `:shift(0.02)` moves the arcs by that much of the circle. `:replace(0.25)` moves each by a quarter of its expected length, so that about a quarter of the sample is new. Arcs move on in empty categories too, so in a new office whose designs are all rates, with no minimums or exceptions, new category codes leave the samples as they would have been.
+**Its `rotation` sets the overlap between rounds.** `:shift(0.02)` moves the arcs by that much of the circle. `:replace(0.25)` moves each by a quarter of its expected length, so that about a quarter of the sample is new. Arcs move on in empty categories too.
 
 **A `Request` ties surveys together** in each category, in one of two ways.
 - `:apart(["a", "b", "c"])` lays their arcs end to end.
@@ -103,7 +103,9 @@ The first survey leads, and the others follow at its pace, and not by their own 
 
 **A `Round` has a `Sample` for each survey,** with its `members()`, and those who `entered` and `left`, each with a cause. Its `strata` give each category's population, arc, chosen members and `shortfall()`.
 
-**A round's `unavoidable_overlaps` says where a request couldn't be met.** It lists each request and category where the rates add up to more than 1, or the samples to more than the population, with the excess and who bears it. It also lists an `:overlap` with a share of 0 whose surveys had to share a member. `overlaps(["a", "b"])` gives the same figures for any surveys.
+**A round's `unavoidable_overlaps` says where a request couldn't be met.** Each report names the category, and gives the excess and who bears it. `overlaps(["a", "b"])` gives the same figures for any surveys.
+
+[NOTES.md](NOTES.md) has the finer rules, such as exactly where an arc starts and ends.
 
 ## A rate with a minimum
 A low rate often takes nobody from a small category. This survey takes at least 3 from each category that has that many. Here and below, the positions are evenly spaced only to keep the examples short.
@@ -134,9 +136,7 @@ The minimum took 3 mills.
 The rate took 5 shops.
 ```
 
-The `minimum` is 0 unless it's given, and holds in every category whose target is a rate above 0, including exceptions. The rate is tried afresh in each round. If its arc holds too few, or the category has no more members than the minimum, the survey takes a fixed size of the minimum instead. The stratum's `minimum_applied` is then true and its `target` is that size, and it counts as a fixed size in requests, reports and stretches.
-
-`:replace` steps by its share of the rate, or of the minimum over the population if that's more, whether or not the minimum applied.
+The `minimum` is 0 unless it's given, and fixed sizes and rates of 0 ignore it. In any round where a rate's arc holds too few, the survey takes a fixed size of the minimum instead, and the stratum's `minimum_applied` is true.
 
 ## Calendars and stretches
 Here a monthly survey keeps 90% of its sample from month to month, a yearly one keeps 75% from year to year, and nobody is ever in both.
@@ -178,15 +178,13 @@ Of 200 in yearly, 50 are new.
 
 **A survey that isn't due sits the round out.** It has no sample in that round, and its arcs stand still. When it's next due it takes one step, and who entered and left, and why, is judged as if those rounds had never been drawn. A `Spell` in a member's history runs on through such rounds and lists them in `sat_out`, so use its `rounds()` for those that chose the member. `times_chosen()` counts only those.
 
-A draw is refused if it names an unknown survey, or a follower without its leader. In an `:apart` list a survey needs all those before it, so list the most frequent first. Requests are applied and reported among the surveys that are due.
+A draw is refused if it names an unknown survey, or a follower without its leader. In an `:apart` list a survey needs all those before it, so list the most frequent first.
 
 **A survey with a `stretch` goes round only that part of the circle,** in every category. That keeps surveys apart at their own paces. If the stretch is too short for a rate, or has too few members for a size, the arc goes once round it and then on from its end, and the round's `spills()` lists who was taken from outside. Surveys whose stretches don't overlap share nobody else, in one round or across any two.
 
 Stretches may overlap. A request can't name a survey that has one, which `coordinate` and `redesign_survey` refuse with `:survey_in_request`.
 
 **To choose stretches,** lay them side by side, and share out the circle in proportion to each survey's largest rate, counting a size or a minimum as that number over its category's population. Make each well above that rate, since the rate over the length is the share of the survey's rounds that a member of the stretch spends in its sample. Above, that's a quarter of the months and a third of the years. A longer stretch gives a longer rest between turns.
-
-NOTES.md has the finer rules, such as exactly where an arc starts and ends.
 
 ## Limits
 tests/readme.tests has the tests behind these warnings and figures, under the same headings.
@@ -213,7 +211,7 @@ test/chances.stet measures these, and lists the biased layouts of up to three su
 ### Slow or uneven rotation
 **A fixed size with a large step doesn't reach everyone,** since its real length varies. With `:replace(1)`, a size of 4 out of 100 keeps about a fifth of its sample, and passes over a fifth of the members on each turn of the circle. With `:replace(0.25)` it passes over fewer than 1 in 100.
 
-**A minimum that's close to what its rate expects renews less than its share,** since the sample is on average larger than either. These are for `:replace(0.25)` in a category of 20:
+**A minimum that's close to what its rate expects renews less than its share.** A `:replace` step goes by the larger of the two, and the sample is on average larger than either. These are for `:replace(0.25)` in a category of 20:
 
 | A rate of | with a minimum of | renews on average |
 |-|-|-|
@@ -261,15 +259,15 @@ A minimum can cause the same jump if it applied, or if the minimum over the popu
 **An office that was saved before arcs moved in empty categories** also carries on from the starts that it holds, so a new category can be out of step in it.
 
 ## What's proved
-These rules hold for every call that returns. The proofs don't say that a call can't panic. They leave out where an arc starts, how far it rotates and which way it goes round a stretch, so nothing is proved about a member's chance, or the share that `:replace` or `:overlap` gives. Nor is it proved that `to_json` and `from_json` keep anything.
+These rules hold for every call that returns, but it isn't proved that a call can't panic. Placing the arcs and saving are left out, so nothing is proved about a member's chance, the share that `:replace` or `:overlap` gives, or what a saved office keeps.
 
 **These hold of the samples** that `draw` and `draw_only` return:
 - The surveys that are due have a sample, and no others do. Each has exactly one stratum for each category that has an open member, and its `population` is the number of those members.
-- A stratum has its design's target, unless `minimum_applied` is true. Then its target is a size of the minimum, and the rules here treat it as a fixed size, and not as a rate.
+- A stratum has its design's target, unless its minimum applied. It then counts as a fixed size of the minimum, and not as a rate.
 - Everyone in a stratum is an open member of that category, lies on the arc that's reported, and is listed once.
 - A fixed size is exact, or takes everyone if there are too few.
 - A rate has an arc of that length, and takes every open member on it. The proof leaves out members at the arc's very start, where a tie may have been split.
-- A design's rate above 0 takes at least its minimum, or everyone if there are too few. Where the minimum applied, it takes no more than that.
+- A design's rate above 0 takes at least its minimum, or everyone if there are too few.
 - A minimum only applies if both it and the rate are above 0, and never to a fixed size. It then always applies in a category with no more members than the minimum. In a larger category, it's only tested that a rate whose arc holds enough is left alone.
 - A survey takes nobody from outside its design's stretch until it has all of the category's open members inside. A rate also has to be more than the stretch's length to go outside. `spills()` lists exactly those who were taken from outside, by survey and category.
 
@@ -294,11 +292,9 @@ These rules hold for every call that returns. The proofs don't say that a call c
 - No request ever names a survey that has a stretch.
 
 ## What's only tested
-**Each round of 1,200 random histories is checked against a plain model.** The histories are full of ties, and members and surveys come and go. In 900 of them surveys sit rounds out, in 600 of those they have stretches, and in 300 of those minimums too.
+**Where the arcs lie and how they move is checked against a plain model,** in each round of 1,200 random histories that are full of ties. Surveys sit rounds out in 900 of them, have stretches in 600, and have minimums in 300.
 
-The model checks where each arc starts, moves and ends, which survey leads, where one carries on from when it stops following, and that `:apart` leaves no gaps. It checks how ties are split, who's taken at an arc's very start, that a fixed size passes nobody over, that a minimum only applies where it should, and the share that an `:overlap` gives.
-
-It also checks the causes, the spells, `times_chosen()`, `designs()`, a report's `repeats`, the strata of empty categories, and that each list is in order and has no report twice. Last, it checks which requests `coordinate` refuses, that a call changes nothing beyond what it was asked to, and that a saved office carries on as the original would.
+The model checks where each arc starts and ends, alone or under a request, and exactly who's on it. It also checks the causes, spells, counts and reports, the order of each list, the strata of empty categories, which requests are refused, and that a call changes only what it was asked to. In every round, the office is saved and read back, and has to be the same.
 
 **Four rules are tested by running at least 600 random histories in two offices each.**
 - A survey that no request places gets the same samples, entries, leavers and causes in an office that never draws the rounds that it sits out.
@@ -308,6 +304,6 @@ It also checks the causes, the spells, `times_chosen()`, `designs()`, a report's
 
 **Worked examples cover most of that too.** They alone cover `overlaps`, `position_from_float`, a fixed size's `shortfall()`, that a damaged office is refused, and that an older one carries on.
 
-**Each member's chance is measured,** over 10,000 offices of 20 members. That covers every chain of up to three surveys, with and without arrivals, and after its requests are dropped. It also covers stretches, and the other layouts under Limits. With a minimum, it's measured for surveys that follow nobody, or have just stopped. No limit on the bias is proved. The other figures on this page are measured too.
+**Each member's chance is measured,** over 10,000 offices of 20 members, and no limit on the bias is proved. That covers stretches, the layouts under Limits, and every chain of up to three surveys, with and without arrivals, and after its requests are dropped. With a minimum, it only covers surveys that follow nobody, or have just stopped. The other figures on this page are measured too.
 
 **Some things are checked as the program runs.** A `Stretch` with a length of 0, or an `Arc` that starts outside its stretch, can't be built. The compiler refuses it where it can tell, and otherwise it panics. Lookups and arithmetic that only a bug could break are checked on every call.
